@@ -1,0 +1,28 @@
+# Notes
+
+## Open questions
+SPEC.md is a brief, so these are my decisions. The laboratory should confirm them.
+
+- **What do the sheets look like?** No sample was given. I assume that they're transcribed, figures
+  unchanged, into the CSV tables that README.md describes.
+- **What of seeds that are never counted as healthy, abnormal or dead?** They're a fourth category,
+  ungerminated. A reading that leaves some over still fits, so that 30 then 70 in a tray of 100 isn't
+  taken for new counts just because it adds up. But a sheet is converted with seeds left over only
+  if it says that there were some.
+- **May an analyst's habit settle an ambiguous sheet?** No. Each sheet is judged by its own figures.
+- **Can one sheet mix conventions?** I assume not: one convention covers all its trays and columns.
+  A sheet that does mix them usually fits no reading, but could fit a wrong one by chance.
+- **How were percentages rounded?** A tray's percentage is of that tray's seeds, to the nearest last
+  digit, with a tie going either way. A final or certified result may be rounded up or down, since
+  laboratories adjust those to add up to 100.
+- **How was a divided tray written down?** All its uncounted seeds went to its parts, and each part
+  was then written as a tray of its own, with totals that start again from zero.
+- **Is a certificate evidence for a reading?** No. It may average a test with its retest, or be wrong.
+
+## Rules that always hold
+1. Every converted tray accounts for exactly the seeds sown, in whole, nonnegative counts.
+2. A sheet is converted only when all readings that fit give the same observations.
+3. A retest never overwrites its original.
+4. Certified results are kept as issued.
+5. No sheet goes missing: each is converted, or listed with the reason why it wasn't.
+6. A run never changes an existing file, and its output appears whole or not at all.
