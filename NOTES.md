@@ -26,3 +26,10 @@ SPEC.md is a brief, so these are my decisions. The laboratory should confirm the
 4. Certified results are kept as issued.
 5. No sheet goes missing: each is converted, or listed with the reason why it wasn't.
 6. A run never changes an existing file, and its output appears whole or not at all.
+
+## Other rules
+- A row that names an unknown sheet stops the run, since the sheet that it was meant for could be misread.
+- Only a sheet's first mistake is reported.
+- Ids and labels are compared exactly, apart from spaces around them.
+- A figure with more than six decimal places is rounded to six. A comma in a figure is refused.
+- A sheet may have up to a billion seeds.

@@ -1,0 +1,120 @@
+// Gathers the rows of sheets.csv, trays.csv and counts.csv into sheets.
+import time { Date }
+import ./figure { Seeds, max_seeds }
+import ./rows { BadRow, BadTable, Row, each_row, percent_columns }
+import ./sheet { Count, Sheet, Tray }
+
+type Archive {
+  sheets: List<Sheet> = [],
+  sheet_positions: Map<Text, Size> = Map(),
+  tray_positions: Map<(Size, Text), Size> = Map(),  // By the sheet's position and the tray's label.
+}
+
+// Returns the sheets in the order that they're listed. No two have the same id.
+pub fn read_sheets(sheets_csv: Str, trays_csv: Str, counts_csv: Str) -> List<Sheet> {
+  var archive = Archive {}
+  sheet_columns = "sheet,lot,analyst,sown_on,{percent_columns}"
+  each_row("sheets.csv", sheets_csv, sheet_columns, row => archive.add_sheet(row))
+  each_row("trays.csv", trays_csv, "sheet,tray,seeds,ungerminated", row => {
+    at = archive.find_sheet(row)
+    archive.add_tray(at, row) catch e { archive.sheets[at].note_mistake(row.locate(e.message)) }
+  })
+
+  each_row("counts.csv", counts_csv, "sheet,tray,date,healthy,abnormal,dead", row => {
+    at = archive.find_sheet(row)
+    archive.add_count(at, row) catch e { archive.sheets[at].note_mistake(row.locate(e.message)) }
+  })
+
+  for edit sheet in archive.sheets {
+    for edit tray in sheet.trays { tray.counts.sort_by(count => count.date) }
+    if find_mistake(sheet) is some(mistake) { sheet.note_mistake(mistake) }
+  }
+
+  take archive.sheets
+}
+
+fn Archive.add_sheet(edit self, row: Row) {
+  id = row.text("sheet")
+  if id.is_empty() { fail BadTable { message: row.locate("the sheet has no id") } }
+  if @sheet_positions.has(id) {
+    fail BadTable { message: row.locate("sheet {id} is listed twice") }
+  }
+
+  var sheet = Sheet { id, lot: row.text("lot"), analyst: row.text("analyst") }
+  {
+    sheet.sown_on = row.date("sown_on")
+    sheet.final = row.percentages()
+  } catch e {
+    sheet.note_mistake(row.locate(e.message))
+  }
+
+  @sheet_positions[id] = @sheets.size
+  @sheets.push(sheet)
+}
+
+// A stray row can't be set aside, because the sheet that it was meant for would be misread.
+fn Archive.find_sheet(self, row: Row) -> Size {
+  id = row.text("sheet")
+  @sheet_positions.get(id)
+    else fail BadTable { message: row.locate("sheet '{id}' isn't in sheets.csv") }
+}
+
+fn Archive.add_tray(edit self, at: Size, row: Row) {
+  label = row.text("tray")
+  if label.is_empty() { fail BadRow { message: "the tray has no label" } }
+  if @tray_positions.has((at, label)) { fail BadRow { message: "tray {label} is listed twice" } }
+
+  tray = Tray { label, seeds: read_seeds(row), ungerminated: row.figure("ungerminated") }
+  @tray_positions[(at, label)] = @sheets[at].trays.size
+  @sheets[at].trays.push(tray)
+}
+
+fn read_seeds(row: Row) -> Seeds {
+  if row.figure("seeds") is some(figure) {
+    seeds = figure.as_count(max_seeds)
+    if seeds.is_exact() and seeds.least > 0 { return seeds.least }
+  }
+
+  fail BadRow { message: "seeds isn't a whole number above zero" }
+}
+
+fn Archive.add_count(edit self, at: Size, row: Row) {
+  edit sheet = @sheets[at]
+  sown_on = sheet.sown_on else return  // The sheet already has a mistake.
+  label = row.text("tray")
+  tray = @tray_positions.get((at, label))
+    else fail BadRow { message: "tray '{label}' isn't in trays.csv" }
+
+  date = read_count_date(row, sown_on)
+  if date < sown_on {
+    fail BadRow { message: "the count is dated before the sowing" }
+  }
+
+  figures = [row.figure("healthy"), row.figure("abnormal"), row.figure("dead")]
+  sheet.trays[tray].counts.push(Count { date, figures })
+}
+
+// A count has either a date or a number of days after the sowing, as in "day 7".
+fn read_count_date(row: Row, sown_on: Date) -> Date {
+  text = row.text("date").lower_ascii()
+  if text.strip_prefix("day") is some(rest) and rest.trim().to_int() is some(days) {
+    return sown_on.plus_days(days) else fail BadRow { message: "{text} is beyond the calendar" }
+  }
+
+  row.date("date")
+}
+
+// Looks for the mistakes that no single row shows.
+fn find_mistake(sheet: Sheet) -> Text? {
+  if sheet.trays.is_empty() { return "the sheet has no trays" }
+  if sheet.seeds_sown() > max_seeds { return "the sheet has more than a billion seeds" }
+  for tray in sheet.trays {
+    if tray.counts.is_empty() { return "tray {tray.label} has no counts" }
+    for at in 1..tray.counts.size {
+      date = tray.counts[at].date
+      if date == tray.counts[at - 1].date { return "tray {tray.label} has two counts on {date}" }
+    }
+  }
+
+  none
+}

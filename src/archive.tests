@@ -1,0 +1,68 @@
+import ./samples { counts_csv, sample_sheet, sheets_csv, trays_csv }
+
+test "counts are put in order, whether they have dates or day numbers" {
+  sheet = sample_sheet("1,50,", "1,2026-03-11,1,,; 1,Day 4,2,-,; 1,day7,3,,")
+  expect sheet.mistake is none
+  expect sheet.trays[0].counts.map(count => "{count.date}")
+    == ["2026-03-05", "2026-03-08", "2026-03-11"]
+}
+
+test "a spreadsheet's headings, spaces, blank rows and extra columns are accepted" {
+  trays = "\u{feff}Seeds, TRAY ,sheet,note,ungerminated\r\n,,,,\r\n 50.0 , 1 , S ,mouldy,\r\n"
+  sheets = read_sheets(sheets_csv("S,,,2026-03-01,,,,"), trays, counts_csv("S,1,day 4,50,,"))
+  expect sheets[0].mistake is none and sheets[0].seeds_sown() == 50
+}
+
+fn mistake(trays: Str, counts: Str, final: Str = ",,,") -> Text {
+  sample_sheet(trays, counts, final).mistake else "no mistake"
+}
+
+test "a mistake in a tray spoils its sheet" {
+  count = "1,day 4,1,,"
+  expect mistake("", "") == "the sheet has no trays"
+  expect mistake(",50,", count) == "trays.csv line 2: the tray has no label"
+  expect mistake("1,50,; 1,50,", count) == "trays.csv line 3: tray 1 is listed twice"
+  expect mistake("1,{each("", "0", "2.5", "50%")},", count)
+    == "trays.csv line 2: seeds isn't a whole number above zero"
+  expect mistake("1,50,; 2,50,", count) == "tray 2 has no counts"
+  expect mistake("1,50,; 2,1000000000,", count) == "the sheet has more than a billion seeds"
+}
+
+test "a mistake in a count or a final result spoils its sheet" {
+  expect mistake("1,50,", "2,day 4,1,,") == "counts.csv line 2: tray '2' isn't in trays.csv"
+  expect mistake("1,50,", "1,day 4,-1,,") == "counts.csv line 2: healthy isn't a figure: '-1'"
+  expect mistake("1,50,", "1,3/4/26,1,,")
+    == "counts.csv line 2: date isn't a date like 2026-03-01: '3/4/26'"
+  expect mistake("1,50,", "1,{each("2026-02-28", "day -1")},1,,")
+    == "counts.csv line 2: the count is dated before the sowing"
+  expect mistake("1,50,", "1,day 9223372036854775807,1,,").ends_with("is beyond the calendar")
+  expect mistake("1,50,", "1,day 4,1,,; 1,2026-03-05,1,,") == "tray 1 has two counts on 2026-03-05"
+  expect mistake("1,50,", "1,day 4,1,,", "100.5,,,")
+    == "sheets.csv line 2: healthy_percent is over 100"
+}
+
+test "one sheet's mistake leaves the others alone" {
+  sheets = read_sheets(
+    sheets_csv("A,,,soon,,,,; B,,,2026-03-01,,,,"),
+    trays_csv("A,1,50,; B,1,50,"),
+    counts_csv("A,1,day 4,50,,; B,1,day 4,50,,"),
+  )
+
+  expect sheets[0].mistake == "sheets.csv line 2: sown_on isn't a date like 2026-03-01: 'soon'"
+  expect sheets[1].mistake is none
+}
+
+fn fault(sheets: Str, trays: Str) -> Text {
+  _ = read_sheets(sheets, trays, counts_csv("")) catch e { return e.message }
+  "no fault"
+}
+
+test "a fault that can't be laid to one sheet stops the reading" {
+  row = "A,,,2026-03-01,,,,"
+  expect fault(sheets_csv("{row}; {row}"), "") == "sheets.csv line 3: sheet A is listed twice"
+  expect fault(sheets_csv(row[1..]), "") == "sheets.csv line 2: the sheet has no id"
+  expect fault(sheets_csv(row), trays_csv("a,1,50,"))
+    == "trays.csv line 2: sheet 'a' isn't in sheets.csv"
+  expect fault(sheets_csv(row), "sheet,tray\n") == "trays.csv has no column named seeds"
+  expect fault(sheets_csv(row), trays_csv("A,1")).starts_with("trays.csv: ")
+}

@@ -1,0 +1,68 @@
+// Reads the rows and cells of the input tables.
+import csv
+import time { Date }
+import unicode
+import ./figure { Figure }
+import ./sheet { Percentages }
+
+// A fault in a table that can't be laid to one sheet, and so stops the run.
+pub data BadTable { message: Text }
+
+// A fault in a cell or a row, which spoils only the sheet that it belongs to.
+pub data BadRow { message: Text }
+
+pub type Row { file: Str, reader: csv.Reader }
+
+// Calls `handle` for each row that isn't blank. Each of the comma-separated `columns` has to be
+// there, so that a misspelled heading can't pass for an empty column.
+pub fn each_row(file: Str, text: Str, columns: Str, handle: fn(Row) fails BadTable) {
+  {
+    var row = Row { file, reader: csv.named_reader(text, ',') }
+    row.reader.rename_columns(name => unicode.trim(name).lower_ascii())
+    for column in columns.split(',') {
+      if not row.reader.names.any(name => name == column) {
+        fail BadTable { message: "{file} has no column named {column}" }
+      }
+    }
+
+    while row.reader.next() {
+      if not row.reader.row.all(cell => unicode.trim(cell).is_empty()) { handle(row) }
+    }
+  } catch csv.ParseError(e) {
+    fail BadTable { message: "{file}: {e}" }
+  }
+}
+
+// Puts the row's place before a message.
+pub fn Row.locate(self, message: Str) -> Text { "{@file} line {@reader.line}: {message}" }
+
+pub fn Row.text(self, column: Str) -> Str {
+  unicode.trim(@reader.get(column) else panic("each_row was told of every column that's read"))
+}
+
+// Returns none for a blank or a dash.
+pub fn Row.figure(self, column: Str) -> Figure? {
+  text = @text(column)
+  if text.is_empty() or text == "-" { return none }
+  figure = Figure.parse(text) else fail BadRow { message: "{column} isn't a figure: '{text}'" }
+  figure
+}
+
+pub fn Row.date(self, column: Str) -> Date {
+  text = @text(column)
+  Date.parse(text) else fail BadRow { message: "{column} isn't a date like 2026-03-01: '{text}'" }
+}
+
+pub const percent_columns = "healthy_percent,abnormal_percent,dead_percent,ungerminated_percent"
+
+pub fn Row.percentages(self) -> Percentages {
+  var percentages: Percentages = [none; 4]
+  for category, column in percent_columns.split(',').list() {
+    percentages[category] = @figure(column)
+    if percentages[category] is some(figure) and figure.digits > 100 * figure.scale {
+      fail BadRow { message: "{column} is over 100" }
+    }
+  }
+
+  percentages
+}

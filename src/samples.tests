@@ -1,0 +1,28 @@
+// Builds input for the tests. Rows are separated by semicolons, to keep each case short.
+import ./archive
+import ./sheet { Sheet }
+
+const percentages = "healthy_percent,abnormal_percent,dead_percent,ungerminated_percent"
+
+fn table_of(heading: Str, rows: Str) -> Text { "{heading}\n{rows.replace("; ", "\n")}\n" }
+
+pub fn sheets_csv(rows: Str) -> Text { table_of("sheet,lot,analyst,sown_on,{percentages}", rows) }
+
+pub fn trays_csv(rows: Str) -> Text { table_of("sheet,tray,seeds,ungerminated", rows) }
+
+pub fn counts_csv(rows: Str) -> Text { table_of("sheet,tray,date,healthy,abnormal,dead", rows) }
+
+fn on_sheet(rows: Str) -> Text {
+  if rows.is_empty() { "" } else { "S," + rows.replace("; ", "; S,") }
+}
+
+// One sheet that was sown on 2026-03-01. Its rows leave out the sheet's id.
+pub fn sample_sheet(trays: Str, counts: Str, final: Str = ",,,") -> Sheet {
+  sheets = archive.read_sheets(
+    sheets_csv("S,L,Ann,2026-03-01,{final}"),
+    trays_csv(on_sheet(trays)),
+    counts_csv(on_sheet(counts)),
+  )
+
+  sheets[0]
+}

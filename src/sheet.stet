@@ -1,0 +1,38 @@
+// A counting sheet as its analyst wrote it, before anyone has decided what the figures mean.
+import time { Date }
+import ./figure { Figure, Seeds }
+
+// Arrays with an item for each category are in this order. Counts have only the first three.
+pub type Category = healthy | abnormal | dead | ungerminated
+
+pub const ungerminated = Int(Category.ungerminated)
+
+// The percentage of a whole sheet's seeds in each category, where it's given.
+pub type Percentages = [Figure?; 4]
+
+// One line of a sheet. A blank means that nothing new was found.
+pub data Count { date: Date, figures: [Figure?; 3] }
+
+pub data Tray {
+  label: Text,
+  seeds: Seeds,
+  ungerminated: Figure? = none,  // What was left at the end, if the analyst said.
+  counts: List<Count> = [],      // In order of date, with no date twice.
+}
+
+pub data Sheet {
+  id: Text,
+  lot: Text = "",
+  analyst: Text = "",
+  sown_on: Date? = none,  // Only a sheet with a mistake has none.
+  final: Percentages = [none; 4],
+  trays: List<Tray> = [],
+  mistake: Text? = none,  // With one, the other fields may be incomplete.
+}
+
+// Keeps only the first mistake, since later ones often follow from it.
+pub fn Sheet.note_mistake(edit self, message: Str) {
+  if @mistake is none { @mistake = message }
+}
+
+pub fn Sheet.seeds_sown(self) -> Int { @trays.sum(tray => Int(tray.seeds)) }
