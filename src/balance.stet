@@ -41,6 +41,11 @@ fn Split.most_in(self, group: Group) -> Int {
 
 fn Split.least_in(self, group: Group) -> Int { @seeds - @most_in(complement(group)) }
 
+// Returns how many of the seeds can be in one category, given the spans of the others.
+pub fn Split.possible(self, category: Int) -> Span {
+  Span { least: @least_in(1 << category), most: @most_in(1 << category) }
+}
+
 // Narrows each tray's spans to the totals that it has in some solution, or returns none if there's
 // no solution. The trays' seeds have to add up to those of `final`.
 pub fn narrow(trays: [Split], final: Split) -> List<Split>? {

@@ -1,6 +1,7 @@
 // Builds input for the tests. Rows are separated by semicolons, to keep each case short.
 import ./archive
 import ./sheet { Sheet }
+import ./tally { Tally }
 
 const percentages = "healthy_percent,abnormal_percent,dead_percent,ungerminated_percent"
 
@@ -25,4 +26,14 @@ pub fn sample_sheet(trays: Str, counts: Str, final: Str = ",,,") -> Sheet {
   )
 
   sheets[0]
+}
+
+// Shows each tray as "label: healthy/abnormal/dead on each date, ungerminated left".
+pub fn describe(tallies: [Tally]) -> Text {
+  tallies
+    .map(tally => {
+      found = tally.observations.map(each => "{each.healthy}/{each.abnormal}/{each.dead}").join(" ")
+      "{tally.label}: {found}, {tally.ungerminated} left"
+    })
+    .join("; ")
 }
