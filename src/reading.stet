@@ -16,7 +16,8 @@ pub table Convention  | style: Style | is_percent: Bool {
 pub type Outcome =
   | misfit(reason: Text)   // No observations could have been written this way.
   | inexact(reason: Text)  // Several could have, because of rounding.
-  | exact(tallies: List<Tally>)
+  // `shortfall` tells of seeds that are left over, where the sheet doesn't say that any were.
+  | exact(tallies: List<Tally>, shortfall: Text?)
 
 pub data Reading { convention: Convention, outcome: Outcome }
 
@@ -31,20 +32,18 @@ pub fn read_by(sheet: Sheet, convention: Convention) -> Reading {
   require sheet.mistake is none
   claim result.convention == convention
 
-  tallies = solve(sheet, convention) catch setback {
-    outcome: Outcome = match setback {
-      :misfit(reason) => :misfit(reason)
-      :inexact(reason) => :inexact(reason)
+  outcome = solve(sheet, convention) catch setback {
+    match setback {
+      :misfit(reason) => Outcome.misfit(reason)
+      :inexact(reason) => Outcome.inexact(reason)
     }
-
-    return Reading { convention, outcome }
   }
 
-  Reading { convention, outcome: :exact(tallies) }
+  Reading { convention, outcome }
 }
 
 // Every test for a misfit comes before the first test for rounding, so an inexact reading does fit.
-fn solve(sheet: Sheet, convention: Convention) -> List<Tally> {
+fn solve(sheet: Sheet, convention: Convention) -> Outcome {
   worksheets = sheet.trays.map(tray => work_out(tray, convention))
   splits = worksheets.map(worksheet => worksheet.split)
   final = final_split(sheet)
@@ -55,7 +54,20 @@ fn solve(sheet: Sheet, convention: Convention) -> List<Tally> {
     tallies.push(settle(tray, convention.style, worksheets[at].columns, narrowed[at]))
   }
 
-  tallies
+  :exact(tallies, find_shortfall(sheet, narrowed, final))
+}
+
+// Seeds that were never counted may mean a lost line, so only the sheet can call them ungerminated.
+fn find_shortfall(sheet: Sheet, totals: [Split], final: Split) -> Text? {
+  if final.possible(ungerminated).least > 0 { return none }
+  for at, tray in sheet.trays {
+    left = totals[at].spans[ungerminated].least
+    if left > 0 and tray.ungerminated is none {
+      return "tray {tray.label}: nothing accounts for {left} of its {tray.seeds} seeds"
+    }
+  }
+
+  none
 }
 
 fn seeds_meant(figure: Figure, tray: Tray, convention: Convention) -> Span {

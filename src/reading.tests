@@ -4,7 +4,7 @@ fn outcome(convention: Convention, trays: Str, counts: Str, final: Str = ",,,") 
   match read_by(sample_sheet(trays, counts, final), convention).outcome {
     :misfit(reason) => "misfit: {reason}"
     :inexact(reason) => "inexact: {reason}"
-    :exact(tallies) => describe(tallies)
+    :exact(tallies, _) => describe(tallies)
   }
 }
 

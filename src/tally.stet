@@ -7,6 +7,8 @@ pub data Observation { date: Date, healthy: Seeds, abnormal: Seeds, dead: Seeds 
 
 pub fn Observation.seeds(self) -> Int { Int(@healthy) + @abnormal + @dead }
 
+pub fn Observation.describe(self) -> Text { "{@healthy} healthy/{@abnormal} abnormal/{@dead} dead" }
+
 // No code can make a tray that loses a seed or gains one.
 pub data Tally { label: Text, sown: Seeds, observations: List<Observation>, ungerminated: Seeds }
   where observations.sum(observation => observation.seeds()) + ungerminated == sown

@@ -1,0 +1,75 @@
+// Decides whether a sheet can be converted, from all of its readings.
+import ./reading { Convention, Reading, read_by }
+import ./sheet { Sheet }
+import ./tally { Tally }
+
+pub type Decision =
+  | converted(tallies: List<Tally>)
+  | ambiguous(reason: Text)
+  | rejected(reason: Text)
+
+// A sheet with a mistake has no readings, and any other has one for each convention.
+pub data Verdict { readings: List<Reading>, decision: Decision }
+
+pub fn judge(sheet: Sheet) -> Verdict {
+  if sheet.mistake is some(mistake) {
+    return Verdict { readings: [], decision: :rejected(mistake) }
+  }
+
+  readings = Convention.all.map(convention => read_by(sheet, convention))
+  Verdict { readings, decision: decide(readings) }
+}
+
+fn decide(readings: [Reading]) -> Decision {
+  // A sheet is converted only when some reading gives its observations, and all that fit agree.
+  claim if result is :converted(tallies) {
+    any reading in readings { gives(reading, tallies) }
+      and every reading in readings { reading.outcome is :misfit(_) or gives(reading, tallies) }
+  }
+
+  // If they do agree and leave no seed unexplained, it is converted.
+  claim if any chosen in readings { is_beyond_doubt(chosen, readings) } { result is :converted(_) }
+
+  first = readings.first_where(reading => reading.fits()) else return :rejected("no reading fits")
+  :exact(tallies, _) = first.outcome else return :ambiguous(doubt(first, first))
+  if readings.first_where(other => other.fits() and not gives(other, tallies)) is some(rival) {
+    return :ambiguous(doubt(first, rival))
+  }
+
+  for reading in readings {
+    if reading.outcome is :exact(_, some(shortfall)) { return :rejected(shortfall) }
+  }
+
+  :converted(tallies)
+}
+
+fn gives(reading: Reading, tallies: [Tally]) -> Bool {
+  reading.outcome is :exact(found, _) and found == tallies
+}
+
+spec fn is_beyond_doubt(chosen: Reading, readings: [Reading]) -> Bool {
+  chosen.outcome is :exact(_, none) and every other in readings {
+    other.outcome is :misfit(_) or other.outcome == chosen.outcome
+  }
+}
+
+// Says where two readings that fit first differ, or why one of them is inexact.
+fn doubt(one: Reading, other: Reading) -> Text {
+  for reading in [one, other] {
+    if reading.outcome is :inexact(reason) { return "by {reading.convention.name}, {reason}" }
+  }
+
+  (:exact(ones, _), :exact(others, _)) =
+    (one.outcome, other.outcome) else panic("both readings fit")
+  for at, tally in ones {
+    for line, found in tally.observations {
+      rival = others[at].observations[line]
+      if found != rival {
+        return "tray {tally.label} on {found.date} has {found.describe()} by "
+          + "{one.convention.name} but {rival.describe()} by {other.convention.name}"
+      }
+    }
+  }
+
+  panic("the readings of one sheet have the same trays and dates, so an observation differs")
+}

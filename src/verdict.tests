@@ -1,0 +1,65 @@
+import ./samples { describe, sample_sheet }
+
+fn decision(trays: Str, counts: Str, final: Str = ",,,") -> Text {
+  match judge(sample_sheet(trays, counts, final)).decision {
+    :converted(tallies) => describe(tallies)
+    :ambiguous(reason) => "ambiguous: {reason}"
+    :rejected(reason) => "rejected: {reason}"
+  }
+}
+
+test "the same tray is converted alike, however it was written" {
+  counts = each(
+    "1,day 4,21,,1; 1,day 7,23,3,2",
+    "1,day 4,21,,1; 1,day 7,44,3,3",
+    "1,day 4,42,,2; 1,day 7,46,6,4",
+    "1,day 4,42%,,2%; 1,day 7,88%,6%,6%",
+  )
+
+  expect decision("1,50,", counts, "88,,,") == "1: 21/0/1 23/3/2, 0 left"
+}
+
+test "readings that agree needn't be told apart" {
+  sheet = sample_sheet("1,100,", "1,day 4,0,,; 1,day 7,95,3,2")
+  expect judge(sheet).readings.all(reading => reading.fits())
+  expect judge(sheet).decision is :converted(_)
+}
+
+test "figures that happen to add up to the tray aren't taken for new counts" {
+  counts = "1,day 4,30,,; 1,day 7,70,,"
+  expect decision("1,100,", counts)
+    == "ambiguous: tray 1 on 2026-03-08 has 70 healthy/0 abnormal/0 dead by new_counts"
+      + " but 40 healthy/0 abnormal/0 dead by running_counts"
+  expect decision("1,100,0", counts) == "1: 30/0/0 70/0/0, 0 left"
+  expect decision("1,100,30", counts) == "1: 30/0/0 40/0/0, 30 left"
+}
+
+test "readings with the same totals but different dates are ambiguous" {
+  // Running counts of 50 seeds, or new percentages.
+  expect decision("1,50,0", "1,day 4,20,,; 1,day 7,30,,; 1,day 9,50,,", "100,0,0,0")
+    .starts_with("ambiguous: tray 1 on 2026-03-05 has 20 healthy")
+}
+
+test "one tray can settle the convention for the others" {
+  expect decision("1,100,30; 2,100,", "1,day 4,30,,; 1,day 7,70,,; 2,day 4,60,,; 2,day 7,100,,")
+    == "1: 30/0/0 40/0/0, 30 left; 2: 60/0/0 40/0/0, 0 left"
+}
+
+test "an inexact reading makes a sheet ambiguous, alone or beside an exact one" {
+  expect decision("1,200,10%", "1,day 4,90%,,")
+    == "ambiguous: by new_percentages, tray 1: rounding allows 179 to 181 healthy"
+  expect decision("1,200,", "1,day 4,90,,").starts_with("ambiguous: by new_percentages")
+}
+
+test "seeds are left over only if the sheet says so" {
+  counts = "1,day 4,60,,; 1,day 7,90,3,2"
+  expect decision("1,100,", counts, each(",,,", "90,,,"))
+    == "rejected: tray 1: nothing accounts for 5 of its 100 seeds"
+  expect decision("1,100,5", counts) == "1: 60/0/0 30/3/2, 5 left"
+  expect decision("1,100,", counts, each(",,,5", "90,3,2,")) == "1: 60/0/0 30/3/2, 5 left"
+}
+
+test "a sheet is rejected if it has a mistake, or if no reading fits" {
+  expect decision("1,100,", "") == "rejected: tray 1 has no counts"
+  expect decision("1,100,", "1,day 4,80,,; 1,day 7,70,,") == "rejected: no reading fits"
+}
