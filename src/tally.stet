@@ -13,12 +13,16 @@ pub fn Observation.describe(self) -> Text { "{@healthy} healthy/{@abnormal} abno
 pub data Tally { label: Text, sown: Seeds, observations: List<Observation>, ungerminated: Seeds }
   where observations.sum(observation => observation.seeds()) + ungerminated == sown
 
-// Returns the tray's seeds in each category.
-pub fn Tally.totals(self) -> [Int; 4] {
-  [
-    @observations.sum(observation => Int(observation.healthy)),
-    @observations.sum(observation => Int(observation.abnormal)),
-    @observations.sum(observation => Int(observation.dead)),
-    @ungerminated,
-  ]
+// Returns the seeds in each category, over all of these trays.
+pub fn grand_totals(tallies: [Tally]) -> [Int; 4] {
+  var healthy = 0, abnormal = 0, dead = 0
+  for tally in tallies {
+    for observation in tally.observations {
+      healthy += observation.healthy
+      abnormal += observation.abnormal
+      dead += observation.dead
+    }
+  }
+
+  [healthy, abnormal, dead, tallies.sum(tally => Int(tally.ungerminated))]
 }

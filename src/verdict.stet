@@ -11,6 +11,11 @@ pub type Decision =
 // A sheet with a mistake has no readings, and any other has one for each convention.
 pub data Verdict { readings: List<Reading>, decision: Decision }
 
+// Returns the conventions that fit.
+pub fn Verdict.conventions(self) -> List<Convention> {
+  @readings.filter_map(reading => if reading.fits() { reading.convention } else { none })
+}
+
 pub fn judge(sheet: Sheet) -> Verdict {
   if sheet.mistake is some(mistake) {
     return Verdict { readings: [], decision: :rejected(mistake) }

@@ -1,0 +1,115 @@
+// Lays out the verdicts as the output tables.
+import csv
+import ./sheet { Sheet }
+import ./tally { Tally, grand_totals }
+import ./verdict { Verdict, judge }
+
+table Table    | heading: Str {
+  tests        | "test,lot,analyst,sown_on,status,sown,healthy,abnormal,dead,ungerminated"
+  trays        | "test,tray,sown,healthy,abnormal,dead,ungerminated"
+  observations | "test,tray,date,healthy,abnormal,dead"
+  conventions  | "sheet,analyst,conventions"
+  ambiguous    | "sheet,analyst,conventions,reason"
+  rejected     | "sheet,analyst,reason"
+  readings     | "sheet,convention,fits,reason"
+}
+
+pub data File { name: Text, contents: Text }
+
+pub data Report { files: List<File>, summary: Text, needs_attention: Bool }
+
+// The tables so far, and how many rows each has.
+type Tables { writers: List<csv.Writer>, row_counts: List<Int> }
+
+fn Tables.new() -> Tables {
+  writers = Table.all.map(kind => {
+    var writer = csv.Writer.for_programs(',', line_ending: :lf)
+    writer.write_row(kind.heading.split(',').map(name => copy name))
+    writer
+  })
+
+  Tables { writers, row_counts: List.filled(Table.all.size, 0) }
+}
+
+fn Tables.add(edit self, kind: Table, cells: [Text]) {
+  @writers[Int(kind)].write_row(cells)
+  @row_counts[Int(kind)] += 1
+}
+
+fn Tables.rows(self, kind: Table) -> Int { @row_counts[Int(kind)] }
+
+pub fn convert(sheets: [Sheet]) -> Report {
+  var tables = Tables()
+  for sheet in sheets { tables.add_sheet(sheet, judge(sheet)) }
+
+  var files = List<File>()
+  for kind in Table.all {
+    files.push(File { name: "{kind.name}.csv", contents: tables.writers[Int(kind)].take_text() })
+  }
+
+  summary = "{sheets.size.with_noun("sheet", "sheets")}: {tables.rows(:conventions)} converted, "
+    + "{tables.rows(:ambiguous)} ambiguous, {tables.rows(:rejected)} rejected"
+  Report { files, summary, needs_attention: tables.rows(:conventions) < sheets.size }
+}
+
+fn Tables.add_sheet(edit self, sheet: Sheet, verdict: Verdict) {
+  for reading in verdict.readings {
+    (fits, reason) = match reading.outcome {
+      :misfit(why) => ("no", why)
+      :inexact(why) => ("yes", why)
+      :exact(_, _) => ("yes", "")
+    }
+
+    @add(:readings, [sheet.id, reading.convention.name, fits, reason])
+  }
+
+  conventions = verdict.conventions().map(convention => convention.name).join(" ")
+  match verdict.decision {
+    :converted(tallies) => {
+      @add(:conventions, [sheet.id, sheet.analyst, conventions])
+      @add_test(sheet, "converted", total_cells(tallies))
+      for tally in tallies { @add_tray(sheet.id, tally) }
+    }
+    :ambiguous(reason) => {
+      @add(:ambiguous, [sheet.id, sheet.analyst, conventions, reason])
+      @add_test(sheet, "ambiguous", no_totals)
+    }
+    :rejected(reason) => {
+      @add(:rejected, [sheet.id, sheet.analyst, reason])
+      @add_test(sheet, "rejected", no_totals)
+    }
+  }
+}
+
+// Every sheet gets a test, even with no totals, so that whatever refers to it has a row to point
+// at.
+fn Tables.add_test(edit self, sheet: Sheet, status: Str, totals: [Text]) {
+  sown_on = sheet.sown_on.map(date => "{date}") else ""
+  cells: List<Text> = [sheet.id, sheet.lot, sheet.analyst, sown_on, status]
+  @add(:tests, cells + totals)
+}
+
+fn Tables.add_tray(edit self, test_id: Str, tally: Tally) {
+  key: List<Text> = [test_id, tally.label]
+  @add(:trays, key + total_cells([tally]))
+  for found in tally.observations {
+    date = "{found.date}"
+    @add(:observations, [
+      test_id,
+      tally.label,
+      date,
+      "{found.healthy}",
+      "{found.abnormal}",
+      "{found.dead}",
+    ])
+  }
+}
+
+const no_totals: List<Text> = ["", "", "", "", ""]
+
+// Returns the seeds sown, and then those in each category.
+fn total_cells(tallies: [Tally]) -> List<Text> {
+  var cells: List<Text> = ["{tallies.sum(tally => Int(tally.sown))}"]
+  for total in grand_totals(tallies) { cells.push("{total}") }
+  cells
+}
