@@ -33,3 +33,5 @@ SPEC.md is a brief, so these are my decisions. The laboratory should confirm the
 - Ids and labels are compared exactly, apart from spaces around them.
 - A figure with more than six decimal places is rounded to six. A comma in a figure is refused.
 - A sheet may have up to a billion seeds.
+- If rounding leaves any part of a divided tray inexact, the sheet is ambiguous, even where the parts'
+  doubts would cancel out once they were regrouped.

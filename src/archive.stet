@@ -1,8 +1,9 @@
 // Gathers the rows of sheets.csv, trays.csv and counts.csv into sheets.
 import time { Date }
+import ./division
 import ./figure { Seeds, max_seeds }
-import ./rows { BadRow, BadTable, Row, each_row, percent_columns }
-import ./sheet { Count, Sheet, Tray }
+import ./rows { BadTable, Row, each_row, percent_columns }
+import ./sheet { Count, Mistake, Sheet, Tray }
 
 type Archive {
   sheets: List<Sheet> = [],
@@ -15,7 +16,7 @@ pub fn read_sheets(sheets_csv: Str, trays_csv: Str, counts_csv: Str) -> List<She
   var archive = Archive {}
   sheet_columns = "sheet,lot,analyst,sown_on,{percent_columns}"
   each_row("sheets.csv", sheets_csv, sheet_columns, row => archive.add_sheet(row))
-  each_row("trays.csv", trays_csv, "sheet,tray,seeds,ungerminated", row => {
+  each_row("trays.csv", trays_csv, "sheet,tray,seeds,ungerminated,divided_from", row => {
     at = archive.find_sheet(row)
     archive.add_tray(at, row) catch e { archive.sheets[at].note_mistake(row.locate(e.message)) }
   })
@@ -26,8 +27,7 @@ pub fn read_sheets(sheets_csv: Str, trays_csv: Str, counts_csv: Str) -> List<She
   })
 
   for edit sheet in archive.sheets {
-    for edit tray in sheet.trays { tray.counts.sort_by(count => count.date) }
-    if find_mistake(sheet) is some(mistake) { sheet.note_mistake(mistake) }
+    finish(edit sheet) catch e { sheet.note_mistake(e.message) }
   }
 
   take archive.sheets
@@ -61,10 +61,16 @@ fn Archive.find_sheet(self, row: Row) -> Size {
 
 fn Archive.add_tray(edit self, at: Size, row: Row) {
   label = row.text("tray")
-  if label.is_empty() { fail BadRow { message: "the tray has no label" } }
-  if @tray_positions.has((at, label)) { fail BadRow { message: "tray {label} is listed twice" } }
+  if label.is_empty() { fail Mistake { message: "the tray has no label" } }
+  if @tray_positions.has((at, label)) { fail Mistake { message: "tray {label} is listed twice" } }
 
-  tray = Tray { label, seeds: read_seeds(row), ungerminated: row.figure("ungerminated") }
+  tray = Tray {
+    label,
+    seeds: read_seeds(row),
+    ungerminated: row.figure("ungerminated"),
+    divided_from: row.optional_text("divided_from"),
+  }
+
   @tray_positions[(at, label)] = @sheets[at].trays.size
   @sheets[at].trays.push(tray)
 }
@@ -75,7 +81,7 @@ fn read_seeds(row: Row) -> Seeds {
     if seeds.is_exact() and seeds.least > 0 { return seeds.least }
   }
 
-  fail BadRow { message: "seeds isn't a whole number above zero" }
+  fail Mistake { message: "seeds isn't a whole number above zero" }
 }
 
 fn Archive.add_count(edit self, at: Size, row: Row) {
@@ -83,11 +89,11 @@ fn Archive.add_count(edit self, at: Size, row: Row) {
   sown_on = sheet.sown_on else return  // The sheet already has a mistake.
   label = row.text("tray")
   tray = @tray_positions.get((at, label))
-    else fail BadRow { message: "tray '{label}' isn't in trays.csv" }
+    else fail Mistake { message: "tray '{label}' isn't in trays.csv" }
 
   date = read_count_date(row, sown_on)
   if date < sown_on {
-    fail BadRow { message: "the count is dated before the sowing" }
+    fail Mistake { message: "the count is dated before the sowing" }
   }
 
   figures = [row.figure("healthy"), row.figure("abnormal"), row.figure("dead")]
@@ -98,23 +104,32 @@ fn Archive.add_count(edit self, at: Size, row: Row) {
 fn read_count_date(row: Row, sown_on: Date) -> Date {
   text = row.text("date").lower_ascii()
   if text.strip_prefix("day") is some(rest) and rest.trim().to_int() is some(days) {
-    return sown_on.plus_days(days) else fail BadRow { message: "{text} is beyond the calendar" }
+    return sown_on.plus_days(days) else fail Mistake { message: "{text} is beyond the calendar" }
   }
 
   row.date("date")
 }
 
-// Looks for the mistakes that no single row shows.
-fn find_mistake(sheet: Sheet) -> Text? {
-  if sheet.trays.is_empty() { return "the sheet has no trays" }
-  if sheet.seeds_sown() > max_seeds { return "the sheet has more than a billion seeds" }
-  for tray in sheet.trays {
-    if tray.counts.is_empty() { return "tray {tray.label} has no counts" }
-    for at in 1..tray.counts.size {
-      date = tray.counts[at].date
-      if date == tray.counts[at - 1].date { return "tray {tray.label} has two counts on {date}" }
-    }
+// Puts the sheet in order, and looks for the mistakes that no single row shows.
+fn finish(edit sheet: Sheet) {
+  for edit tray in sheet.trays { tray.counts.sort_by(count => count.date) }
+  division.trace_divisions(edit sheet.trays)
+
+  if sheet.trays.is_empty() { fail Mistake { message: "the sheet has no trays" } }
+  if sheet.seeds_sown() > max_seeds {
+    fail Mistake { message: "the sheet has more than a billion seeds" }
   }
 
-  none
+  for tray in sheet.trays {
+    if tray.counts.is_empty() and not tray.is_divided() {
+      fail Mistake { message: "tray {tray.label} has no counts" }
+    }
+
+    for at in 1..tray.counts.size {
+      date = tray.counts[at].date
+      if date == tray.counts[at - 1].date {
+        fail Mistake { message: "tray {tray.label} has two counts on {date}" }
+      }
+    }
+  }
 }

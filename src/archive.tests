@@ -8,7 +8,7 @@ test "counts are put in order, whether they have dates or day numbers" {
 }
 
 test "a spreadsheet's headings, spaces, blank rows and extra columns are accepted" {
-  trays = "\u{feff}Seeds, TRAY ,sheet,note,ungerminated\r\n,,,,\r\n 50.0 , 1 , S ,mouldy,\r\n"
+  trays = "\u{feff}Seeds, TRAY ,sheet,note,ungerminated,divided_from\r\n,,,,,\r\n 50.0 , 1 , S ,mouldy,,\r\n"
   sheets = read_sheets(sheets_csv("S,,,2026-03-01,,,,"), trays, counts_csv("S,1,day 4,50,,"))
   expect sheets[0].mistake is none and sheets[0].seeds_sown() == 50
 }
@@ -64,5 +64,5 @@ test "a fault that can't be laid to one sheet stops the reading" {
   expect fault(sheets_csv(row), trays_csv("a,1,50,"))
     == "trays.csv line 2: sheet 'a' isn't in sheets.csv"
   expect fault(sheets_csv(row), "sheet,tray\n") == "trays.csv has no column named seeds"
-  expect fault(sheets_csv(row), trays_csv("A,1")).starts_with("trays.csv: ")
+  expect fault(sheets_csv(row), trays_csv("") + "A,1\n").starts_with("trays.csv: ")
 }

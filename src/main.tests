@@ -27,7 +27,7 @@ test "a sheet becomes a test, its trays and their observations" with scenarios {
     expect run_command("in out")
       == CommandResult { stdout: "1 sheet: 1 converted, 0 ambiguous, 0 rejected\n" }
     expect output("tests") == ["A,L1,Ann,2026-03-01,converted,50,44,3,3,0"]
-    expect output("trays") == ["A,1,50,44,3,3,0"]
+    expect output("trays") == ["A,1,,50,44,3,3,0"]
     expect read_file("out/observations.csv")
       == "test,tray,date,healthy,abnormal,dead\nA,1,2026-03-05,21,0,1\nA,1,2026-03-08,23,3,2\n"
     expect output("conventions") == ["A,Ann,running_counts"]

@@ -2,6 +2,7 @@
 import arrays
 import ./balance { Split }
 import ./column { Style }
+import ./division
 import ./figure { Figure, Seeds, Span }
 import ./sheet { Category, Sheet, Tray, ungerminated }
 import ./tally { Observation, Tally }
@@ -49,12 +50,12 @@ fn solve(sheet: Sheet, convention: Convention) -> Outcome {
   final = final_split(sheet)
   narrowed = balance.narrow(splits, final) else fail Setback.misfit(imbalance(splits, final))
 
-  var tallies = List<Tally>()
+  var pieces = List<Tally>()
   for at, tray in sheet.trays {
-    tallies.push(settle(tray, convention.style, worksheets[at].columns, narrowed[at]))
+    pieces.push(settle(tray, convention.style, worksheets[at].columns, narrowed[at]))
   }
 
-  :exact(tallies, find_shortfall(sheet, narrowed, final))
+  :exact(division.regroup(sheet.trays, pieces), find_shortfall(sheet, narrowed, final))
 }
 
 // Seeds that were never counted may mean a lost line, so only the sheet can call them ungerminated.
@@ -111,11 +112,14 @@ fn work_out(tray: Tray, convention: Convention) -> Worksheet {
     spans[ungerminated] = seeds_meant(figure, tray, convention)
   }
 
-  split = Split { seeds: tray.seeds, spans }
+  if tray.is_divided() { spans[ungerminated] = Span.exactly(0) }
+  split = Split { seeds: tray.seeds - tray.moved, spans }
   accounted = split.accounted()
   if not accounted.has(split.seeds) {
     closest = if accounted.least > split.seeds { accounted.least } else { accounted.most }
-    fail Setback.misfit("tray {tray.label}: it accounts for {closest} seeds of {tray.seeds}")
+    fail Setback.misfit(
+      "tray {tray.label}: it accounts for {closest + tray.moved} seeds of {tray.seeds}"
+    )
   }
 
   Worksheet { columns, split }
@@ -180,5 +184,5 @@ fn settle(tray: Tray, style: Style, columns: [List<Span>], totals: Split) -> Tal
   }
 
   left = totals.spans[ungerminated].least
-  Tally { label: tray.label, sown: tray.seeds, observations, ungerminated: left }
+  Tally { label: tray.label, sown: totals.seeds, observations, ungerminated: left }
 }

@@ -6,7 +6,7 @@ import ./verdict { Verdict, judge }
 
 table Table    | heading: Str {
   tests        | "test,lot,analyst,sown_on,status,sown,healthy,abnormal,dead,ungerminated"
-  trays        | "test,tray,sown,healthy,abnormal,dead,ungerminated"
+  trays        | "test,tray,parts,sown,healthy,abnormal,dead,ungerminated"
   observations | "test,tray,date,healthy,abnormal,dead"
   conventions  | "sheet,analyst,conventions"
   ambiguous    | "sheet,analyst,conventions,reason"
@@ -90,8 +90,8 @@ fn Tables.add_test(edit self, sheet: Sheet, status: Str, totals: [Text]) {
 }
 
 fn Tables.add_tray(edit self, test_id: Str, tally: Tally) {
-  key: List<Text> = [test_id, tally.label]
-  @add(:trays, key + total_cells([tally]))
+  cells: List<Text> = [test_id, tally.label, tally.parts.join(" ")]
+  @add(:trays, cells + total_cells([tally]))
   for found in tally.observations {
     date = "{found.date}"
     @add(:observations, [

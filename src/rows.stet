@@ -3,13 +3,10 @@ import csv
 import time { Date }
 import unicode
 import ./figure { Figure }
-import ./sheet { Percentages }
+import ./sheet { Mistake, Percentages }
 
 // A fault in a table that can't be laid to one sheet, and so stops the run.
 pub data BadTable { message: Text }
-
-// A fault in a cell or a row, which spoils only the sheet that it belongs to.
-pub data BadRow { message: Text }
 
 pub type Row { file: Str, reader: csv.Reader }
 
@@ -41,16 +38,20 @@ pub fn Row.text(self, column: Str) -> Str {
 }
 
 // Returns none for a blank or a dash.
-pub fn Row.figure(self, column: Str) -> Figure? {
+pub fn Row.optional_text(self, column: Str) -> Text? {
   text = @text(column)
-  if text.is_empty() or text == "-" { return none }
-  figure = Figure.parse(text) else fail BadRow { message: "{column} isn't a figure: '{text}'" }
+  if text.is_empty() or text == "-" { none } else { text }
+}
+
+pub fn Row.figure(self, column: Str) -> Figure? {
+  text = try @optional_text(column)
+  figure = Figure.parse(text) else fail Mistake { message: "{column} isn't a figure: '{text}'" }
   figure
 }
 
 pub fn Row.date(self, column: Str) -> Date {
   text = @text(column)
-  Date.parse(text) else fail BadRow { message: "{column} isn't a date like 2026-03-01: '{text}'" }
+  Date.parse(text) else fail Mistake { message: "{column} isn't a date like 2026-03-01: '{text}'" }
 }
 
 pub const percent_columns = "healthy_percent,abnormal_percent,dead_percent,ungerminated_percent"
@@ -60,7 +61,7 @@ pub fn Row.percentages(self) -> Percentages {
   for category, column in percent_columns.split(',').list() {
     percentages[category] = @figure(column)
     if percentages[category] is some(figure) and figure.digits > 100 * figure.scale {
-      fail BadRow { message: "{column} is over 100" }
+      fail Mistake { message: "{column} is over 100" }
     }
   }
 

@@ -5,11 +5,19 @@ import ./tally { Tally }
 
 const percentages = "healthy_percent,abnormal_percent,dead_percent,ungerminated_percent"
 
-fn table_of(heading: Str, rows: Str) -> Text { "{heading}\n{rows.replace("; ", "\n")}\n" }
+// A row may leave off its last cells.
+fn table_of(heading: Str, rows: Str) -> Text {
+  var text = "{heading}\n"
+  for row in rows.split_text("; ") {
+    text.add("{row}{",".repeat(heading.count(",") - row.count(","))}\n")
+  }
+
+  text
+}
 
 pub fn sheets_csv(rows: Str) -> Text { table_of("sheet,lot,analyst,sown_on,{percentages}", rows) }
 
-pub fn trays_csv(rows: Str) -> Text { table_of("sheet,tray,seeds,ungerminated", rows) }
+pub fn trays_csv(rows: Str) -> Text { table_of("sheet,tray,seeds,ungerminated,divided_from", rows) }
 
 pub fn counts_csv(rows: Str) -> Text { table_of("sheet,tray,date,healthy,abnormal,dead", rows) }
 

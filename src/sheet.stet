@@ -18,7 +18,12 @@ pub data Tray {
   seeds: Seeds,
   ungerminated: Figure? = none,  // What was left at the end, if the analyst said.
   counts: List<Count> = [],      // In order of date, with no date twice.
+  divided_from: Text? = none,
+  root: Size = 0,    // The position of the tray that these seeds were sown in.
+  moved: Seeds = 0,  // How many seeds went to this tray's parts.
 }
+
+pub fn Tray.is_divided(self) -> Bool { @moved > 0 }
 
 pub data Sheet {
   id: Text,
@@ -30,9 +35,14 @@ pub data Sheet {
   mistake: Text? = none,  // With one, the other fields may be incomplete.
 }
 
+// A fault that spoils only the sheet that it belongs to.
+pub data Mistake { message: Text }
+
 // Keeps only the first mistake, since later ones often follow from it.
 pub fn Sheet.note_mistake(edit self, message: Str) {
   if @mistake is none { @mistake = message }
 }
 
-pub fn Sheet.seeds_sown(self) -> Int { @trays.sum(tray => Int(tray.seeds)) }
+pub fn Sheet.seeds_sown(self) -> Int {
+  @trays.sum(tray => if tray.divided_from is none { Int(tray.seeds) } else { 0 })
+}

@@ -9,9 +9,15 @@ pub fn Observation.seeds(self) -> Int { Int(@healthy) + @abnormal + @dead }
 
 pub fn Observation.describe(self) -> Text { "{@healthy} healthy/{@abnormal} abnormal/{@dead} dead" }
 
-// No code can make a tray that loses a seed or gains one.
-pub data Tally { label: Text, sown: Seeds, observations: List<Observation>, ungerminated: Seeds }
-  where observations.sum(observation => observation.seeds()) + ungerminated == sown
+// No code can make a tray that loses a seed or gains one. `parts` has the labels of the trays that
+// it was divided into.
+pub data Tally {
+  label: Text,
+  sown: Seeds,
+  observations: List<Observation>,
+  ungerminated: Seeds,
+  parts: List<Text> = [],
+} where observations.sum(observation => observation.seeds()) + ungerminated == sown
 
 // Returns the seeds in each category, over all of these trays.
 pub fn grand_totals(tallies: [Tally]) -> [Int; 4] {

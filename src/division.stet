@@ -1,0 +1,101 @@
+// A tray may be divided, at the sowing or later. All of its uncounted seeds go to its parts, which
+// are written down as trays of their own, and may be divided in turn.
+import time { Date }
+import ./lineage
+import ./sheet { Mistake, Tray }
+import ./tally { Observation, Tally }
+
+// Fills in each tray's `root` and `moved`. The trays' counts have to be in order of date.
+pub fn trace_divisions(edit trays: List<Tray>) {
+  parents = find_parents(trays)
+  roots = lineage.find_roots(parents)
+  for at in 0..trays.size {
+    trays[at].root = roots[at]
+      else fail Mistake { message: "tray {trays[at].label} comes from a circle of divisions" }
+    parent = parents[at] else continue
+    moved = Int(trays[parent].moved) + trays[at].seeds
+    if moved > trays[parent].seeds {
+      fail Mistake {
+        message: "the parts of tray {trays[parent].label} have more seeds than it had",
+      }
+    }
+
+    trays[parent].moved = moved
+  }
+
+  for at, tray in trays {
+    if tray.is_divided() and tray.ungerminated is not none {
+      fail Mistake {
+        message: "tray {tray.label} was divided, so only its parts can have seeds left",
+      }
+    }
+
+    first = tray.counts.first() else continue
+    if last_count_above(trays, parents, at) is some(date) and first.date < date {
+      fail Mistake { message: "tray {tray.label} was counted before it was divided off" }
+    }
+  }
+}
+
+fn find_parents(trays: [Tray]) -> List<Size?> {
+  var positions = Map<Text, Size>()
+  for at, tray in trays { positions[tray.label] = at }
+
+  var parents = List<Size?>()
+  for tray in trays {
+    if tray.divided_from is some(label) and not positions.has(label) {
+      fail Mistake {
+        message: "tray {tray.label} is divided from {label}, which isn't in trays.csv",
+      }
+    }
+
+    parents.push(if tray.divided_from is some(label) { positions.get(label) } else { none })
+  }
+
+  parents
+}
+
+// Returns when a part's seeds were last counted in a tray that they came from.
+fn last_count_above(trays: [Tray], parents: [Size?], part: Size) -> Date? {
+  var at = part
+  loop {
+    at = try parents[at]
+    if trays[at].counts.last() is some(count) { return count.date }
+  }
+}
+
+// Adds each part back into the tray that was sown. `pieces` has a tally for each of `trays`, of the
+// seeds that stayed in it.
+pub fn regroup(trays: [Tray], pieces: [Tally]) -> List<Tally> {
+  var members = List.filled(trays.size, List<Size>())
+  for at, tray in trays { members[tray.root].push(at) }
+
+  var tallies = List<Tally>()
+  for root, tray in trays {
+    if tray.divided_from is not none { continue }
+    tallies.push(Tally {
+      label: tray.label,
+      sown: tray.seeds,
+      observations: merge_by_date(members[root].flat_map(at => pieces[at].observations)),
+      ungerminated: members[root].sum(at => Int(pieces[at].ungerminated)),
+      parts: members[root].filter(at => at != root).map(at => trays[at].label),
+    })
+  }
+
+  tallies
+}
+
+fn merge_by_date(observations: [Observation]) -> List<Observation> {
+  var merged = List<Observation>()
+  for found in observations.sorted_by(observation => observation.date) {
+    if edit merged.last() is some(last) and last.date == found.date {
+      last.healthy += found.healthy
+      last.abnormal += found.abnormal
+      last.dead += found.dead
+    } else {
+      merged.push(found)
+    }
+  }
+
+  merged
+}
