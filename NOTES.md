@@ -35,3 +35,5 @@ SPEC.md is a brief, so these are my decisions. The laboratory should confirm the
 - A sheet may have up to a billion seeds.
 - If rounding leaves any part of a divided tray inexact, the sheet is ambiguous, even where the parts'
   doubts would cancel out once they were regrouped.
+- A retest is rejected if the sheet that it names is missing, is from another lot or was sown later,
+  or if it doesn't lead back to an original. A blank lot matches any.

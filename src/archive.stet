@@ -2,6 +2,7 @@
 import time { Date }
 import ./division
 import ./figure { Seeds, max_seeds }
+import ./retests
 import ./rows { BadTable, Row, each_row, percent_columns }
 import ./sheet { Count, Mistake, Sheet, Tray }
 
@@ -14,7 +15,7 @@ type Archive {
 // Returns the sheets in the order that they're listed. No two have the same id.
 pub fn read_sheets(sheets_csv: Str, trays_csv: Str, counts_csv: Str) -> List<Sheet> {
   var archive = Archive {}
-  sheet_columns = "sheet,lot,analyst,sown_on,{percent_columns}"
+  sheet_columns = "sheet,lot,analyst,sown_on,{percent_columns},retest_of"
   each_row("sheets.csv", sheets_csv, sheet_columns, row => archive.add_sheet(row))
   each_row("trays.csv", trays_csv, "sheet,tray,seeds,ungerminated,divided_from", row => {
     at = archive.find_sheet(row)
@@ -30,6 +31,7 @@ pub fn read_sheets(sheets_csv: Str, trays_csv: Str, counts_csv: Str) -> List<She
     finish(edit sheet) catch e { sheet.note_mistake(e.message) }
   }
 
+  retests.link(edit archive.sheets, archive.sheet_positions)
   take archive.sheets
 }
 
@@ -40,7 +42,13 @@ fn Archive.add_sheet(edit self, row: Row) {
     fail BadTable { message: row.locate("sheet {id} is listed twice") }
   }
 
-  var sheet = Sheet { id, lot: row.text("lot"), analyst: row.text("analyst") }
+  var sheet = Sheet {
+    id,
+    lot: row.text("lot"),
+    analyst: row.text("analyst"),
+    retest_of: row.optional_text("retest_of"),
+  }
+
   {
     sheet.sown_on = row.date("sown_on")
     sheet.final = row.percentages()

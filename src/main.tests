@@ -26,7 +26,7 @@ test "a sheet becomes a test, its trays and their observations" with scenarios {
   with_tool(() => {
     expect run_command("in out")
       == CommandResult { stdout: "1 sheet: 1 converted, 0 ambiguous, 0 rejected\n" }
-    expect output("tests") == ["A,L1,Ann,2026-03-01,converted,50,44,3,3,0"]
+    expect output("tests") == ["A,L1,Ann,2026-03-01,,,converted,50,44,3,3,0"]
     expect output("trays") == ["A,1,,50,44,3,3,0"]
     expect read_file("out/observations.csv")
       == "test,tray,date,healthy,abnormal,dead\nA,1,2026-03-05,21,0,1\nA,1,2026-03-08,23,3,2\n"
@@ -43,11 +43,42 @@ test "sheets that aren't converted are listed, and give no observations" with sc
     write_file("in/counts.csv", counts_csv("B,1,day 4,2,,; B,1,day 7,7,,"))
     expect run_command("in out")
       == CommandResult { exit_code: 1, stdout: "2 sheets: 0 converted, 1 ambiguous, 1 rejected\n" }
-    expect output("tests") == ["B,L1,Bo,2026-03-01,ambiguous,,,,,", "C,L2,Cy,,rejected,,,,,"]
+    expect output("tests") == ["B,L1,Bo,2026-03-01,,,ambiguous,,,,,", "C,L2,Cy,,,,rejected,,,,,"]
     expect output("ambiguous")[0].starts_with("B,Bo,new_counts running_counts,tray 1 on 2026-03-08")
     expect output("rejected")
       == ["C,Cy,sheets.csv line 3: sown_on isn't a date like 2026-03-01: ''"]
     expect output(each("trays", "observations", "conventions")).is_empty()
+  })
+}
+
+test "a retest is a test of its own, and its original's rows are unchanged" with scenarios {
+  with_tool(() => {
+    write_file("in/sheets.csv", sheets_csv("R,L1,Bo,2026-04-01,96,,,,A; A,L1,Ann,2026-03-01,88"))
+    write_file("in/trays.csv", trays_csv("A,1,50; R,1,50"))
+    write_file("in/counts.csv", counts_csv("A,1,day 4,21,,1; A,1,day 7,44,3,3; R,1,day 7,48,,2"))
+    expect run_command("in out").exit_code == 0
+    expect output("tests") == [
+      "R,L1,Bo,2026-04-01,A,A,converted,50,48,0,2,0",
+      "A,L1,Ann,2026-03-01,,,converted,50,44,3,3,0",
+    ]
+    expect output("observations")
+      == ["R,1,2026-04-08,48,0,2", "A,1,2026-03-05,21,0,1", "A,1,2026-03-08,23,3,2"]
+  })
+}
+
+test "a retest is linked to an original that can't be converted, but not to a missing one"
+    with scenarios {
+  with_tool(() => {
+    write_file(
+      "in/sheets.csv",
+      sheets_csv("O,L1,,2026-02-01; A,L1,,2026-03-01,88,,,,O; B,,,2026-03-01,,,,,Z"),
+    )
+    expect run_command("in out").exit_code == 1
+    expect output("tests") == [
+      "O,L1,,2026-02-01,,,rejected,,,,,",
+      "A,L1,,2026-03-01,O,O,converted,50,44,3,3,0",
+      "B,,,2026-03-01,,,rejected,,,,,",
+    ]
   })
 }
 

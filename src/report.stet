@@ -5,7 +5,7 @@ import ./tally { Tally, grand_totals }
 import ./verdict { Verdict, judge }
 
 table Table    | heading: Str {
-  tests        | "test,lot,analyst,sown_on,status,sown,healthy,abnormal,dead,ungerminated"
+  tests        | "test,lot,analyst,sown_on,retest_of,original,status,sown,healthy,abnormal,dead,ungerminated"
   trays        | "test,tray,parts,sown,healthy,abnormal,dead,ungerminated"
   observations | "test,tray,date,healthy,abnormal,dead"
   conventions  | "sheet,analyst,conventions"
@@ -85,7 +85,12 @@ fn Tables.add_sheet(edit self, sheet: Sheet, verdict: Verdict) {
 // at.
 fn Tables.add_test(edit self, sheet: Sheet, status: Str, totals: [Text]) {
   sown_on = sheet.sown_on.map(date => "{date}") else ""
-  cells: List<Text> = [sheet.id, sheet.lot, sheet.analyst, sown_on, status]
+  (retest_of, original) = match (sheet.retest_of, sheet.original) {
+    (some(earlier), some(first)) => (earlier, first)
+    else => ("", "")  // A faulty link is left out, since the database couldn't follow it.
+  }
+
+  cells: List<Text> = [sheet.id, sheet.lot, sheet.analyst, sown_on, retest_of, original, status]
   @add(:tests, cells + totals)
 }
 

@@ -15,7 +15,9 @@ fn table_of(heading: Str, rows: Str) -> Text {
   text
 }
 
-pub fn sheets_csv(rows: Str) -> Text { table_of("sheet,lot,analyst,sown_on,{percentages}", rows) }
+pub fn sheets_csv(rows: Str) -> Text {
+  table_of("sheet,lot,analyst,sown_on,{percentages},retest_of", rows)
+}
 
 pub fn trays_csv(rows: Str) -> Text { table_of("sheet,tray,seeds,ungerminated,divided_from", rows) }
 

@@ -32,6 +32,9 @@ pub data Sheet {
   sown_on: Date? = none,  // Only a sheet with a mistake has none.
   final: Percentages = [none; 4],
   trays: List<Tray> = [],
+  retest_of: Text? = none,  // As it was written.
+  // The test that a retest leads back to, if every link on the way is sound.
+  original: Text? = none,
   mistake: Text? = none,  // With one, the other fields may be incomplete.
 }
 

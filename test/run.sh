@@ -20,8 +20,8 @@ expect_text() {
 
 mkdir in
 cat > in/sheets.csv <<END
-sheet,lot,analyst,sown_on,healthy_percent,abnormal_percent,dead_percent,ungerminated_percent
-A,L1,Ann,2026-03-01,88,,,
+sheet,lot,analyst,sown_on,healthy_percent,abnormal_percent,dead_percent,ungerminated_percent,retest_of
+A,L1,Ann,2026-03-01,88,,,,
 END
 printf 'sheet,tray,seeds,ungerminated,divided_from\nA,1,50,,\n' > in/trays.csv
 printf 'sheet,tray,date,healthy,abnormal,dead\nA,1,day 4,21,,1\nA,1,day 7,44,3,3\n' > in/counts.csv
