@@ -6,13 +6,14 @@ import file_trees
 import io
 import system
 import ./archive
+import ./certificates
 import ./report { File, Report }
 import ./rows { BadTable }
 
 // Converts germination counting sheets into tests, trays and dated observations. Exits with 1 if
 // the output lists something for a person to look at.
 data Options {
-  input: cli.File,   // the folder with sheets.csv, trays.csv and counts.csv
+  input: cli.File,   // the folder with sheets.csv, trays.csv, counts.csv and any certificates.csv
   output: cli.File,  // the folder to create
 }
 
@@ -25,7 +26,11 @@ fn convert_folder(folder: Path) -> Report {
     io.read_text("{folder}/counts.csv"),
   )
 
-  report.convert(sheets)
+  issued = io.read_text("{folder}/certificates.csv") catch io.Error { reason: :missing, .. } {
+    return report.convert(sheets, none)
+  }
+
+  report.convert(sheets, certificates.read_register(issued))
 }
 
 // The folder appears whole or not at all, and never replaces anything.

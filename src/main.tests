@@ -1,6 +1,6 @@
 // These tests run the real main on a simulated machine.
 import server/scenarios { CommandResult, check_all_or_nothing, read_file, run_command, write_file }
-import ./samples { counts_csv, sheets_csv, trays_csv }
+import ./samples { certificates_csv, counts_csv, sheets_csv, trays_csv }
 
 // The folder "in" starts with one sheet, which can be converted.
 fn with_tool(scene: fn()) {
@@ -79,6 +79,32 @@ test "a retest is linked to an original that can't be converted, but not to a mi
       "A,L1,,2026-03-01,O,O,converted,50,44,3,3,0",
       "B,,,2026-03-01,,,rejected,,,,,",
     ]
+  })
+}
+
+test "certificates are kept byte for byte, even if the counts disagree" with scenarios {
+  with_tool(() => {
+    rows = certificates_csv("\"C1\",A, 88.0 ; C2,A,91; C3,Z,50")
+    issued = "\u{feff}" + rows.replace("\n", ",signed\r\n")
+    write_file("in/certificates.csv", issued)
+    result = run_command("in out")
+    expect result.exit_code == 1
+    expect result.stdout.ends_with("\n3 certificates kept as issued: 2 to look at\n")
+    expect read_file("out/certificates.csv") == issued
+    expect output("certificate_checks") == [
+      "C1,A,agrees,",
+      "C2,A,differs,healthy_percent is 91 but the counts give 44 of 50",
+      "C3,Z,unchecked,the sheet isn't in sheets.csv",
+    ]
+    expect output("trays") == ["A,1,,50,44,3,3,0"]
+  })
+}
+
+test "certificates that can't be read stop the run, and aren't left behind" with scenarios {
+  with_tool(() => {
+    write_file("in/certificates.csv", each([u8(0xff)], [u8('x')]))
+    expect run_command("in out").exit_code == 2
+    expect read_file("out/tests.csv") is none
   })
 }
 

@@ -1,17 +1,19 @@
 // Lays out the verdicts as the output tables.
 import csv
+import ./certificates { Register }
 import ./sheet { Sheet }
 import ./tally { Tally, grand_totals }
 import ./verdict { Verdict, judge }
 
-table Table    | heading: Str {
-  tests        | "test,lot,analyst,sown_on,retest_of,original,status,sown,healthy,abnormal,dead,ungerminated"
-  trays        | "test,tray,parts,sown,healthy,abnormal,dead,ungerminated"
-  observations | "test,tray,date,healthy,abnormal,dead"
-  conventions  | "sheet,analyst,conventions"
-  ambiguous    | "sheet,analyst,conventions,reason"
-  rejected     | "sheet,analyst,reason"
-  readings     | "sheet,convention,fits,reason"
+table Table          | heading: Str {
+  tests              | "test,lot,analyst,sown_on,retest_of,original,status,sown,healthy,abnormal,dead,ungerminated"
+  trays              | "test,tray,parts,sown,healthy,abnormal,dead,ungerminated"
+  observations       | "test,tray,date,healthy,abnormal,dead"
+  conventions        | "sheet,analyst,conventions"
+  ambiguous          | "sheet,analyst,conventions,reason"
+  rejected           | "sheet,analyst,reason"
+  readings           | "sheet,convention,fits,reason"
+  certificate_checks | "certificate,sheet,finding,reason"
 }
 
 pub data File { name: Text, contents: Text }
@@ -38,18 +40,56 @@ fn Tables.add(edit self, kind: Table, cells: [Text]) {
 
 fn Tables.rows(self, kind: Table) -> Int { @row_counts[Int(kind)] }
 
-pub fn convert(sheets: [Sheet]) -> Report {
-  var tables = Tables()
-  for sheet in sheets { tables.add_sheet(sheet, judge(sheet)) }
+pub fn convert(sheets: [Sheet], register: Register?) -> Report {
+  // The certificates go out exactly as they came in.
+  claim if register is some(given) {
+    result.files.has(File { name: "certificates.csv", contents: given.issued })
+  }
 
-  var files = List<File>()
+  var tables = Tables(), totals = Map<Text, [Int; 4]?>()
+  for sheet in sheets {
+    verdict = judge(sheet)
+    tables.add_sheet(sheet, verdict)
+    totals[sheet.id] = if verdict.decision is :converted(tallies) {
+      grand_totals(tallies)
+    } else {
+      none
+    }
+  }
+
+  var files = List<File>(), needs_attention = tables.rows(:conventions) < sheets.size
+  var summary =
+    "{sheets.size.with_noun("sheet", "sheets")}: {tables.rows(:conventions)} converted, "
+      + "{tables.rows(:ambiguous)} ambiguous, {tables.rows(:rejected)} rejected"
+  if register is some(given) {
+    files.push(File { name: "certificates.csv", contents: given.issued })
+    queried = tables.add_certificate_checks(given, totals)
+    kept = given.certificates.size.with_noun("certificate", "certificates")
+    summary.add("\n{kept} kept as issued: {queried} to look at")
+    if queried > 0 { needs_attention = true }
+  }
+
   for kind in Table.all {
     files.push(File { name: "{kind.name}.csv", contents: tables.writers[Int(kind)].take_text() })
   }
 
-  summary = "{sheets.size.with_noun("sheet", "sheets")}: {tables.rows(:conventions)} converted, "
-    + "{tables.rows(:ambiguous)} ambiguous, {tables.rows(:rejected)} rejected"
-  Report { files, summary, needs_attention: tables.rows(:conventions) < sheets.size }
+  Report { files, summary, needs_attention }
+}
+
+// Returns how many certificates weren't found to agree.
+fn Tables.add_certificate_checks(
+  edit self,
+  register: Register,
+  totals: Map<Text, [Int; 4]?>,
+) -> Int {
+  var queried = 0
+  for certificate in register.certificates {
+    (finding, reason) = certificate.compare(totals)
+    @add(:certificate_checks, [certificate.id, certificate.sheet, finding.name, reason])
+    if finding is not :agrees { queried += 1 }
+  }
+
+  queried
 }
 
 fn Tables.add_sheet(edit self, sheet: Sheet, verdict: Verdict) {

@@ -23,6 +23,8 @@ pub fn trays_csv(rows: Str) -> Text { table_of("sheet,tray,seeds,ungerminated,di
 
 pub fn counts_csv(rows: Str) -> Text { table_of("sheet,tray,date,healthy,abnormal,dead", rows) }
 
+pub fn certificates_csv(rows: Str) -> Text { table_of("certificate,sheet,{percentages}", rows) }
+
 fn on_sheet(rows: Str) -> Text {
   if rows.is_empty() { "" } else { "S," + rows.replace("; ", "; S,") }
 }
