@@ -82,6 +82,36 @@ test "a retest is linked to an original that can't be converted, but not to a mi
   })
 }
 
+test "each analyst's habit is reported, but doesn't settle an ambiguous sheet" with scenarios {
+  with_tool(() => {
+    // In a tray of 9, 5 then 9 are running totals, 5 then 4 are new counts, and 2 then 7 may be
+    // either.
+    written = [
+      ("Ann", 5, 9),
+      ("ANN", 2, 7),
+      ("Bo", 5, 4),
+      ("Cy", 5, 4),
+      ("Cy", 5, 9),
+      ("Di", 0, 9),
+      ("", 5, 9),
+    ]
+
+    var sheets = List<Text>(), trays = List<Text>(), counts = List<Text>()
+    for id, (analyst, first, second) in written {
+      sheets.push("{id},L,{analyst},2026-03-01")
+      trays.push("{id},1,9")
+      counts.push("{id},1,day 4,{first}; {id},1,day 7,{second}")
+    }
+
+    write_file("in/sheets.csv", sheets_csv(sheets.join("; ")))
+    write_file("in/trays.csv", trays_csv(trays.join("; ")))
+    write_file("in/counts.csv", counts_csv(counts.join("; ")))
+    expect run_command("in out").stdout == "7 sheets: 6 converted, 1 ambiguous, 0 rejected\n"
+    expect output("analysts")
+      == ["Ann,running totals,1,0,1", "Bo,new counts,0,1,0", "Cy,both,1,1,0", "Di,unknown,0,0,1"]
+  })
+}
+
 test "certificates are kept byte for byte, even if the counts disagree" with scenarios {
   with_tool(() => {
     rows = certificates_csv("\"C1\",A, 88.0 ; C2,A,91; C3,Z,50")

@@ -1,5 +1,6 @@
 // Lays out the verdicts as the output tables.
 import csv
+import ./analysts { Habit, Habits }
 import ./certificates { Register }
 import ./sheet { Sheet }
 import ./tally { Tally, grand_totals }
@@ -13,6 +14,7 @@ table Table          | heading: Str {
   ambiguous          | "sheet,analyst,conventions,reason"
   rejected           | "sheet,analyst,reason"
   readings           | "sheet,convention,fits,reason"
+  analysts           | "analyst,wrote,running_sheets,new_sheets,undecided_sheets"
   certificate_checks | "certificate,sheet,finding,reason"
 }
 
@@ -46,16 +48,19 @@ pub fn convert(sheets: [Sheet], register: Register?) -> Report {
     result.files.has(File { name: "certificates.csv", contents: given.issued })
   }
 
-  var tables = Tables(), totals = Map<Text, [Int; 4]?>()
+  var tables = Tables(), habits = Habits(), totals = Map<Text, [Int; 4]?>()
   for sheet in sheets {
     verdict = judge(sheet)
     tables.add_sheet(sheet, verdict)
+    habits.add(sheet.analyst, verdict)
     totals[sheet.id] = if verdict.decision is :converted(tallies) {
       grand_totals(tallies)
     } else {
       none
     }
   }
+
+  for habit in habits.list() { tables.add_habit(habit) }
 
   var files = List<File>(), needs_attention = tables.rows(:conventions) < sheets.size
   var summary =
@@ -74,6 +79,11 @@ pub fn convert(sheets: [Sheet], register: Register?) -> Report {
   }
 
   Report { files, summary, needs_attention }
+}
+
+fn Tables.add_habit(edit self, habit: Habit) {
+  wrote = habit.describe()
+  @add(:analysts, [habit.analyst, wrote, "{habit.running}", "{habit.new}", "{habit.undecided}"])
 }
 
 // Returns how many certificates weren't found to agree.

@@ -1,0 +1,42 @@
+// Sums up how each analyst wrote. It's for whoever follows up the ambiguous sheets, and plays no
+// part in converting them.
+import unicode
+import ./column { Style }
+import ./verdict { Verdict }
+
+// How many of an analyst's sheets show each style, and how many show neither for certain.
+pub data Habit { analyst: Text, running: Int = 0, new: Int = 0, undecided: Int = 0 }
+
+pub fn Habit.describe(self) -> Str {
+  match (@running > 0, @new > 0) {
+    (true, false) => "running totals"
+    (false, true) => "new counts"
+    (true, true) => "both"
+    (false, false) => "unknown"
+  }
+}
+
+pub type Habits { by_name: Map<Text, Habit> = Map() }
+
+pub fn Habits.new() -> Habits { Habits {} }
+
+// Names that differ only in case are one analyst's.
+pub fn Habits.add(edit self, analyst: Str, verdict: Verdict) {
+  if analyst.is_empty() { return }
+  edit habit = @by_name.get_or_insert(unicode.name_key(analyst), Habit { analyst })
+  match certain_style(verdict) {
+    some(:running) => habit.running += 1
+    some(:new) => habit.new += 1
+    none => habit.undecided += 1
+  }
+}
+
+pub fn Habits.list(self) -> List<Habit> { @by_name.values() }
+
+// An ambiguous sheet can still show its style, if only its unit or its rounding is in doubt.
+fn certain_style(verdict: Verdict) -> Style? {
+  if verdict.decision is :rejected(_) { return none }
+  conventions = verdict.conventions()
+  style = (try conventions.first()).style
+  if conventions.all(convention => convention.style == style) { style } else { none }
+}
