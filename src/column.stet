@@ -6,10 +6,30 @@ import ./figure { Span }
 // Whether a figure gives the seeds found that day, or all those found so far.
 pub type Style = new | running
 
+// Whether these new counts could have been written as these cells.
+spec fn fits(style: Style, cells: [Span], counts: [Int]) -> Bool {
+  counts.size == cells.size and every at in 0..cells.size {
+    written = if style is :running { counts[..at + 1].sum() } else { counts[at] }
+    counts[at] >= 0 and cells[at].least <= written <= cells[at].most
+  }
+}
+
+spec fn is_solution(style: Style, cells: [Span], seeds: Int, counts: [Int]) -> Bool {
+  fits(style, cells, counts) and counts.sum() == seeds
+}
+
 // Returns the first cell that's certainly below an earlier one, which no running total can be.
 pub fn find_fall(cells: [Span]) -> Size? {
+  claim if result is not none {
+    every counts: List<Int> { not fits(:running, cells, counts) }
+  }
+
   var floor = 0
   for at, cell in cells {
+    invariant every counts: List<Int> {
+      if fits(:running, cells, counts) { floor <= counts[..at].sum() }
+    }
+
     if cell.most < floor { return at }
     floor = max(floor, cell.least)
   }
@@ -19,6 +39,10 @@ pub fn find_fall(cells: [Span]) -> Size? {
 
 // Returns how many seeds the column can come to. Running totals mustn't have a fall.
 pub fn total(style: Style, cells: [Span]) -> Span {
+  claim every counts: List<Int> {
+    if fits(style, cells, counts) { result.least <= counts.sum() <= result.most }
+  }
+
   match style {
     :new => Span { least: cells.sum(cell => cell.least), most: cells.sum(cell => cell.most) }
     :running => {
@@ -31,6 +55,13 @@ pub fn total(style: Style, cells: [Span]) -> Span {
 // Returns the new count for each cell, given a number of seeds that the column can come to. Returns
 // none if rounding leaves more than one way to share them among the cells.
 pub fn new_counts(style: Style, cells: [Span], seeds: Int) -> List<Int>? {
+  // No other counts could have been written this way.
+  claim if result is some(found) {
+    every other: List<Int> {
+      if is_solution(style, cells, seeds, other) { other == found }
+    }
+  }
+
   match style {
     :new => share_among_new(cells, seeds)
     :running => share_among_running(cells, seeds)
@@ -52,15 +83,34 @@ fn share_among_new(cells: [Span], seeds: Int) -> List<Int>? {
 }
 
 fn share_among_running(cells: [Span], seeds: Int) -> List<Int>? {
+  claim if result is some(found) {
+    every other: List<Int> {
+      if is_solution(:running, cells, seeds, other) { other == found }
+    }
+  }
+
   // The highest that each running total can be, since it can't exceed a later one.
   var ceilings = List.filled(cells.size, 0), ceiling = seeds
   for at, cell in reverse cells {
+    invariant ceilings.size == cells.size
+    invariant every other: List<Int> {
+      if is_solution(:running, cells, seeds, other) {
+        other[..at].sum() <= ceiling
+          and every later in at..cells.size { other[..later + 1].sum() <= ceilings[later] }
+      }
+    }
+
     ceiling = min(ceiling, cell.most)
     ceilings[at] = ceiling
   }
 
   var counts = List<Int>(), so_far = 0
   for at, cell in cells {
+    invariant counts.size == at and so_far == counts.sum()
+    invariant every other: List<Int> {
+      if is_solution(:running, cells, seeds, other) { other[..at] == counts }
+    }
+
     floor = if at == cells.size - 1 { seeds } else { max(so_far, cell.least) }
     if floor != ceilings[at] { return none }
     counts.push(floor - so_far)

@@ -17,6 +17,14 @@ pub fn Verdict.conventions(self) -> List<Convention> {
 }
 
 pub fn judge(sheet: Sheet) -> Verdict {
+  // No convention is overlooked.
+  claim if result.decision is :converted(tallies) {
+    sheet.mistake is none and every convention: Convention {
+      reading = read_by(sheet, convention)
+      reading.outcome is :misfit(_) or gives(reading, tallies)
+    }
+  }
+
   if sheet.mistake is some(mistake) {
     return Verdict { readings: [], decision: :rejected(mistake) }
   }
