@@ -92,7 +92,6 @@ fn share_among_running(cells: [Span], seeds: Int) -> List<Int>? {
   // The highest that each running total can be, since it can't exceed a later one.
   var ceilings = List.filled(cells.size, 0), ceiling = seeds
   for at, cell in reverse cells {
-    invariant ceilings.size == cells.size
     invariant every other: List<Int> {
       if is_solution(:running, cells, seeds, other) {
         other[..at].sum() <= ceiling
