@@ -1,0 +1,69 @@
+import csv
+import ./archive
+import ./certificates { read_register }
+
+const sample_sheets: [u8] = embed "../sample/sheets.csv"
+const sample_trays: [u8] = embed "../sample/trays.csv"
+const sample_counts: [u8] = embed "../sample/counts.csv"
+const sample_certificates: [u8] = embed "../sample/certificates.csv"
+
+fn sample() -> List<Text> {
+  [sample_sheets, sample_trays, sample_counts, sample_certificates].map(bytes => bytes.utf8_lossy())
+}
+
+fn convert_tables(tables: [Text]) -> Report {
+  convert(archive.read_sheets(tables[0], tables[1], tables[2]), read_register(tables[3]))
+}
+
+// Returns a table's rows, without the heading.
+fn Report.rows(self, name: Str) -> List<List<Text>> {
+  file = @files.first_where(file => file.name == "{name}.csv") else panic("the table was written")
+  copy csv.rows(file.contents, ',')[1..]
+}
+
+fn sum_of(cells: [Text]) -> Int {
+  cells.sum(cell => Int(cell.to_u64() else panic("it's a count")))
+}
+
+test "the sample gives what README.md says" {
+  expect convert_tables(sample()).summary
+    == "6 sheets: 4 converted, 1 ambiguous, 1 rejected\n2 certificates kept as issued: 1 to look at"
+}
+
+table Slip | text: Str {
+  blank    | ""
+  zero     | "0"
+  one      | "1"
+  fifty    | "50"
+  percent  | "12.5%"
+  billion  | "1000000000"
+  part     | "1a"
+  sheet    | "G-104"
+  date     | "day 4"
+  quote    | "\""
+}
+
+data Damage { file: u8, line: u8, cell: u8, slip: Slip }
+type Damages = List<Damage> where it.size <= 4
+
+test "whatever is mistyped, no sheet or seed goes missing" (damages: Damages) {
+  var tables = sample()
+  for damage in damages {
+    edit text = tables[damage.file % 4]
+    var lines = text.lines().map(line => line.split(',').map(cell => copy cell))
+    edit cells = lines[1 + Int(damage.line) % (lines.size - 1)]
+    cells[Int(damage.cell) % cells.size] = damage.slip.text
+    text = lines.map(line => line.join(",")).join("\n")
+  }
+
+  report = convert_tables(tables) catch _ { return }
+  listed = report.rows("conventions") + report.rows("ambiguous") + report.rows("rejected")
+  ids = csv.rows(tables[0], ',')[1..].map(row => row[0])
+  expect listed.map(row => row[0]).sorted() == ids.sorted()
+  expect report.rows("tests").map(row => row[0]) == ids
+
+  for tray in report.rows("trays") {
+    observations = report.rows("observations").filter(row => row[..2] == tray[..2])
+    expect observations.sum(row => sum_of(row[3..])) + sum_of(tray[7..]) == sum_of(tray[3..4])
+  }
+}
