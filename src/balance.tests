@@ -1,8 +1,9 @@
-import arrays
 import random
 
 fn split(seeds: Int, bounds: [(Int, Int); 4]) -> Split {
-  Split { seeds, spans: arrays.map(bounds, ((least, most)) => Span { least, most }) }
+  var spans = [Span.exactly(0); 4]
+  for at, (least, most) in bounds { spans[at] = Span { least, most } }
+  Split { seeds, spans }
 }
 
 test "a final result settles what rounding left open" {
@@ -18,7 +19,7 @@ test "categories that each fit alone may not fit together" {
   expect narrow(trays, split(3, [(1, 1), (1, 1), (0, 1), (0, 1)])) is none
 }
 
-fn allows(candidate: Split, totals: [Int; 4]) -> Bool {
+fn allows(candidate: Split, totals: [Int]) -> Bool {
   totals.sum() == candidate.seeds
     and [0, 1, 2, 3].all(at => candidate.spans[at].least <= totals[at] <= candidate.spans[at].most)
 }
@@ -38,7 +39,7 @@ fn every_solution(trays: [Split], final: Split) -> List<List<[Int; 4]>> {
     found = longer
   }
 
-  found.filter(rows => allows(final, arrays.map([0, 1, 2, 3], at => rows.sum(row => row[at]))))
+  found.filter(rows => allows(final, [0, 1, 2, 3].map(at => rows.sum(row => row[at]))))
 }
 
 fn random_split(edit rng: random.Rng, seeds: Int) -> Split {

@@ -1,5 +1,4 @@
 // Reads a sheet by one convention, and tests that reading against its trays and final result.
-import arrays
 import ./balance { Split }
 import ./column { Style }
 import ./division
@@ -127,10 +126,10 @@ fn work_out(tray: Tray, convention: Convention) -> Worksheet {
 
 fn final_split(sheet: Sheet) -> Split {
   seeds = Seeds(sheet.seeds_sown())
-  spans = arrays.map(sheet.final, percentage => {
-    figure = percentage else return Span { least: 0, most: seeds }
-    figure.as_percentage(seeds, :up_or_down)
-  })
+  var spans = [Span { least: 0, most: seeds }; 4]
+  for category, percentage in sheet.final {
+    if percentage is some(figure) { spans[category] = figure.as_percentage(seeds, :up_or_down) }
+  }
 
   if spans.any(span => span.is_empty()) or not Split { seeds, spans }.accounted().has(seeds) {
     fail Setback.misfit("no counts of {seeds} seeds give the final result")
