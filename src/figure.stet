@@ -64,7 +64,7 @@ pub fn Figure.describe(self) -> Text {
 // Reads the figure as a number of seeds, out of `seeds`.
 pub fn Figure.as_count(self, seeds: Seeds) -> Span {
   claim every count: Int {
-    result.has(count)
+    (result.least <= count <= result.most)
       == (0 <= count <= seeds and count * @scale == @digits and not @has_percent_sign)
   }
 
@@ -88,7 +88,7 @@ spec fn rounds_to(count: Int, seeds: Int, figure: Figure, rounding: Rounding) ->
 // Reads the figure as a rounded percentage of `seeds`, and returns every count that it could mean.
 pub fn Figure.as_percentage(self, seeds: Seeds, rounding: Rounding) -> Span {
   claim every count: Int {
-    result.has(count)
+    (result.least <= count <= result.most)
       == (0 <= count <= seeds
         and @digits <= 100 * @scale
         and rounds_to(count, seeds, self, rounding))

@@ -21,8 +21,12 @@ pub fn judge(sheet: Sheet) -> Verdict {
   claim if result.decision is :converted(tallies) {
     sheet.mistake is none and every convention: Convention {
       reading = read_by(sheet, convention)
-      reading.outcome is :misfit(_) or gives(reading, tallies)
+      reading.outcome is :misfit(_) or is_exactly(reading, tallies)
     }
+  }
+
+  claim if result.decision is :converted(tallies) {
+    any convention in Convention.all { is_exactly(read_by(sheet, convention), tallies) }
   }
 
   if sheet.mistake is some(mistake) {
@@ -36,8 +40,9 @@ pub fn judge(sheet: Sheet) -> Verdict {
 fn decide(readings: [Reading]) -> Decision {
   // A sheet is converted only when some reading gives its observations, and all that fit agree.
   claim if result is :converted(tallies) {
-    any reading in readings { gives(reading, tallies) }
-      and every reading in readings { reading.outcome is :misfit(_) or gives(reading, tallies) }
+    any reading in readings { is_exactly(reading, tallies) } and every reading in readings {
+      reading.outcome is :misfit(_) or is_exactly(reading, tallies)
+    }
   }
 
   // If they do agree and leave no seed unexplained, it is converted.
@@ -58,6 +63,14 @@ fn decide(readings: [Reading]) -> Decision {
 
 fn gives(reading: Reading, tallies: [Tally]) -> Bool {
   reading.outcome is :exact(found, _) and found == tallies
+}
+
+// The claims don't use `gives`, so that a slip in it can't make them true.
+spec fn is_exactly(reading: Reading, tallies: [Tally]) -> Bool {
+  match reading.outcome {
+    :exact(found, _) => found == tallies
+    :misfit(_) | :inexact(_) => false
+  }
 }
 
 spec fn is_beyond_doubt(chosen: Reading, readings: [Reading]) -> Bool {
