@@ -1,179 +1,315 @@
 // Grows random trays, writes them down as an analyst would, and compares the conversion with what
 // really happened, and with a model that tries every history. The model calls none of the program.
 import random { Rng }
-import ./samples { describe, sample_sheet }
-import ./verdict { judge }
+import ./archive
+import ./report
+import ./samples { counts_csv, sheets_csv, trays_csv }
 
-// A tray's new healthy, abnormal and dead seeds on each of two dates.
-data History { seeds: Int, found: [Int; 6] }
+// The healthy, abnormal and dead seeds that were new on a day of March 2026.
+data Line { day: Int, found: [Int; 3] }
+
+data History { seeds: Int, lines: List<Line> }
 
 fn History.totals(self) -> [Int; 4] {
-  [@found[0] + @found[3], @found[1] + @found[4], @found[2] + @found[5], @seeds - @found.sum()]
+  var totals = [0, 0, 0, @seeds]
+  for line in @lines {
+    for category, count in line.found {
+      totals[category] += count
+      totals[3] -= count
+    }
+  }
+
+  totals
 }
 
-// What was written for a tray, and for a sheet, in whole numbers.
-data Written { seeds: Int, cells: [Int?; 6], left: Int? }
-data Page { trays: List<Written>, final: [Int?; 4] }
+// What was written for a figure, a line, a tray and a sheet. The figure 12.50 has the digits 1250.
+data Number { digits: Int, places: Int, has_sign: Bool }
+data WrittenLine { day: Int, cells: [Number?; 3] }
+data Written { seeds: Int, lines: List<WrittenLine>, left: Number? }
+data Page { trays: List<Written>, final: [Number?; 4] }
+
+fn Number.scale(self) -> Int { Int(10).pow(@places) }
+
+// Returns how far the figure is from the true percentage, in steps of its last digit.
+fn Number.error(self, count: Int, seeds: Int) -> F64 {
+  (F64(100 * count * @scale()) / F64(seeds) - F64(@digits)).abs()
+}
 
 data Way { is_running: Bool, is_percent: Bool }
 
-fn grow(edit rng: Rng, sizes: [Int]) -> History {
-  seeds = sizes[rng.below(sizes.size)]
-  var found = [0; 6], left = seeds
-  for at in [0, 3, 1, 4, 2, 5] {
-    if rng.below(3) > 0 { found[at] = rng.below(left + 1) }
-    left -= found[at]
+const ways = [0, 1, 2, 3].map(code => Way { is_running: code % 2 == 1, is_percent: code >= 2 })
+
+fn grow(edit rng: Rng, seeds: Int) -> History {
+  var lines = List<Line>(), day = rng.below(2), left = seeds
+  for _ in 0..=rng.below(4) {
+    day += 1 + rng.below(2)
+    lines.push(Line { day, found: [0; 3] })
   }
 
-  if rng.below(2) == 0 { found[3] += left }
-  History { seeds, found }
+  for category in 0..3 {
+    for edit line in lines {
+      if rng.below(3) > 0 { line.found[category] = rng.below(left + 1) }
+      left -= line.found[category]
+    }
+  }
+
+  if rng.below(2) == 0 { lines[rng.below(lines.size)].found[rng.below(3)] += left }
+  History { seeds, lines }
 }
 
-fn Way.write(self, count: Int, seeds: Int) -> Int {
-  if @is_percent { (200 * count + seeds) / (2 * seeds) } else { count }
+fn grow_sheet(edit rng: Rng, most_trays: Int, sizes: [Int]) -> List<History> {
+  var truth = List<History>()
+  for _ in 0..=rng.below(most_trays) { truth.push(grow(edit rng, sizes[rng.below(sizes.size)])) }
+  truth
 }
 
-fn write_down(edit rng: Rng, histories: [History], way: Way) -> Page {
+// How often an analyst writes decimal places and percent signs, in fourths.
+data Hand { decimals: Int, signs: Int }
+
+fn Hand.zero(self, edit rng: Rng) -> Number {
+  places = if rng.below(4) < @decimals { [1, 1, 2, 6][rng.below(4)] } else { 0 }
+  Number { digits: 0, places, has_sign: rng.below(4) < @signs }
+}
+
+fn Way.write(self, edit rng: Rng, hand: Hand, count: Int, seeds: Int) -> Number {
+  zero = hand.zero(edit rng)
+  if not @is_percent {
+    return Number { ..zero, digits: count * zero.scale(), has_sign: false }
+  }
+
+  // A tie goes either way.
+  Number { ..zero, digits: (200 * count * zero.scale() + seeds - rng.below(2)) / (2 * seeds) }
+}
+
+fn write_down(edit rng: Rng, histories: [History]) -> Page {
+  way = ways[rng.below(4)]
+  hand = Hand { decimals: [0, 0, 1, 4][rng.below(4)], signs: [0, 0, 1, 4][rng.below(4)] }
   var page = Page { trays: [], final: [none; 4] }
   for history in histories {
-    var tray = Written { seeds: history.seeds, cells: [none; 6], left: none }
-    for at, found in history.found {
-      earlier = if way.is_running and at >= 3 { history.found[at - 3] } else { 0 }
-      if found > 0 or rng.below(4) == 0 { tray.cells[at] = way.write(earlier + found, tray.seeds) }
+    var tray = Written { seeds: history.seeds, lines: [], left: none }, so_far = [0; 3]
+    for line in history.lines {
+      var cells: [Number?; 3] = [none; 3]
+      for category, found in line.found {
+        so_far[category] += found
+        count = if way.is_running { so_far[category] } else { found }
+        if found > 0 or rng.below(4) == 0 {
+          cells[category] = way.write(edit rng, hand, count, tray.seeds)
+        }
+      }
+
+      tray.lines.push(WrittenLine { day: line.day, cells })
     }
 
-    if rng.below(2) == 0 { tray.left = way.write(history.totals()[3], tray.seeds) }
+    if rng.below(2) == 0 {
+      tray.left = way.write(edit rng, hand, history.totals()[3], tray.seeds)
+    }
+
     page.trays.push(tray)
   }
 
-  sown = histories.sum(history => history.seeds)
+  sown = page.sown()
   for category in 0..4 {
-    share = 100 * histories.sum(history => history.totals()[category])
-    rounded = if rng.below(2) == 0 { share / sown } else { share.ceil_div(sown) }
-    if rng.below(3) == 0 { page.final[category] = rounded }
+    zero = hand.zero(edit rng)
+    share = 100 * zero.scale() * histories.sum(history => history.totals()[category])
+    digits = if rng.below(2) == 0 { share / sown } else { share.ceil_div(sown) }
+    if rng.below(3) == 0 { page.final[category] = Number { ..zero, digits } }
   }
 
   page
 }
 
-fn Way.could_write(self, count: Int, seeds: Int, figure: Int) -> Bool {
-  if not @is_percent { return count == figure }
-  figure <= 100 and (F64(100 * count) / F64(seeds) - F64(figure)).abs() <= 0.5
+fn Page.sown(self) -> Int { @trays.sum(tray => tray.seeds) }
+
+fn Page.miscopy(edit self, edit rng: Rng) {
+  var number = Hand { decimals: 1, signs: 1 }.zero(edit rng)
+  number.digits = rng.below(30 * number.scale())
+  edit tray = @trays[rng.below(@trays.size)]
+  match rng.below(6) {
+    0 => @final[rng.below(4)] = number
+    1 => tray.left = number
+    else => tray.lines[rng.below(tray.lines.size)].cells[rng.below(3)] = number
+  }
+}
+
+fn Way.could_write(self, count: Int, seeds: Int, number: Number) -> Bool {
+  if not @is_percent {
+    return not number.has_sign and count * number.scale() == number.digits
+  }
+
+  number.digits <= 100 * number.scale() and number.error(count, seeds) <= 0.5
 }
 
 fn histories_of(tray: Written, way: Way) -> List<History> {
-  var histories: List<History> = [History { seeds: tray.seeds, found: [0; 6] }]
-  for at, cell in tray.cells {
-    figure = cell else continue
-    var longer = List<History>()
-    for history in histories {
-      earlier = if way.is_running and at >= 3 { history.found[at - 3] } else { 0 }
-      for count in 0..=history.totals()[3] {
-        if not way.could_write(earlier + count, tray.seeds, figure) { continue }
-        var next = history
-        next.found[at] = count
-        longer.push(next)
+  lines = tray.lines.map(line => Line { day: line.day, found: [0; 3] })
+  var histories: List<History> = [History { seeds: tray.seeds, lines }]
+  for at, line in tray.lines {
+    for category, cell in line.cells {
+      number = cell else continue
+      var meanings = List<Int>(), longer = List<History>()
+      for count in 0..=tray.seeds {
+        if way.could_write(count, tray.seeds, number) { meanings.push(count) }
       }
-    }
 
-    histories = longer
+      for history in histories {
+        totals = history.totals()
+        for meaning in meanings {
+          count = if way.is_running { meaning - totals[category] } else { meaning }
+          if count < 0 or count > totals[3] { continue }
+          var next = history
+          next.lines[at].found[category] = count
+          longer.push(next)
+        }
+      }
+
+      histories = two_of_each(longer, history => history.totals())
+    }
   }
 
   left = tray.left else return histories
   histories.filter(history => way.could_write(history.totals()[3], tray.seeds, left))
 }
 
-fn gives_final(histories: [History], final: [Int?; 4]) -> Bool {
-  sown = histories.sum(history => history.seeds)
-  for category, written in final {
-    figure = written else continue
-    total = histories.sum(history => history.totals()[category])
-    if (F64(100 * total) / F64(sown) - F64(figure)).abs() >= 1.0 { return false }
+// Later figures can't tell apart histories that have the same totals, and two make a sheet
+// ambiguous.
+fn two_of_each<T: Copy>(items: [T], totals: fn(T) -> [Int; 4]) -> List<T> {
+  var seen = Map<[Int; 4], Int>(), kept = List<T>()
+  for item in items {
+    edit count = seen.get_or_insert(totals(item), 0)
+    count += 1
+    if count <= 2 { kept.push(item) }
   }
 
-  true
+  kept
 }
 
-// Returns every set of observations that some convention could have turned into this page.
-fn explanations(page: Page) -> Set<List<History>> {
-  var found = Set<List<History>>()
-  for code in 0..4 {
-    way = Way { is_running: code % 2 == 1, is_percent: code >= 2 }
-    var sheets: List<List<History>> = [[]]
-    for tray in page.trays {
-      histories = histories_of(tray, way)
-      sheets = sheets.flat_map(earlier => histories.map(history => earlier + [history]))
-    }
-
-    for histories in sheets {
-      if gives_final(histories, page.final) { found.add(histories) }
-    }
+fn sheet_totals(histories: [History]) -> [Int; 4] {
+  var totals = [0; 4]
+  for history in histories {
+    for category, total in history.totals() { totals[category] += total }
   }
 
-  found
+  totals
 }
 
-fn cells(figures: [Int?]) -> Text {
-  figures.map(figure => figure.map(number => "{number}") else "").join(",")
+fn Page.allows_total(self, category: Int, total: Int) -> Bool {
+  number = @final[category] else return true
+  number.error(total, @sown()) < 1.0
 }
 
-fn convert(page: Page) -> Text {
-  var trays = List<Text>(), counts = List<Text>()
-  for at, tray in page.trays {
-    trays.push("{at},{tray.seeds},{cells([tray.left])}")
-    counts.push("{at},day 7,{cells(tray.cells[3..])}; {at},day 4,{cells(tray.cells[..3])}")
+// Returns the sets of observations that could have been written this way as this page.
+fn explanations(page: Page, way: Way) -> List<List<History>> {
+  var sheets: List<List<History>> = [[]]
+  for tray in page.trays {
+    histories = histories_of(tray, way)
+    longer = sheets.flat_map(earlier => histories.map(history => earlier + [history]))
+    sheets = two_of_each(longer, sheet => sheet_totals(sheet))
   }
 
-  match judge(sample_sheet(trays.join("; "), counts.join("; "), cells(page.final))).decision {
-    :converted(tallies) => describe(tallies)
-    :ambiguous(_) => "ambiguous"
-    :rejected(reason) => if reason.contains("nothing accounts for") { "short" } else { reason }
-  }
-}
-
-fn show(histories: [History]) -> Text {
-  List
-    .filled_by(histories.size, at => {
-      [a, b, c, d, e, f] = histories[at].found
-      "{at}: {a}/{b}/{c} {d}/{e}/{f}, {histories[at].totals()[3]} left"
-    })
-    .join("; ")
+  sheets.filter(sheet => [0, 1, 2, 3].all(at => page.allows_total(at, sheet_totals(sheet)[at])))
 }
 
 // Whether the final result could be true with no seeds left over.
-fn may_have_none_left(page: Page) -> Bool {
-  sown = page.trays.sum(tray => tray.seeds)
-  if page.final[3] is some(figure) and figure > 0 { return false }
-  most = page.final[..3].sum(figure => figure.map(n => ((n + 1) * sown - 1) / 100) else sown)
-  most >= sown
-}
-
-fn model(page: Page) -> Text {
-  found = explanations(page).keys()
-  if found.is_empty() { return "no reading fits" }
-  if found.size > 1 { return "ambiguous" }
-  for at, history in found[0] {
-    is_short = history.totals()[3] > 0 and page.trays[at].left is none
-    if is_short and may_have_none_left(page) { return "short" }
+fn Page.may_have_none_left(self) -> Bool {
+  var most = [0; 3]
+  for total in 0..=@sown() {
+    for category in 0..3 {
+      if @allows_total(category, total) { most[category] = total }
+    }
   }
 
-  show(found[0])
+  @allows_total(3, 0) and most.sum() >= @sown()
 }
 
-fn random_way(edit rng: Rng) -> Way {
-  Way { is_running: rng.below(2) == 0, is_percent: rng.below(2) == 0 }
+fn Page.is_short(self, histories: [History]) -> Bool {
+  for at, history in histories {
+    if history.totals()[3] > 0 and @trays[at].left is none { return @may_have_none_left() }
+  }
+
+  false
+}
+
+fn commas(numbers: [Int]) -> Text { numbers.map(number => "{number}").join(",") }
+
+// Returns the rows that trays.csv and observations.csv should have.
+fn show(histories: [History]) -> Text {
+  var trays = "", observations = ""
+  for at, history in histories {
+    trays.add("S,{at},,{history.seeds},{commas(history.totals())}\n")
+    for line in history.lines {
+      observations.add("S,{at},2026-03-{line.day.zero_pad(2)},{commas(line.found)}\n")
+    }
+  }
+
+  trays + observations
+}
+
+// What became of a sheet, and whether it fits each of the ways.
+data Result { outcome: Text, fits: List<Bool> }
+
+fn model(page: Page) -> Result {
+  by_way = ways.map(way => explanations(page, way))
+  found = by_way.flat_map(sheets => sheets)
+  outcome = if found.is_empty() {
+    "no reading fits"
+  } else if found.any(sheet => sheet != found[0]) {
+    "ambiguous"
+  } else if page.is_short(found[0]) {
+    "short"
+  } else {
+    show(found[0])
+  }
+
+  Result { outcome, fits: by_way.map(sheets => not sheets.is_empty()) }
+}
+
+fn Number.text(self) -> Text {
+  fraction = if @places > 0 { ".{(@digits % @scale()).zero_pad(@places)}" } else { "" }
+  "{@digits / @scale()}{fraction}{if @has_sign { "%" } else { "" }}"
+}
+
+fn cells(numbers: [Number?]) -> Text {
+  numbers.map(cell => cell.map(number => number.text()) else "").join(",")
+}
+
+// Takes the page through the program, from the input tables to the output tables.
+fn convert(page: Page) -> Result {
+  var trays = List<Text>(), counts = List<Text>()
+  for at, tray in page.trays {
+    trays.push("S,{at},{tray.seeds},{cells([tray.left])}")
+    for line in tray.lines { counts.push("S,{at},day {line.day},{cells(line.cells)}") }
+  }
+
+  sheets = archive.read_sheets(
+    sheets_csv("S,L,Ann,2026-02-28,{cells(page.final)}"),
+    trays_csv(trays.join("; ")),
+    counts_csv(counts.reversed().join("; ")),
+  )
+
+  var rows = Map<Text, Text>()
+  for file in report.convert(sheets, none).files {
+    rows[file.name] = file.contents.cut('\n').1 else ""
+  }
+
+  outcome = if not rows["ambiguous.csv"].is_empty() {
+    "ambiguous"
+  } else if rows["rejected.csv"].contains("nothing accounts for") {
+    "short"
+  } else {
+    rows["rejected.csv"].trim_prefix("S,Ann,").trim()
+  }
+
+  Result {
+    outcome: outcome + rows["trays.csv"] + rows["observations.csv"],
+    fits: rows["readings.csv"].lines().map(row => row.split(',').get(2) == "yes"),
+  }
 }
 
 test "an honest sheet is never converted into something that didn't happen" {
+  set_time_limit(120s)
   var rng = random.new(1), converted = 0
   for _ in 0..3000 {
-    var truth = List<History>()
-    for _ in 0..=rng.below(4) {
-      truth.push(grow(edit rng, [3, 25, 30, 50, 100, 100, 200, 400]))
-    }
-
-    way = random_way(edit rng)
-    outcome = convert(write_down(edit rng, truth, way))
+    truth = grow_sheet(edit rng, 4, [3, 25, 30, 50, 100, 100, 200, 400])
+    outcome = convert(write_down(edit rng, truth)).outcome
     if outcome == "ambiguous" or outcome == "short" { continue }
     expect outcome == show(truth)
     converted += 1
@@ -182,19 +318,29 @@ test "an honest sheet is never converted into something that didn't happen" {
   expect converted > 1000
 }
 
+fn random_page(edit rng: Rng) -> Page {
+  truth = grow_sheet(edit rng, 2, [4, 8, 25, 50, 100, 120, 200])
+  var page = write_down(edit rng, truth)
+  if rng.below(4) == 0 { page.miscopy(edit rng) }
+  page
+}
+
 test "agrees with trying every history, even if a figure was miscopied" {
   set_time_limit(120s)
   var rng = random.new(2), outcomes = Map<Text, Int>()
   for _ in 0..1500 {
-    var truth = List<History>()
-    for _ in 0..=rng.below(2) { truth.push(grow(edit rng, [4, 25, 50, 100, 120, 200])) }
-    way = random_way(edit rng)
-    var page = write_down(edit rng, truth, way)
-    if rng.below(4) == 0 { page.trays[0].cells[rng.below(6)] = rng.below(30) }
+    page = random_page(edit rng)
     expected = model(page)
     expect convert(page) == expected
-    outcomes.increment(if expected.contains(":") { "converted" } else { expected })
+    outcomes.increment(if expected.outcome.contains(",") { "converted" } else { expected.outcome })
   }
 
   expect outcomes.size == 4 and outcomes.all((_, count) => count >= 50)
+}
+
+// `stet test --for` gives this one new sheets each time.
+test "agrees with trying every history, from any seed" (seed: u64) {
+  var rng = random.new(seed)
+  page = random_page(edit rng)
+  expect convert(page) == model(page)
 }
