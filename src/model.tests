@@ -8,10 +8,13 @@ import ./samples { counts_csv, sheets_csv, trays_csv }
 // The healthy, abnormal and dead seeds that were new on a day of March 2026.
 data Line { day: Int, found: [Int; 3] }
 
-data History { seeds: Int, lines: List<Line> }
+// `parent` is the label of the tray that this one was divided from, and `moved` went to its parts.
+data Place { label: Int, parent: Int?, seeds: Int, moved: Int = 0 }
+
+data History { place: Place, lines: List<Line> }
 
 fn History.totals(self) -> [Int; 4] {
-  var totals = [0, 0, 0, @seeds]
+  var totals = [0, 0, 0, @place.seeds - @place.moved]
   for line in @lines {
     for category, count in line.found {
       totals[category] += count
@@ -25,7 +28,7 @@ fn History.totals(self) -> [Int; 4] {
 // What was written for a figure, a line, a tray and a sheet. The figure 12.50 has the digits 1250.
 data Number { digits: Int, places: Int, has_sign: Bool }
 data WrittenLine { day: Int, cells: [Number?; 3] }
-data Written { seeds: Int, lines: List<WrittenLine>, left: Number? }
+data Written { place: Place, lines: List<WrittenLine>, left: Number? }
 data Page { trays: List<Written>, final: [Number?; 4] }
 
 fn Number.scale(self) -> Int { Int(10).pow(@places) }
@@ -39,13 +42,18 @@ data Way { is_running: Bool, is_percent: Bool }
 
 const ways = [0, 1, 2, 3].map(code => Way { is_running: code % 2 == 1, is_percent: code >= 2 })
 
-fn grow(edit rng: Rng, seeds: Int) -> History {
-  var lines = List<Line>(), day = rng.below(2), left = seeds
-  for _ in 0..=rng.below(4) {
-    day += 1 + rng.below(2)
+// Adds a tray that's counted on `first_day` or later, and any parts that it's divided into.
+fn grow(edit rng: Rng, edit truth: List<History>, seeds: Int, parent: Int?, first_day: Int) {
+  is_divided = truth.size < 5 and rng.below(4) == 0
+  line_count = if is_divided { rng.below(3) } else { 1 + rng.below(4) }
+  var lines = List<Line>(), day = first_day + rng.below(2)
+  for _ in 0..line_count {
     lines.push(Line { day, found: [0; 3] })
+    day += 1 + rng.below(2)
   }
 
+  moved = if is_divided { 1 + rng.below(seeds) } else { 0 }
+  var left = seeds - moved
   for category in 0..3 {
     for edit line in lines {
       if rng.below(3) > 0 { line.found[category] = rng.below(left + 1) }
@@ -53,13 +61,28 @@ fn grow(edit rng: Rng, seeds: Int) -> History {
     }
   }
 
-  if rng.below(2) == 0 { lines[rng.below(lines.size)].found[rng.below(3)] += left }
-  History { seeds, lines }
+  if not is_divided and rng.below(2) == 0 {
+    lines[rng.below(line_count)].found[rng.below(3)] += left
+  }
+
+  label = truth.size
+  var uncounted = if is_divided { moved + left } else { 0 }
+  truth.push(History { place: Place { label, parent, seeds, moved: uncounted }, lines })
+  while uncounted > 0 {
+    part = if rng.below(2) == 0 { uncounted } else { 1 + rng.below(uncounted) }
+    grow(edit rng, edit truth, part, label, lines.last()?.day else first_day)
+    uncounted -= part
+  }
 }
 
 fn grow_sheet(edit rng: Rng, most_trays: Int, sizes: [Int]) -> List<History> {
   var truth = List<History>()
-  for _ in 0..=rng.below(most_trays) { truth.push(grow(edit rng, sizes[rng.below(sizes.size)])) }
+  for _ in 0..=rng.below(most_trays) {
+    seeds = sizes[rng.below(sizes.size)]
+    grow(edit rng, edit truth, seeds, none, 1)
+  }
+
+  rng.shuffle(edit truth)
   truth
 }
 
@@ -86,22 +109,23 @@ fn write_down(edit rng: Rng, histories: [History]) -> Page {
   hand = Hand { decimals: [0, 0, 1, 4][rng.below(4)], signs: [0, 0, 1, 4][rng.below(4)] }
   var page = Page { trays: [], final: [none; 4] }
   for history in histories {
-    var tray = Written { seeds: history.seeds, lines: [], left: none }, so_far = [0; 3]
+    seeds = history.place.seeds
+    var tray = Written { place: history.place, lines: [], left: none }, so_far = [0; 3]
     for line in history.lines {
       var cells: [Number?; 3] = [none; 3]
       for category, found in line.found {
         so_far[category] += found
         count = if way.is_running { so_far[category] } else { found }
         if found > 0 or rng.below(4) == 0 {
-          cells[category] = way.write(edit rng, hand, count, tray.seeds)
+          cells[category] = way.write(edit rng, hand, count, seeds)
         }
       }
 
       tray.lines.push(WrittenLine { day: line.day, cells })
     }
 
-    if rng.below(2) == 0 {
-      tray.left = way.write(edit rng, hand, history.totals()[3], tray.seeds)
+    if history.place.moved == 0 and rng.below(2) == 0 {
+      tray.left = way.write(edit rng, hand, history.totals()[3], seeds)
     }
 
     page.trays.push(tray)
@@ -118,7 +142,7 @@ fn write_down(edit rng: Rng, histories: [History]) -> Page {
   page
 }
 
-fn Page.sown(self) -> Int { @trays.sum(tray => tray.seeds) }
+fn Page.sown(self) -> Int { @trays.sum(tray => tray.place.seeds - tray.place.moved) }
 
 fn Page.miscopy(edit self, edit rng: Rng) {
   var number = Hand { decimals: 1, signs: 1 }.zero(edit rng)
@@ -126,8 +150,10 @@ fn Page.miscopy(edit self, edit rng: Rng) {
   edit tray = @trays[rng.below(@trays.size)]
   match rng.below(6) {
     0 => @final[rng.below(4)] = number
-    1 => tray.left = number
-    else => tray.lines[rng.below(tray.lines.size)].cells[rng.below(3)] = number
+    1 => if tray.place.moved == 0 { tray.left = number }
+    else => if not tray.lines.is_empty() {
+      tray.lines[rng.below(tray.lines.size)].cells[rng.below(3)] = number
+    }
   }
 }
 
@@ -141,13 +167,13 @@ fn Way.could_write(self, count: Int, seeds: Int, number: Number) -> Bool {
 
 fn histories_of(tray: Written, way: Way) -> List<History> {
   lines = tray.lines.map(line => Line { day: line.day, found: [0; 3] })
-  var histories: List<History> = [History { seeds: tray.seeds, lines }]
+  var histories: List<History> = [History { place: tray.place, lines }]
   for at, line in tray.lines {
     for category, cell in line.cells {
       number = cell else continue
       var meanings = List<Int>(), longer = List<History>()
-      for count in 0..=tray.seeds {
-        if way.could_write(count, tray.seeds, number) { meanings.push(count) }
+      for count in 0..=tray.place.seeds {
+        if way.could_write(count, tray.place.seeds, number) { meanings.push(count) }
       }
 
       for history in histories {
@@ -165,8 +191,9 @@ fn histories_of(tray: Written, way: Way) -> List<History> {
     }
   }
 
+  if tray.place.moved > 0 { return histories.filter(history => history.totals()[3] == 0) }
   left = tray.left else return histories
-  histories.filter(history => way.could_write(history.totals()[3], tray.seeds, left))
+  histories.filter(history => way.could_write(history.totals()[3], tray.place.seeds, left))
 }
 
 // Later figures can't tell apart histories that have the same totals, and two make a sheet
@@ -230,13 +257,26 @@ fn Page.is_short(self, histories: [History]) -> Bool {
 
 fn commas(numbers: [Int]) -> Text { numbers.map(number => "{number}").join(",") }
 
+// Returns the label of the tray that a tray's seeds were sown in.
+fn sown_in(place: Place, histories: [History]) -> Int {
+  parent = histories.first_where(other => other.place.label == place.parent) else return place.label
+  sown_in(parent.place, histories)
+}
+
 // Returns the rows that trays.csv and observations.csv should have.
 fn show(histories: [History]) -> Text {
   var trays = "", observations = ""
-  for at, history in histories {
-    trays.add("S,{at},,{history.seeds},{commas(history.totals())}\n")
-    for line in history.lines {
-      observations.add("S,{at},2026-03-{line.day.zero_pad(2)},{commas(line.found)}\n")
+  for history in histories {
+    Place { label, parent, seeds, .. } = history.place
+    if parent is not none { continue }
+    family = histories.filter(other => sown_in(other.place, histories) == label)
+    parts = family.filter(part => part != history).map(part => "{part.place.label}").join(" ")
+    trays.add("S,{label},{parts},{seeds},{commas(sheet_totals(family))}\n")
+    for day in 1..=31 {
+      lines = family.flat_map(part => part.lines.filter(line => line.day == day))
+      if lines.is_empty() { continue }
+      found = [0, 1, 2].map(category => lines.sum(line => line.found[category]))
+      observations.add("S,{label},2026-03-{day.zero_pad(2)},{commas(found)}\n")
     }
   }
 
@@ -251,9 +291,9 @@ fn model(page: Page) -> Result {
   found = by_way.flat_map(sheets => sheets)
   outcome = if found.is_empty() {
     "no reading fits"
-  } else if found.any(sheet => sheet != found[0]) {
+  } else if by_way.any(sheets => sheets.size > 1) or found.any(one => show(one) != show(found[0])) {
     "ambiguous"
-  } else if page.is_short(found[0]) {
+  } else if found.any(one => page.is_short(one)) {
     "short"
   } else {
     show(found[0])
@@ -274,9 +314,10 @@ fn cells(numbers: [Number?]) -> Text {
 // Takes the page through the program, from the input tables to the output tables.
 fn convert(page: Page) -> Result {
   var trays = List<Text>(), counts = List<Text>()
-  for at, tray in page.trays {
-    trays.push("S,{at},{tray.seeds},{cells([tray.left])}")
-    for line in tray.lines { counts.push("S,{at},day {line.day},{cells(line.cells)}") }
+  for tray in page.trays {
+    Place { label, parent, seeds, .. } = tray.place
+    trays.push("S,{label},{seeds},{cells([tray.left])},{parent.map(from => "{from}") else ""}")
+    for line in tray.lines { counts.push("S,{label},day {line.day},{cells(line.cells)}") }
   }
 
   sheets = archive.read_sheets(
@@ -306,16 +347,17 @@ fn convert(page: Page) -> Result {
 
 test "an honest sheet is never converted into something that didn't happen" {
   set_time_limit(120s)
-  var rng = random.new(1), converted = 0
+  var rng = random.new(1), converted = 0, regrouped = 0
   for _ in 0..3000 {
     truth = grow_sheet(edit rng, 4, [3, 25, 30, 50, 100, 100, 200, 400])
     outcome = convert(write_down(edit rng, truth)).outcome
     if outcome == "ambiguous" or outcome == "short" { continue }
     expect outcome == show(truth)
     converted += 1
+    if truth.any(history => history.place.moved > 0) { regrouped += 1 }
   }
 
-  expect converted > 1000
+  expect converted > 1000 and regrouped > 300
 }
 
 fn random_page(edit rng: Rng) -> Page {
@@ -327,15 +369,17 @@ fn random_page(edit rng: Rng) -> Page {
 
 test "agrees with trying every history, even if a figure was miscopied" {
   set_time_limit(120s)
-  var rng = random.new(2), outcomes = Map<Text, Int>()
-  for _ in 0..1500 {
+  var rng = random.new(2), outcomes = Map<(Text, Bool), Int>()
+  for _ in 0..3000 {
     page = random_page(edit rng)
     expected = model(page)
     expect convert(page) == expected
-    outcomes.increment(if expected.outcome.contains(",") { "converted" } else { expected.outcome })
+    kind = if expected.outcome.contains(",") { "converted" } else { expected.outcome }
+    outcomes.increment((kind, page.trays.any(tray => tray.place.moved > 0)))
   }
 
-  expect outcomes.size == 4 and outcomes.all((_, count) => count >= 50)
+  // Each outcome was reached, both with a divided tray and without.
+  expect outcomes.size == 8 and outcomes.all((_, count) => count >= 50)
 }
 
 // `stet test --for` gives this one new sheets each time.
