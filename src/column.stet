@@ -7,15 +7,27 @@ import ./figure { Span }
 pub type Style = new | running
 
 // Whether these new counts could have been written as these cells.
-spec fn fits(style: Style, cells: [Span], counts: [Int]) -> Bool {
+pub spec fn fits(style: Style, cells: [Span], counts: [Int]) -> Bool {
   counts.size == cells.size and every at in 0..cells.size {
     written = if style is :running { counts[..at + 1].sum() } else { counts[at] }
     counts[at] >= 0 and cells[at].least <= written <= cells[at].most
   }
 }
 
-spec fn is_solution(style: Style, cells: [Span], seeds: Int, counts: [Int]) -> Bool {
+pub spec fn is_solution(style: Style, cells: [Span], seeds: Int, counts: [Int]) -> Bool {
   fits(style, cells, counts) and counts.sum() == seeds
+}
+
+// Whether no cell is certainly below an earlier one.
+pub spec fn never_falls(cells: [Span]) -> Bool {
+  every later in 0..cells.size {
+    every earlier in 0..later { cells[earlier].least <= cells[later].most }
+  }
+}
+
+// Whether the cells are as the top of this file says, and as running totals have to be.
+pub spec fn is_column(style: Style, cells: [Span]) -> Bool {
+  every cell in cells { 0 <= cell.least <= cell.most } and (style is :new or never_falls(cells))
 }
 
 // Returns the first cell that's certainly below an earlier one, which no running total can be.
@@ -24,8 +36,11 @@ pub fn find_fall(cells: [Span]) -> Size? {
     every counts: List<Int> { not fits(:running, cells, counts) }
   }
 
+  claim if result is none { never_falls(cells) }
+
   var floor = 0
   for at, cell in cells {
+    invariant never_falls(cells[..at]) and every earlier in 0..at { cells[earlier].least <= floor }
     invariant every counts: List<Int> {
       if fits(:running, cells, counts) { floor <= counts[..at].sum() }
     }
@@ -52,10 +67,18 @@ pub fn total(style: Style, cells: [Span]) -> Span {
   }
 }
 
+pub spec fn can_come_to(style: Style, cells: [Span], seeds: Int) -> Bool {
+  is_column(style, cells) and total(style, cells).has(seeds)
+}
+
 // Returns the new count for each cell, given a number of seeds that the column can come to. Returns
 // none if rounding leaves more than one way to share them among the cells.
 pub fn new_counts(style: Style, cells: [Span], seeds: Int) -> List<Int>? {
-  // No other counts could have been written this way.
+  // These counts could have been written this way, and no others could.
+  claim if can_come_to(style, cells, seeds) and result is some(found) {
+    is_solution(style, cells, seeds, found)
+  }
+
   claim if result is some(found) {
     every other: List<Int> {
       if is_solution(style, cells, seeds, other) { other == found }
@@ -69,6 +92,16 @@ pub fn new_counts(style: Style, cells: [Span], seeds: Int) -> List<Int>? {
 }
 
 fn share_among_new(cells: [Span], seeds: Int) -> List<Int>? {
+  claim if can_come_to(:new, cells, seeds) and result is some(found) {
+    is_solution(:new, cells, seeds, found)
+  }
+
+  claim if result is some(found) {
+    every other: List<Int> {
+      if is_solution(:new, cells, seeds, other) { other == found }
+    }
+  }
+
   bounds = total(:new, cells)
   var counts = List<Int>()
   for cell in cells {
@@ -83,6 +116,10 @@ fn share_among_new(cells: [Span], seeds: Int) -> List<Int>? {
 }
 
 fn share_among_running(cells: [Span], seeds: Int) -> List<Int>? {
+  claim if can_come_to(:running, cells, seeds) and result is some(found) {
+    is_solution(:running, cells, seeds, found)
+  }
+
   claim if result is some(found) {
     every other: List<Int> {
       if is_solution(:running, cells, seeds, other) { other == found }
@@ -99,6 +136,14 @@ fn share_among_running(cells: [Span], seeds: Int) -> List<Int>? {
       }
     }
 
+    invariant if can_come_to(:running, cells, seeds) {
+      every earlier in 0..at { cells[earlier].least <= ceiling }
+        and ceiling <= seeds
+        and every later in at..cells.size {
+          cells[later].least <= ceilings[later] <= min(cells[later].most, seeds)
+        }
+    }
+
     ceiling = min(ceiling, cell.most)
     ceilings[at] = ceiling
   }
@@ -106,6 +151,12 @@ fn share_among_running(cells: [Span], seeds: Int) -> List<Int>? {
   var counts = List<Int>(), so_far = 0
   for at, cell in cells {
     invariant counts.size == at and so_far == counts.sum()
+    invariant if can_come_to(:running, cells, seeds) {
+      fits(:running, cells[..at], counts)
+        and so_far <= seeds
+        and (at < cells.size or so_far == seeds)
+    }
+
     invariant every other: List<Int> {
       if is_solution(:running, cells, seeds, other) { other[..at] == counts }
     }
