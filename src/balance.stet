@@ -4,6 +4,8 @@
 // to add up to its seeds, and each category to the final result. By Hoffman's circulation theorem,
 // it has a solution in whole numbers just when, for every group of categories, the trays can supply
 // as many seeds as the final result needs. With four categories there are only 16 groups to try.
+part proofs/balance
+
 import ./figure { Span }
 
 pub const category_count = 4
@@ -19,8 +21,39 @@ fn complement(group: Group) -> Group { group_count - 1 - group }
 // A number of seeds, and how many of them may be in each category. No span is empty.
 pub data Split { seeds: Int, spans: [Span; category_count] }
 
+// How many seeds really are in each category.
+pub spec data Totals { healthy: Int, abnormal: Int, dead: Int, ungerminated: Int }
+
+pub spec fn added(rows: [Totals]) -> Totals {
+  Totals {
+    healthy: rows.sum(row => row.healthy),
+    abnormal: rows.sum(row => row.abnormal),
+    dead: rows.sum(row => row.dead),
+    ungerminated: rows.sum(row => row.ungerminated),
+  }
+}
+
+pub spec fn Split.allows(self, totals: Totals) -> Bool {
+  totals.healthy + totals.abnormal + totals.dead + totals.ungerminated == @seeds
+    and @spans[0].least <= totals.healthy <= @spans[0].most
+    and @spans[1].least <= totals.abnormal <= @spans[1].most
+    and @spans[2].least <= totals.dead <= @spans[2].most
+    and @spans[3].least <= totals.ungerminated <= @spans[3].most
+}
+
+pub spec fn allow(trays: [Split], rows: [Totals]) -> Bool {
+  rows.size == trays.size and every at in 0..trays.size { trays[at].allows(rows[at]) }
+}
+
+// Whether these totals, with a row for each tray, suit both the trays and the final result.
+pub spec fn is_solution(trays: [Split], final: Split, rows: [Totals]) -> Bool {
+  allow(trays, rows) and final.allows(added(rows))
+}
+
 // Adds up the spans in a group, without regard to how many seeds there are.
 fn Split.sum(self, group: Group) -> Span {
+  claim result.least == @lows().in_group(group) and result.most == @highs().in_group(group)
+
   var sum = Span.exactly(0)
   for category, span in @spans {
     if includes(group, category) {
@@ -36,6 +69,8 @@ fn Split.sum(self, group: Group) -> Span {
 pub fn Split.accounted(self) -> Span { @sum(group_count - 1) }
 
 fn Split.most_in(self, group: Group) -> Int {
+  claim result == @capacity(group)
+
   min(@sum(group).most, @seeds - @sum(complement(group)).least)
 }
 
@@ -49,11 +84,26 @@ pub fn Split.possible(self, category: Int) -> Span {
 // Narrows each tray's spans to the totals that it has in some solution, or returns none if there's
 // no solution. The trays' seeds have to add up to those of `final`.
 pub fn narrow(trays: [Split], final: Split) -> List<Split>? {
+  // No solution is ruled out.
+  claim every rows: List<Totals> {
+    if is_solution(trays, final, rows) { result is some(narrowed) and allow(narrowed, rows) }
+  } by {
+    prove every group in 0..group_count {
+      surplus(trays, final, group) >= 0 and every at in 0..trays.size {
+        trays[at].capacity(group) - rows[at].in_group(group) <= surplus(trays, final, group)
+      }
+    } by {
+      solution_needs_surplus(trays, final, rows, group)
+    }
+  }
+
   if not final.accounted().has(final.seeds) { return none }
   if not trays.all(tray => tray.accounted().has(tray.seeds)) { return none }
 
   var spare = [0; group_count]
   for group in 0..group_count {
+    invariant every done in 0..group { 0 <= spare[done] == surplus(trays, final, done) }
+
     spare[group] = trays.sum(tray => tray.most_in(group)) - final.least_in(group)
     if spare[group] < 0 { return none }
   }
@@ -63,8 +113,16 @@ pub fn narrow(trays: [Split], final: Split) -> List<Split>? {
 
 // `spare` has how many more seeds the trays could put in each group than the final result needs.
 fn narrow_tray(tray: Split, spare: [Int; group_count]) -> Split {
+  claim every totals: Totals {
+    if tray.allows(totals) and does_its_share(tray, totals, spare) { result.allows(totals) }
+  }
+
   var narrowed = tray
   for group in 0..group_count {
+    invariant every totals: Totals {
+      if tray.allows(totals) and does_its_share(tray, totals, spare) { narrowed.allows(totals) }
+    }
+
     needed = tray.most_in(group) - spare[group]  // Even if every other tray gives all that it can.
     inside = tray.sum(group)
     outside = tray.sum(complement(group))
