@@ -4,7 +4,7 @@
 // to add up to its seeds, and each category to the final result. By Hoffman's circulation theorem,
 // it has a solution in whole numbers just when, for every group of categories, the trays can supply
 // as many seeds as the final result needs. With four categories there are only 16 groups to try.
-part proofs/balance
+part proofs/balance, proofs/hoffman
 
 import ./figure { Span }
 
@@ -48,6 +48,19 @@ pub spec fn allow(trays: [Split], rows: [Totals]) -> Bool {
 // Whether these totals, with a row for each tray, suit both the trays and the final result.
 pub spec fn is_solution(trays: [Split], final: Split, rows: [Totals]) -> Bool {
   allow(trays, rows) and final.allows(added(rows))
+}
+
+pub spec fn Split.has_no_empty_span(self) -> Bool {
+  @spans[0].least <= @spans[0].most
+    and @spans[1].least <= @spans[1].most
+    and @spans[2].least <= @spans[2].most
+    and @spans[3].least <= @spans[3].most
+}
+
+pub spec fn is_well_posed(trays: [Split], final: Split) -> Bool {
+  trays.sum(tray => tray.seeds) == final.seeds
+    and final.has_no_empty_span()
+    and every tray in trays { tray.has_no_empty_span() }
 }
 
 // Adds up the spans in a group, without regard to how many seeds there are.
@@ -97,6 +110,11 @@ pub fn narrow(trays: [Split], final: Split) -> List<Split>? {
     }
   }
 
+  // There is a solution, unless the result is none.
+  claim if is_well_posed(trays, final) and result is not none {
+    any rows: List<Totals> { is_solution(trays, final, rows) }
+  }
+
   if not final.accounted().has(final.seeds) { return none }
   if not trays.all(tray => tray.accounted().has(tray.seeds)) { return none }
 
@@ -108,6 +126,7 @@ pub fn narrow(trays: [Split], final: Split) -> List<Split>? {
     if spare[group] < 0 { return none }
   }
 
+  prove if is_well_posed(trays, final) { is_solution(trays, final, some_solution(trays, final)) }
   trays.map(tray => narrow_tray(tray, spare))
 }
 
