@@ -11,9 +11,17 @@ type Archive {
   sheet_positions: Map<Text, Size> = Map(),
   tray_positions: Map<(Size, Text), Size> = Map(),  // By the sheet's position and the tray's label.
 }
+  claim retests.is_index(@sheet_positions, @sheets)
+  claim every sheet in @sheets { sheet.original is none }
 
 // Returns the sheets in the order that they're listed. No two have the same id.
 pub fn read_sheets(sheets_csv: Str, trays_csv: Str, counts_csv: Str) -> List<Sheet> {
+  claim if succeeds {
+    every later in 0..result.size {
+      every earlier in 0..later { result[earlier].id != result[later].id }
+    }
+  }
+
   var archive = Archive {}
   sheet_columns = "sheet,lot,analyst,sown_on,{percent_columns},retest_of"
   each_row("sheets.csv", sheets_csv, sheet_columns, row => archive.add_sheet(row))
@@ -27,12 +35,13 @@ pub fn read_sheets(sheets_csv: Str, trays_csv: Str, counts_csv: Str) -> List<She
     archive.add_count(at, row) catch e { archive.sheets[at].note_mistake(row.locate(e.message)) }
   })
 
-  for edit sheet in archive.sheets {
+  var sheets = take archive.sheets
+  for edit sheet in sheets {
     finish(edit sheet) catch e { sheet.note_mistake(e.message) }
   }
 
-  retests.link(edit archive.sheets, archive.sheet_positions)
-  take archive.sheets
+  retests.link(edit sheets, archive.sheet_positions)
+  sheets
 }
 
 fn Archive.add_sheet(edit self, row: Row) {

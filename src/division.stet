@@ -38,11 +38,21 @@ pub fn trace_divisions(edit trays: List<Tray>) {
 }
 
 fn find_parents(trays: [Tray]) -> List<Size?> {
+  claim if succeeds { lineage.are_in_range(result) }
+
   var positions = Map<Text, Size>()
-  for at, tray in trays { positions[tray.label] = at }
+  for at, tray in trays {
+    invariant every _, position in positions { position < trays.size }
+
+    positions[tray.label] = at
+  }
 
   var parents = List<Size?>()
-  for tray in trays {
+  for at, tray in trays {
+    invariant parents.size == at and every link in parents {
+      if link is some(parent) { parent < trays.size }
+    }
+
     if tray.divided_from is some(label) and not positions.has(label) {
       fail Mistake {
         message: "tray {tray.label} is divided from {label}, which isn't in trays.csv",

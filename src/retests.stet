@@ -1,22 +1,39 @@
 // Links each retest to the test that it repeats. Both stay tests in their own right.
-import ./lineage
+import ./lineage { leads_to }
 import ./sheet { Sheet }
 
 // Fills in each retest's `original`, or notes why it has none. `positions` finds a sheet by its id.
 pub fn link(edit sheets: List<Sheet>, positions: Map<Text, Size>) {
+  proved require is_index(positions, sheets)
+  proved require every sheet in sheets { sheet.original is none }
+
   // No sheet is removed or has its figures changed, and one that isn't a retest is left untouched.
   claim sheets.size == old sheets.size
   claim every at in 0..sheets.size { is_kept((old sheets)[at], sheets[at]) }
 
+  // A retest's original is where its chain of sound links ends. If there's none, it has a mistake.
+  claim every at in 0..sheets.size {
+    if sheets[at].retest_of is not none { is_linked(old sheets, at, sheets[at]) }
+  }
+
   faults = sheets.map(sheet => find_fault(sheet, sheets, positions))
-  roots = lineage.find_roots(List.filled_by(sheets.size, at => {
+  parents: List<Size?> = List.filled_by(sheets.size, at => {
     earlier = try sheets[at].retest_of
 
     // A faulty link is made a circle, so that no later retest finds an original through it.
     if faults[at] is none { positions.get(earlier) } else { at }
-  }))
+  })
 
+  prove parents == links(sheets)
+  roots = lineage.find_roots(parents)
   for at in 0..sheets.size {
+    invariant sheets.size == old sheets.size
+    invariant every later in at..sheets.size { sheets[later] == (old sheets)[later] }
+    invariant every done in 0..at {
+      is_kept((old sheets)[done], sheets[done])
+        and (sheets[done].retest_of is none or is_linked(old sheets, done, sheets[done]))
+    }
+
     if sheets[at].retest_of is none { continue }
     if roots[at] is some(root) {
       sheets[at].original = sheets[root].id
@@ -29,9 +46,49 @@ pub fn link(edit sheets: List<Sheet>, positions: Map<Text, Size>) {
 spec fn is_kept(before: Sheet, after: Sheet) -> Bool {
   after == Sheet { ..before, original: after.original, mistake: after.mistake }
     and (before.retest_of is not none or after == before)
+    and (before.mistake is none or after.mistake == before.mistake)
+}
+
+// Whether `positions` has just these sheets, which also means that no two have the same id.
+pub spec fn is_index(positions: Map<Text, Size>, sheets: [Sheet]) -> Bool {
+  every at, sheet in sheets { positions.get(sheet.id) is some(found) and found == at }
+    and every id, at in positions { at < sheets.size and sheets[at].id == id }
+}
+
+spec fn may_repeat(retest: Sheet, earlier: Sheet) -> Bool {
+  retest.retest_of == earlier.id
+    and (retest.lot == earlier.lot or retest.lot == "" or earlier.lot == "")
+    and if (retest.sown_on, earlier.sown_on) is (some(again), some(first)) { first <= again }
+}
+
+// Has the sheet that each retest repeats. One whose link is faulty gets no further than itself.
+spec fn links(sheets: [Sheet]) -> [Size?] {
+  range_list(0, sheets.size).map(at => link_of(sheets, at))
+}
+
+spec fn link_of(sheets: [Sheet], at: Int) -> Size? {
+  retest = try sheets.get(at)
+  if retest.retest_of is none { return none }
+  Size.of(sheets.find_where(earlier => may_repeat(retest, earlier)) else at)
+}
+
+spec fn is_linked(sheets: [Sheet], at: Int, after: Sheet) -> Bool {
+  require 0 <= at < sheets.size
+
+  match after.original {
+    some(id) => after.mistake == sheets[at].mistake and any root, first in sheets {
+      leads_to(links(sheets), at, root) and first.id == id and first.retest_of is none
+    }
+    none => after.mistake is not none
+      and every root in 0..sheets.size { not leads_to(links(sheets), at, root) }
+  }
 }
 
 fn find_fault(retest: Sheet, sheets: [Sheet], positions: Map<Text, Size>) -> Text? {
+  proved require is_index(positions, sheets)
+  claim (result is none)
+    == (retest.retest_of is none or any earlier in sheets { may_repeat(retest, earlier) })
+
   id = try retest.retest_of
   at = positions.get(id) else return "it's a retest of {id}, which isn't in sheets.csv"
   earlier = sheets[at]

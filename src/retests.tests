@@ -37,3 +37,8 @@ test "a circle of retests has no original, and nor has a retest of a faulty one"
   expect links([("A", "L", 1, "B"), ("B", "L", 1, "A"), ("C", "L", 2, "A")]) == [lost, lost, lost]
   expect links([("A", "L", 1, "Z"), ("B", "L", 2, "A")])[1] == lost
 }
+
+test "a retest keeps a mistake of its own, whether or not its link is sound" {
+  of = each("A", "Z")
+  expect links([("A", "L", 1, ""), ("B", "L", 0, of)])[1].contains("sown_on isn't a date")
+}

@@ -1,0 +1,40 @@
+// Facts about climbing from an item through its parents.
+part of lineage
+
+proof fn climbs_add(parents: [Size?], at: Int, first: Int, second: Int) {
+  require first >= 0 and second >= 0
+  claim ancestor(parents, ancestor(parents, at, first), second)
+    == ancestor(parents, at, first + second)
+
+  if second > 0 { climbs_add(parents, at, first, second - 1) }
+}
+
+proof fn stays_at_root(parents: [Size?], at: Int, steps: Int, more_steps: Int) {
+  require 0 <= steps <= more_steps
+  require step_up(parents, ancestor(parents, at, steps)) == ancestor(parents, at, steps)
+  claim ancestor(parents, at, more_steps) == ancestor(parents, at, steps)
+
+  if more_steps > steps { stays_at_root(parents, at, steps, more_steps - 1) }
+}
+
+proof fn ancestors_share_root(parents: [Size?], roots: [Size?], at: Int, steps: Int) {
+  require are_in_range(parents) and follow_parents(parents, roots) and 0 <= at < parents.size
+  claim 0 <= ancestor(parents, at, steps) < parents.size
+  claim roots[ancestor(parents, at, steps)] == roots[at]
+
+  if steps > 0 { ancestors_share_root(parents, roots, at, steps - 1) }
+}
+
+// Whether an item's root is its parent's, and if it has one, is within so many steps.
+spec fn is_settled(parents: [Size?], roots: [Size?], at: Int, steps: Int) -> Bool {
+  require are_in_range(parents) and roots.size == parents.size and 0 <= at < parents.size
+
+  (if parents[at] is some(parent) {
+    roots[at] == roots[parent]
+  } else {
+    roots[at] is some(own) and own == at
+  })
+    and if roots[at] is some(root) {
+      root < parents.size and parents[root] is none and ancestor(parents, at, steps) == root
+    }
+}
