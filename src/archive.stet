@@ -12,7 +12,9 @@ type Archive {
   tray_positions: Map<(Size, Text), Size> = Map(),  // By the sheet's position and the tray's label.
 }
   claim retests.is_index(@sheet_positions, @sheets)
-  claim every sheet in @sheets { sheet.original is none }
+  claim every sheet in @sheets {
+    sheet.original is none and every tray in sheet.trays { tray.moved == 0 }
+  }
 
 // Returns the sheets in the order that they're listed. No two have the same id.
 pub fn read_sheets(sheets_csv: Str, trays_csv: Str, counts_csv: Str) -> List<Sheet> {
@@ -20,6 +22,10 @@ pub fn read_sheets(sheets_csv: Str, trays_csv: Str, counts_csv: Str) -> List<She
     every later in 0..result.size {
       every earlier in 0..later { result[earlier].id != result[later].id }
     }
+  }
+
+  claim if succeeds {
+    every sheet in result { sheet.mistake is not none or sheet.is_sound() }
   }
 
   var archive = Archive {}
@@ -36,7 +42,16 @@ pub fn read_sheets(sheets_csv: Str, trays_csv: Str, counts_csv: Str) -> List<She
   })
 
   var sheets = take archive.sheets
-  for edit sheet in sheets {
+  spec listed = sheets
+  for at, edit sheet in sheets {
+    invariant sheets.size == listed.size
+      and every later in at..sheets.size { sheets[later] == listed[later] }
+    invariant every done in 0..at {
+      sheets[done].id == listed[done].id
+        and sheets[done].original is none
+        and (sheets[done].mistake is not none or sheets[done].is_sound())
+    }
+
     finish(edit sheet) catch e { sheet.note_mistake(e.message) }
   }
 
@@ -129,6 +144,10 @@ fn read_count_date(row: Row, sown_on: Date) -> Date {
 
 // Puts the sheet in order, and looks for the mistakes that no single row shows.
 fn finish(edit sheet: Sheet) {
+  proved require every tray in sheet.trays { tray.moved == 0 }
+  claim sheet == Sheet { ..old sheet, trays: sheet.trays }
+  claim if succeeds { sheet.is_sound() }
+
   for edit tray in sheet.trays { tray.counts.sort_by(count => count.date) }
   division.trace_divisions(edit sheet.trays)
 

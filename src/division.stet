@@ -1,15 +1,37 @@
 // A tray may be divided, at the sowing or later. All of its uncounted seeds go to its parts, which
 // are written down as trays of their own, and may be divided in turn.
+part proofs/division
+
 import time { Date }
 import ./lineage
-import ./sheet { Mistake, Tray }
+import ./sheet { Mistake, Tray, are_traced, family, seeds_sown_in }
 import ./tally { Observation, Tally }
 
 // Fills in each tray's `root` and `moved`. The trays' counts have to be in order of date.
 pub fn trace_divisions(edit trays: List<Tray>) {
+  proved require every tray in trays { tray.moved == 0 }
+  claim trays.size == old trays.size and every at, tray in trays { is_kept((old trays)[at], tray) }
+
+  // A part belongs to the tray where its chain of divisions ends, and no seed is lost on the way.
+  claim if succeeds {
+    every at, tray in trays {
+      lineage.leads_to(parents_of(old trays), at, tray.root)
+        and tray.moved == moved_from(old trays, parents_of(old trays), at, trays.size)
+    }
+  }
+
+  claim if succeeds { are_traced(trays) }
+
   parents = find_parents(trays)
   roots = lineage.find_roots(parents)
   for at in 0..trays.size {
+    invariant trays.size == old trays.size
+      and every other, tray in trays { is_kept((old trays)[other], tray) }
+    invariant every done in 0..at { roots[done] == trays[done].root }
+    invariant every other, tray in trays {
+      tray.moved == moved_from(old trays, parents, other, at) and tray.moved <= tray.seeds
+    }
+
     trays[at].root = roots[at]
       else fail Mistake { message: "tray {trays[at].label} comes from a circle of divisions" }
     parent = parents[at] else continue
@@ -21,6 +43,16 @@ pub fn trace_divisions(edit trays: List<Tray>) {
     }
 
     trays[parent].moved = moved
+  }
+
+  prove follows_links(trays, old trays, parents)
+  proof sheet_keeps_what_was_sown(trays, old trays, parents)
+  prove every root in 0..trays.size {
+    if trays[root].divided_from is none {
+      family(trays, root).sum(at => trays[at].kept()) == trays[root].seeds
+    }
+  } by {
+    family_keeps_what_was_sown(trays, old trays, parents, root)
   }
 
   for at, tray in trays {
@@ -37,20 +69,41 @@ pub fn trace_divisions(edit trays: List<Tray>) {
   }
 }
 
+spec fn is_kept(before: Tray, after: Tray) -> Bool {
+  after == Tray { ..before, root: after.root, moved: after.moved }
+}
+
+// Has the position of the tray that each one names in `divided_from`.
+spec fn parents_of(trays: [Tray]) -> [Size?] {
+  trays.map(part => position_of(trays, part.divided_from))
+}
+
+spec fn position_of(trays: [Tray], label: Text?) -> Size? {
+  Size.of(try trays.find_last_where(tray => tray.label == label))
+}
+
 fn find_parents(trays: [Tray]) -> List<Size?> {
-  claim if succeeds { lineage.are_in_range(result) }
+  claim if succeeds { result == parents_of(trays) and lineage.are_in_range(result) }
+  claim if succeeds {
+    every at, tray in trays { (result[at] is none) == (tray.divided_from is none) }
+  }
 
   var positions = Map<Text, Size>()
   for at, tray in trays {
-    invariant every _, position in positions { position < trays.size }
+    invariant every label, position in positions {
+      position < at
+        and trays[position].label == label
+        and every later in position + 1..at { trays[later].label != label }
+    }
 
     positions[tray.label] = at
   }
 
   var parents = List<Size?>()
   for at, tray in trays {
-    invariant parents.size == at and every link in parents {
-      if link is some(parent) { parent < trays.size }
+    invariant parents.size == at and every done in 0..at {
+      parents[done] == position_of(trays, trays[done].divided_from)
+        and (parents[done] is none) == (trays[done].divided_from is none)
     }
 
     if tray.divided_from is some(label) and not positions.has(label) {

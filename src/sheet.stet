@@ -1,6 +1,6 @@
 // A counting sheet as its analyst wrote it, before anyone has decided what the figures mean.
 import time { Date }
-import ./figure { Figure, Seeds }
+import ./figure { Figure, Seeds, max_seeds }
 
 // Arrays with an item for each category are in this order. Counts have only the first three.
 pub type Category = healthy | abnormal | dead | ungerminated
@@ -48,4 +48,45 @@ pub fn Sheet.note_mistake(edit self, message: Str) {
 
 pub fn Sheet.seeds_sown(self) -> Int {
   @trays.sum(tray => if tray.divided_from is none { Int(tray.seeds) } else { 0 })
+}
+
+// The seeds that didn't go to the tray's parts.
+pub spec fn Tray.kept(self) -> Int { @seeds - @moved }
+
+pub spec fn seeds_sown_in(trays: [Tray]) -> Int {
+  trays.sum(tray => if tray.divided_from is none { Int(tray.seeds) } else { 0 })
+}
+
+// The positions of a tray that was sown and of all its parts.
+pub spec fn family(trays: [Tray], root: Int) -> [Int] {
+  range_list(0, trays.size).filter(at => trays[at].root == root)
+}
+
+// Whether each seed that was sown stays in just one tray of its family.
+pub spec fn are_traced(trays: [Tray]) -> Bool {
+  trays.sum(tray => tray.kept()) == seeds_sown_in(trays)
+    and every tray in trays {
+      tray.moved <= tray.seeds
+        and tray.root < trays.size
+        and (tray.moved == 0 or tray.ungerminated is none)
+    }
+    and every root in 0..trays.size {
+      if trays[root].divided_from is none {
+        family(trays, root).sum(at => trays[at].kept()) == trays[root].seeds
+      }
+    }
+}
+
+pub spec fn Tray.is_in_order(self) -> Bool {
+  every at in 1..@counts.size { @counts[at - 1].date < @counts[at].date }
+}
+
+// What holds of every sheet that has no mistake.
+pub spec fn Sheet.is_sound(self) -> Bool { are_sound(@trays) }
+
+pub spec fn are_sound(trays: [Tray]) -> Bool {
+  opaque
+  are_traced(trays)
+    and seeds_sown_in(trays) <= max_seeds
+    and every tray in trays { tray.is_in_order() }
 }

@@ -1,0 +1,103 @@
+// Why the seeds that stay in a tray and its parts come to those that were sown in it.
+part of division
+
+// The seeds of those of the first `count` trays that were divided from `parent`.
+spec fn moved_from(trays: [Tray], parents: [Size?], parent: Int, count: Int) -> Int {
+  require parents.size == trays.size and count <= trays.size
+  claim result >= 0
+
+  if count <= 0 { return 0 }
+  is_part = parents[count - 1] is some(from) and from == parent
+  moved_from(trays, parents, parent, count - 1) + if is_part { trays[count - 1].seeds } else { 0 }
+}
+
+// If the chosen trays include the parts and the parent of each, what left them is what their parts
+// got.
+proof fn moves_cancel(trays: [Tray], parents: [Size?], is_chosen: [Bool], count: Int) {
+  require parents.size == trays.size and is_chosen.size == trays.size and 0 <= count <= trays.size
+  require every at, link in parents {
+    if link is some(parent) { parent < trays.size and is_chosen[parent] == is_chosen[at] }
+  }
+
+  claim range_list(0, trays.size)
+      .sum(at => if is_chosen[at] { moved_from(trays, parents, at, count) } else { 0 })
+    == range_list(0, count)
+      .sum(at => if is_chosen[at] and parents[at] is not none { Int(trays[at].seeds) } else { 0 })
+
+  if count > 0 {
+    moves_cancel(trays, parents, is_chosen, count - 1)
+    if parents[count - 1] is some(parent) {
+      sum_differs_at(
+        range_list(0, trays.size),
+        parent,
+        at => if is_chosen[at] { moved_from(trays, parents, at, count) } else { 0 },
+        at => if is_chosen[at] { moved_from(trays, parents, at, count - 1) } else { 0 },
+      )
+    } else {
+      sum_same(
+        range_list(0, trays.size),
+        at => if is_chosen[at] { moved_from(trays, parents, at, count) } else { 0 },
+        at => if is_chosen[at] { moved_from(trays, parents, at, count - 1) } else { 0 },
+      )
+    }
+  }
+}
+
+spec fn follows_links(trays: [Tray], written: [Tray], parents: [Size?]) -> Bool {
+  parents.size == trays.size and written.size == trays.size and every at, tray in trays {
+    tray.seeds == written[at].seeds
+      and tray.moved == moved_from(written, parents, at, trays.size)
+      and match parents[at] {
+        some(parent) =>
+          tray.divided_from is not none and parent < trays.size and tray.root == trays[parent].root
+        none => tray.divided_from is none and tray.root == at
+      }
+  }
+}
+
+proof fn chosen_keep_what_was_sown(
+  trays: [Tray],
+  written: [Tray],
+  parents: [Size?],
+  is_chosen: [Bool],
+) {
+  require follows_links(trays, written, parents) and is_chosen.size == trays.size
+  require every at, link in parents {
+    if link is some(parent) { is_chosen[parent] == is_chosen[at] }
+  }
+
+  spec all = range_list(0, trays.size)
+  claim all.sum(at => if is_chosen[at] { trays[at].kept() } else { 0 })
+    == all.sum(at => if is_chosen[at] and trays[at].divided_from is none {
+      Int(trays[at].seeds)
+    } else {
+      0
+    })
+
+  moves_cancel(written, parents, is_chosen, trays.size)
+}
+
+proof fn family_keeps_what_was_sown(trays: [Tray], written: [Tray], parents: [Size?], root: Int) {
+  require follows_links(trays, written, parents)
+    and 0 <= root < trays.size
+    and trays[root].divided_from is none
+  claim family(trays, root).sum(at => trays[at].kept()) == trays[root].seeds
+
+  spec all = range_list(0, trays.size)
+  spec is_chosen = trays.map(tray => tray.root == root)
+  chosen_keep_what_was_sown(trays, written, parents, is_chosen)
+  sum_differs_at(
+    all,
+    root,
+    at => if is_chosen[at] and trays[at].divided_from is none { Int(trays[at].seeds) } else { 0 },
+    _ => 0,
+  )
+  filter_sum(all, at => trays[at].root == root, at => trays[at].kept())
+}
+
+proof fn sheet_keeps_what_was_sown(trays: [Tray], written: [Tray], parents: [Size?]) {
+  require follows_links(trays, written, parents)
+  claim trays.sum(tray => tray.kept()) == seeds_sown_in(trays)
+
+  chosen_keep_what_was_sown(trays, written, parents, trays.map(_ => true))
+}
