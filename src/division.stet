@@ -127,30 +127,110 @@ fn last_count_above(trays: [Tray], parents: [Size?], part: Size) -> Date? {
   }
 }
 
+spec fn found_on(observations: [Observation], date: Date, category: Int) -> Int {
+  observations.sum(observation => if observation.date == date {
+    observation.found(category)
+  } else {
+    0
+  })
+}
+
+// Whether `merged` has each of these dates once and in order, with all that was found on it.
+spec fn is_merged(observations: [Observation], merged: [Observation]) -> Bool {
+  every at in 1..merged.size { merged[at - 1].date < merged[at].date }
+    and every date: Date {
+      merged.any(one => one.date == date) == observations.any(one => one.date == date)
+    }
+    and every date: Date {
+      every category in 0..3 {
+        found_on(merged, date, category) == found_on(observations, date, category)
+      }
+    }
+}
+
+spec fn is_regrouped(trays: [Tray], pieces: [Tally], root: Int, tally: Tally) -> Bool {
+  opaque
+
+  require pieces.size == trays.size and 0 <= root < trays.size
+
+  members = family(trays, root)
+  tally.label == trays[root].label
+    and tally.sown == trays[root].seeds
+    and is_merged(members.flat_map(at => pieces[at].observations), tally.observations)
+    and tally.ungerminated == members.sum(at => Int(pieces[at].ungerminated))
+    and tally.parts == members.filter(at => at != root).map(at => trays[at].label)
+}
+
+// The positions of the trays that were sown, among the first `count`.
+spec fn sown_among(trays: [Tray], count: Int) -> [Int] {
+  require count <= trays.size
+  claim every root in result { 0 <= root < count }
+
+  range_list(0, count).filter(at => trays[at].divided_from is none)
+}
+
+// Whether there's a tally for each tray that was sown, which has the pieces of it and its parts.
+pub spec fn is_regrouping(trays: [Tray], pieces: [Tally], tallies: [Tally]) -> Bool {
+  sown = sown_among(trays, trays.size)
+  pieces.size == trays.size
+    and tallies.size == sown.size
+    and every at, root in sown { is_regrouped(trays, pieces, root, tallies[at]) }
+}
+
 // Adds each part back into the tray that was sown. `pieces` has a tally for each of `trays`, of the
 // seeds that stayed in it.
 pub fn regroup(trays: [Tray], pieces: [Tally]) -> List<Tally> {
-  var members = List.filled(trays.size, List<Size>())
-  for at, tray in trays { members[tray.root].push(at) }
+  claim if pieces.size == trays.size { is_regrouping(trays, pieces, result) }
+
+  var members = List.filled(trays.size, List<Int>())
+  for at, tray in trays {
+    invariant members.size == trays.size and every root in 0..trays.size {
+      members[root] == range_list(0, at).filter(member => trays[member].root == root)
+    }
+
+    members[tray.root].push(at)
+  }
 
   var tallies = List<Tally>()
   for root, tray in trays {
-    if tray.divided_from is not none { continue }
-    tallies.push(Tally {
-      label: tray.label,
-      sown: tray.seeds,
-      observations: merge_by_date(members[root].flat_map(at => pieces[at].observations)),
-      ungerminated: members[root].sum(at => Int(pieces[at].ungerminated)),
-      parts: members[root].filter(at => at != root).map(at => trays[at].label),
-    })
+    invariant tallies.size == sown_among(trays, root).size
+    invariant if pieces.size == trays.size {
+      every at, done in sown_among(trays, root) { is_regrouped(trays, pieces, done, tallies[at]) }
+    }
+
+    if tray.divided_from is none { tallies.push(gather(trays, pieces, root, members[root])) }
   }
 
   tallies
 }
 
+fn gather(trays: [Tray], pieces: [Tally], root: Size, members: [Int]) -> Tally {
+  proved require root < trays.size and members == family(trays, root)
+  claim if pieces.size == trays.size { is_regrouped(trays, pieces, root, result) }
+
+  Tally {
+    label: trays[root].label,
+    sown: trays[root].seeds,
+    observations: merge_by_date(members.flat_map(at => pieces[at].observations)),
+    ungerminated: members.sum(at => Int(pieces[at].ungerminated)),
+    parts: members.filter(at => at != root).map(at => trays[at].label),
+  }
+}
+
 fn merge_by_date(observations: [Observation]) -> List<Observation> {
+  claim is_merged(observations, result)
+
+  sorted = observations.sorted_by(observation => observation.date)
   var merged = List<Observation>()
-  for found in observations.sorted_by(observation => observation.date) {
+  for at, found in sorted {
+    invariant if at > 0 {
+      merged.size > 0 and merged[merged.size - 1].date == sorted[at - 1].date
+    } else {
+      merged.size == 0
+    }
+
+    invariant is_merged(sorted[..at], merged)
+
     if edit merged.last() is some(last) and last.date == found.date {
       last.healthy += found.healthy
       last.abnormal += found.abnormal

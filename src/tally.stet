@@ -7,6 +7,14 @@ pub data Observation { date: Date, healthy: Seeds, abnormal: Seeds, dead: Seeds 
 
 pub fn Observation.seeds(self) -> Int { Int(@healthy) + @abnormal + @dead }
 
+pub spec fn Observation.found(self, category: Int) -> Int {
+  match category {
+    0 => @healthy
+    1 => @abnormal
+    else => @dead
+  }
+}
+
 pub fn Observation.describe(self) -> Text { "{@healthy} healthy/{@abnormal} abnormal/{@dead} dead" }
 
 // No code can make a tray that loses a seed or gains one. `parts` has the labels of the trays that
