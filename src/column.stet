@@ -8,10 +8,14 @@ pub type Style = new | running
 
 // Whether these new counts could have been written as these cells.
 pub spec fn fits(style: Style, cells: [Span], counts: [Int]) -> Bool {
-  counts.size == cells.size and every at in 0..cells.size {
-    written = if style is :running { counts[..at + 1].sum() } else { counts[at] }
-    counts[at] >= 0 and cells[at].least <= written <= cells[at].most
-  }
+  counts.size == cells.size and every at in 0..cells.size { fits_at(style, cells, counts, at) }
+}
+
+pub spec fn fits_at(style: Style, cells: [Span], counts: [Int], at: Int) -> Bool {
+  require counts.size == cells.size and 0 <= at < cells.size
+
+  written = if style is :running { counts[..at + 1].sum() } else { counts[at] }
+  counts[at] >= 0 and cells[at].least <= written <= cells[at].most
 }
 
 pub spec fn is_solution(style: Style, cells: [Span], seeds: Int, counts: [Int]) -> Bool {
@@ -36,10 +40,11 @@ pub fn find_fall(cells: [Span]) -> Size? {
     every counts: List<Int> { not fits(:running, cells, counts) }
   }
 
-  claim if result is none { never_falls(cells) }
+  claim if every cell in cells { cell.most >= 0 } { (result is none) == never_falls(cells) }
 
   var floor = 0
   for at, cell in cells {
+    invariant floor == 0 or any earlier in 0..at { floor == cells[earlier].least }
     invariant never_falls(cells[..at]) and every earlier in 0..at { cells[earlier].least <= floor }
     invariant every counts: List<Int> {
       if fits(:running, cells, counts) { floor <= counts[..at].sum() }
@@ -52,11 +57,42 @@ pub fn find_fall(cells: [Span]) -> Size? {
   none
 }
 
+spec fn least_total(style: Style, cells: [Span]) -> Int {
+  match style {
+    :new => cells.sum(cell => cell.least)
+    :running => cells.map(cell => cell.least).max() else 0
+  }
+}
+
+spec fn most_total(style: Style, cells: [Span]) -> Int {
+  match style {
+    :new => cells.sum(cell => cell.most)
+    :running => cells.last()?.most else 0
+  }
+}
+
+pub spec fn is_total(style: Style, cells: [Span], span: Span) -> Bool {
+  claim if result and is_column(style, cells) { 0 <= span.least <= span.most }
+
+  span.least == least_total(style, cells) and span.most == most_total(style, cells)
+}
+
+pub spec fn can_come_to(style: Style, cells: [Span], seeds: Int) -> Bool {
+  is_column(style, cells) and least_total(style, cells) <= seeds <= most_total(style, cells)
+}
+
+pub proof fn fitting_counts_come_to(style: Style, cells: [Span], counts: [Int]) {
+  require fits(style, cells, counts) and every cell in cells { 0 <= cell.least <= cell.most }
+  claim can_come_to(style, cells, counts.sum())
+}
+
 // Returns how many seeds the column can come to. Running totals mustn't have a fall.
 pub fn total(style: Style, cells: [Span]) -> Span {
   claim every counts: List<Int> {
     if fits(style, cells, counts) { result.least <= counts.sum() <= result.most }
   }
+
+  claim is_total(style, cells, result)
 
   match style {
     :new => Span { least: cells.sum(cell => cell.least), most: cells.sum(cell => cell.most) }
@@ -65,10 +101,6 @@ pub fn total(style: Style, cells: [Span]) -> Span {
       Span { least: cells.map(cell => cell.least).max() else last.least, most: last.most }
     }
   }
-}
-
-pub spec fn can_come_to(style: Style, cells: [Span], seeds: Int) -> Bool {
-  is_column(style, cells) and total(style, cells).has(seeds)
 }
 
 // Returns the new count for each cell, given a number of seeds that the column can come to. Returns

@@ -61,11 +61,18 @@ pub fn Figure.describe(self) -> Text {
   text
 }
 
+pub spec fn Figure.could_be_count(self, count: Int, seeds: Int) -> Bool {
+  opaque
+
+  claim if result { 0 <= count <= seeds }
+
+  0 <= count <= seeds and count * @scale == @digits and not @has_percent_sign
+}
+
 // Reads the figure as a number of seeds, out of `seeds`.
 pub fn Figure.as_count(self, seeds: Seeds) -> Span {
   claim every count: Int {
-    (result.least <= count <= result.most)
-      == (0 <= count <= seeds and count * @scale == @digits and not @has_percent_sign)
+    (result.least <= count <= result.most) == @could_be_count(count, seeds)
   }
 
   count = @digits / @scale
@@ -85,13 +92,18 @@ spec fn rounds_to(count: Int, seeds: Int, figure: Figure, rounding: Rounding) ->
   }
 }
 
+pub spec fn Figure.could_be_percentage(self, count: Int, seeds: Int, rounding: Rounding) -> Bool {
+  opaque
+
+  claim if result { 0 <= count <= seeds }
+
+  0 <= count <= seeds and @digits <= 100 * @scale and rounds_to(count, seeds, self, rounding)
+}
+
 // Reads the figure as a rounded percentage of `seeds`, and returns every count that it could mean.
 pub fn Figure.as_percentage(self, seeds: Seeds, rounding: Rounding) -> Span {
   claim every count: Int {
-    (result.least <= count <= result.most)
-      == (0 <= count <= seeds
-        and @digits <= 100 * @scale
-        and rounds_to(count, seeds, self, rounding))
+    (result.least <= count <= result.most) == @could_be_percentage(count, seeds, rounding)
   }
 
   hundred = 100 * @scale

@@ -1,9 +1,15 @@
 // Reads a sheet by one convention, and tests that reading against its trays and final result.
-import ./balance { Split }
+part proofs/reading
+
+import ./balance { Split, Totals, added }
 import ./column { Style }
 import ./division
 import ./figure { Figure, Seeds, Span }
-import ./sheet { Category, Sheet, Tray, ungerminated }
+import ./history {
+  could_be_cell, could_be_column, could_be_final, could_be_left, could_be_tray, could_mean,
+  is_history,
+}
+import ./sheet { Category, Sheet, Tray, seeds_sown_in, ungerminated }
 import ./tally { Observation, Tally }
 
 pub table Convention  | style: Style | is_percent: Bool {
@@ -30,7 +36,13 @@ data Worksheet { columns: List<List<Span>>, split: Split }
 
 pub fn read_by(sheet: Sheet, convention: Convention) -> Reading {
   require sheet.mistake is none
+  proved require sheet.is_sound()
   claim result.convention == convention
+
+  // A reading is ruled out only if nothing that could have happened would have been written so.
+  claim if result.outcome is :misfit(_) {
+    every pieces: List<Tally> { not is_history(sheet, convention, pieces) }
+  }
 
   outcome = solve(sheet, convention) catch setback {
     match setback {
@@ -44,9 +56,22 @@ pub fn read_by(sheet: Sheet, convention: Convention) -> Reading {
 
 // Every test for a misfit comes before the first test for rounding, so an inexact reading does fit.
 fn solve(sheet: Sheet, convention: Convention) -> Outcome {
+  proved require sheet.is_sound()
+  claim if succeeds { result is :exact(_, _) }
+  claim if fails Setback.misfit(_) {
+    every pieces: List<Tally> { not is_history(sheet, convention, pieces) }
+  }
+
   worksheets = sheet.trays.map(tray => work_out(tray, convention))
   splits = worksheets.map(worksheet => worksheet.split)
   final = final_split(sheet)
+  prove are_worksheets(sheet, convention, worksheets, splits)
+  prove every pieces: List<Tally> {
+    if is_history(sheet, convention, pieces) { balance.is_solution(splits, final, rows_of(pieces)) }
+  } by {
+    history_is_solution(sheet, convention, worksheets, splits, final, pieces)
+  }
+
   narrowed = balance.narrow(splits, final) else fail Setback.misfit(imbalance(splits, final))
 
   var pieces = List<Tally>()
@@ -71,6 +96,14 @@ fn find_shortfall(sheet: Sheet, totals: [Split], final: Split) -> Text? {
 }
 
 fn seeds_meant(figure: Figure, tray: Tray, convention: Convention) -> Span {
+  claim if succeeds {
+    is_meaning(result, figure, tray, convention) and 0 <= result.least <= result.most <= tray.seeds
+  }
+
+  claim if fails {
+    every seeds: Int { not could_mean(figure, tray, convention, seeds) }
+  }
+
   span = if convention.is_percent {
     figure.as_percentage(tray.seeds, :nearest)
   } else {
@@ -87,22 +120,65 @@ fn seeds_meant(figure: Figure, tray: Tray, convention: Convention) -> Span {
   span
 }
 
+// Returns the cells of one category's column.
+fn read_column(tray: Tray, convention: Convention, category: Int) -> List<Span> {
+  require 0 <= category < ungerminated
+  claim if succeeds {
+    are_cells(tray, convention, category, result, tray.counts.size)
+      and column.is_column(convention.style, result)
+  }
+
+  claim if fails {
+    every piece: Tally { not could_be_tray(tray, convention, piece) }
+  }
+
+  var cells = List<Span>()
+  for line, count in tray.counts {
+    invariant are_cells(tray, convention, category, cells, line)
+    invariant every cell in cells { 0 <= cell.least <= cell.most <= tray.seeds }
+
+    if count.figures[category] is some(figure) {
+      prove every piece: Tally {
+        if could_be_tray(tray, convention, piece) {
+          could_be_cell(tray, convention, category, piece.column(category), line)
+        }
+      }
+
+      cells.push(seeds_meant(figure, tray, convention))
+    }
+  }
+
+  if convention.style is :running and column.find_fall(cells) is some(at) {
+    prove every piece: Tally {
+      if could_be_tray(tray, convention, piece) { column.never_falls(cells) }
+    } by {
+      column_fits_cells(tray, convention, category, cells, piece.column(category))
+    }
+
+    date = tray.counts.filter(count => count.figures[category] is not none)[at].date
+    name = Category.all[category].name
+    fail Setback.misfit("tray {tray.label}: the {name} total falls on {date}")
+  }
+
+  cells
+}
+
 fn work_out(tray: Tray, convention: Convention) -> Worksheet {
+  proved require tray.moved <= tray.seeds and (tray.moved == 0 or tray.ungerminated is none)
+  claim if succeeds { is_worksheet(tray, convention, result) }
+  claim if fails {
+    every piece: Tally { not could_be_tray(tray, convention, piece) }
+  }
+
   var columns = List<List<Span>>(), spans = [Span { least: 0, most: tray.seeds }; 4]
   for category in 0..ungerminated {
-    var cells = List<Span>()
-    for count in tray.counts {
-      if count.figures[category] is some(figure) {
-        cells.push(seeds_meant(figure, tray, convention))
-      }
+    invariant columns.size == category
+      and spans[ungerminated] == Span { least: 0, most: tray.seeds }
+    invariant every done in 0..category {
+      is_worked_column(tray, convention, done, columns[done], spans[done])
     }
 
-    if convention.style is :running and column.find_fall(cells) is some(at) {
-      date = tray.counts.filter(count => count.figures[category] is not none)[at].date
-      name = Category.all[category].name
-      fail Setback.misfit("tray {tray.label}: the {name} total falls on {date}")
-    }
-
+    cells = read_column(tray, convention, category)
     spans[category] = column.total(convention.style, cells)
     columns.push(cells)
   }
@@ -113,29 +189,56 @@ fn work_out(tray: Tray, convention: Convention) -> Worksheet {
 
   if tray.is_divided() { spans[ungerminated] = Span.exactly(0) }
   split = Split { seeds: tray.seeds - tray.moved, spans }
+  worksheet = Worksheet { columns, split }
+  prove is_left_span(tray, convention, spans[ungerminated])
+  prove is_worksheet(tray, convention, worksheet)
   accounted = split.accounted()
   if not accounted.has(split.seeds) {
+    prove every piece: Tally {
+      if could_be_tray(tray, convention, piece) { split.allows(totals_of(piece)) }
+    } by {
+      worksheet_allows(tray, convention, worksheet, piece)
+    }
+
     closest = if accounted.least > split.seeds { accounted.least } else { accounted.most }
     fail Setback.misfit(
       "tray {tray.label}: it accounts for {closest + tray.moved} seeds of {tray.seeds}"
     )
   }
 
-  Worksheet { columns, split }
+  worksheet
 }
 
 fn final_split(sheet: Sheet) -> Split {
+  proved require sheet.is_sound()
+  claim if succeeds { is_final_split(sheet, result) and result.has_no_empty_span() }
+  claim if fails {
+    every convention: Convention {
+      every pieces: List<Tally> { not is_history(sheet, convention, pieces) }
+    }
+  }
+
   seeds = Seeds(sheet.seeds_sown())
   var spans = [Span { least: 0, most: seeds }; 4]
   for category, percentage in sheet.final {
     if percentage is some(figure) { spans[category] = figure.as_percentage(seeds, :up_or_down) }
   }
 
-  if spans.any(span => span.is_empty()) or not Split { seeds, spans }.accounted().has(seeds) {
+  final = Split { seeds, spans }
+  prove is_final_split(sheet, final)
+  if spans.any(span => span.is_empty()) or not final.accounted().has(seeds) {
+    prove every convention: Convention {
+      every pieces: List<Tally> {
+        if is_history(sheet, convention, pieces) { final.allows(added(rows_of(pieces))) }
+      }
+    } by {
+      final_allows(sheet, convention, final, pieces)
+    }
+
     fail Setback.misfit("no counts of {seeds} seeds give the final result")
   }
 
-  Split { seeds, spans }
+  final
 }
 
 // Says why trays that each add up don't give the final result.
@@ -157,6 +260,8 @@ fn imbalance(trays: [Split], final: Split) -> Text {
 
 // Works out each date's counts, once the tray's totals are as narrow as they can be.
 fn settle(tray: Tray, style: Style, columns: [List<Span>], totals: Split) -> Tally {
+  claim if fails { fails Setback.inexact(_) }
+
   var found = List.filled(tray.counts.size, [0; 3])
   for category, cells in columns {
     name = Category.all[category].name

@@ -43,6 +43,8 @@ fn Tables.add(edit self, kind: Table, cells: [Text]) {
 fn Tables.rows(self, kind: Table) -> Int { @row_counts[Int(kind)] }
 
 pub fn convert(sheets: [Sheet], register: Register?) -> Report {
+  proved require every sheet in sheets { sheet.mistake is not none or sheet.is_sound() }
+
   // The certificates go out exactly as they came in.
   claim if register is some(given) {
     result.files.has(File { name: "certificates.csv", contents: given.issued })

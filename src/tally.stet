@@ -27,6 +27,15 @@ pub data Tally {
   parts: List<Text> = [],
 } where observations.sum(observation => observation.seeds()) + ungerminated == sown
 
+// The seeds of one category that were new on each date.
+pub spec fn Tally.column(self, category: Int) -> [Int] {
+  @observations.map(observation => observation.found(category))
+}
+
+pub spec fn Tally.total(self, category: Int) -> Int {
+  if category == 3 { @ungerminated } else { @column(category).sum() }
+}
+
 // Returns the seeds in each category, over all of these trays.
 pub fn grand_totals(tallies: [Tally]) -> [Int; 4] {
   var healthy = 0, abnormal = 0, dead = 0

@@ -17,6 +17,8 @@ pub fn Verdict.conventions(self) -> List<Convention> {
 }
 
 pub fn judge(sheet: Sheet) -> Verdict {
+  proved require sheet.mistake is not none or sheet.is_sound()
+
   // No convention is overlooked.
   claim if result.decision is :converted(tallies) {
     sheet.mistake is none and every convention: Convention {

@@ -1,0 +1,301 @@
+// Ties a tray's lines, which may have blanks, to a column's cells, which leave them out.
+part of reading
+
+// How many of a tray's first lines have a figure in this category.
+spec fn cells_before(tray: Tray, category: Int, line: Int) -> Int {
+  require 0 <= category < 3 and line <= tray.counts.size
+  claim 0 <= result <= max(line, 0)
+
+  if line <= 0 { return 0 }
+  cells_before(tray, category, line - 1)
+    + if tray.counts[line - 1].figures[category] is none { 0 } else { 1 }
+}
+
+spec fn is_meaning(span: Span, figure: Figure, tray: Tray, convention: Convention) -> Bool {
+  opaque
+  every seeds: Int {
+    (span.least <= seeds <= span.most) == could_mean(figure, tray, convention, seeds)
+  }
+}
+
+proof fn use_meaning(span: Span, figure: Figure, tray: Tray, convention: Convention, seeds: Int) {
+  require is_meaning(span, figure, tray, convention)
+  claim (span.least <= seeds <= span.most) == could_mean(figure, tray, convention, seeds)
+}
+
+// Whether these are the cells of a tray's first lines.
+spec fn are_cells(
+  tray: Tray,
+  convention: Convention,
+  category: Int,
+  cells: [Span],
+  lines: Int,
+) -> Bool {
+  0 <= category < 3
+    and 0 <= lines <= tray.counts.size
+    and cells.size == cells_before(tray, category, lines)
+    and every line in 0..lines {
+      if tray.counts[line].figures[category] is some(figure) {
+        at = cells_before(tray, category, line)
+        at < cells.size and is_meaning(cells[at], figure, tray, convention)
+      }
+    }
+}
+
+// Whether `counts` is `found` without the zeros of the blanks, for a tray's first lines.
+spec fn is_packed(tray: Tray, category: Int, found: [Int], counts: [Int], lines: Int) -> Bool {
+  0 <= category < 3
+    and 0 <= lines <= tray.counts.size
+    and lines <= found.size
+    and cells_before(tray, category, lines) <= counts.size
+    and every line in 0..lines {
+      at = cells_before(tray, category, line)
+      if tray.counts[line].figures[category] is none {
+        found[line] == 0
+      } else {
+        at < counts.size and found[line] == counts[at]
+      }
+    }
+}
+
+spec fn packed(tray: Tray, category: Int, found: [Int], lines: Int) -> [Int] {
+  require 0 <= category < 3 and 0 <= lines <= found.size and found.size == tray.counts.size
+  require every line, count in tray.counts {
+    if count.figures[category] is none { found[line] == 0 }
+  }
+
+  claim result.size == cells_before(tray, category, lines)
+    and is_packed(tray, category, found, result, lines)
+
+  if lines == 0 { return [] }
+  earlier = packed(tray, category, found, lines - 1)
+  if tray.counts[lines - 1].figures[category] is none {
+    earlier
+  } else {
+    earlier + [found[lines - 1]]
+  }
+}
+
+// Counts suit the cells just when they suit the lines.
+proof fn packing_keeps_fit(
+  tray: Tray,
+  convention: Convention,
+  category: Int,
+  cells: [Span],
+  found: [Int],
+  counts: [Int],
+  lines: Int,
+) {
+  require are_cells(tray, convention, category, cells, tray.counts.size)
+  require found.size == tray.counts.size and counts.size == cells.size
+  require is_packed(tray, category, found, counts, found.size) and 0 <= lines <= found.size
+
+  spec size = cells_before(tray, category, lines)
+  claim size <= counts.size and counts[..size].sum() == found[..lines].sum()
+  claim (every at in 0..size { column.fits_at(convention.style, cells, counts, at) })
+    == every line in 0..lines { could_be_cell(tray, convention, category, found, line) }
+
+  if lines > 0 {
+    line = lines - 1
+    packing_keeps_fit(tray, convention, category, cells, found, counts, line)
+    if tray.counts[line].figures[category] is some(figure) {
+      at = cells_before(tray, category, line)
+      use_meaning(cells[at], figure, tray, convention, found[line])
+      use_meaning(cells[at], figure, tray, convention, found[..lines].sum())
+      prove counts[..at + 1].sum() == found[..lines].sum()
+      prove column.fits_at(convention.style, cells, counts, at)
+        == could_be_cell(tray, convention, category, found, line)
+    } else {
+      prove could_be_cell(tray, convention, category, found, line)
+    }
+  }
+}
+
+proof fn column_fits_cells(
+  tray: Tray,
+  convention: Convention,
+  category: Int,
+  cells: [Span],
+  found: [Int],
+) {
+  require are_cells(tray, convention, category, cells, tray.counts.size)
+  require could_be_column(tray, convention, category, found)
+  require every cell in cells { 0 <= cell.least <= cell.most }
+  claim column.can_come_to(convention.style, cells, found.sum())
+
+  counts = packed(tray, category, found, found.size)
+  packing_keeps_fit(tray, convention, category, cells, found, counts, found.size)
+  column.fitting_counts_come_to(convention.style, cells, counts)
+}
+
+spec fn totals_of(piece: Tally) -> Totals {
+  Totals {
+    healthy: piece.total(0),
+    abnormal: piece.total(1),
+    dead: piece.total(2),
+    ungerminated: piece.total(3),
+  }
+}
+
+proof fn piece_adds_up(piece: Tally) {
+  claim piece.total(0) + piece.total(1) + piece.total(2) + piece.total(3) == piece.sown
+  claim every category in 0..4 { piece.total(category) >= 0 }
+}
+
+spec fn is_worked_column(
+  tray: Tray,
+  convention: Convention,
+  category: Int,
+  cells: [Span],
+  total: Span,
+) -> Bool {
+  opaque
+
+  claim if result { 0 <= total.least <= total.most }
+
+  are_cells(tray, convention, category, cells, tray.counts.size)
+    and column.is_column(convention.style, cells)
+    and column.is_total(convention.style, cells, total)
+}
+
+spec fn is_left_span(tray: Tray, convention: Convention, span: Span) -> Bool {
+  0 <= span.least <= span.most <= tray.seeds and every left in 0..=tray.seeds {
+    (span.least <= left <= span.most) == could_be_left(tray, convention, left)
+  }
+}
+
+spec fn is_worksheet(tray: Tray, convention: Convention, worksheet: Worksheet) -> Bool {
+  opaque
+
+  claim if result {
+    worksheet.split.seeds == tray.kept() and worksheet.split.has_no_empty_span()
+  }
+
+  worksheet.columns.size == 3
+    and worksheet.split.seeds == tray.kept()
+    and every category in 0..3 {
+      is_worked_column(
+        tray,
+        convention,
+        category,
+        worksheet.columns[category],
+        worksheet.split.spans[category],
+      )
+    }
+    and is_left_span(tray, convention, worksheet.split.spans[3])
+}
+
+proof fn column_is_within_total(
+  tray: Tray,
+  convention: Convention,
+  category: Int,
+  cells: [Span],
+  total: Span,
+  found: [Int],
+) {
+  require 0 <= category < 3 and is_worked_column(tray, convention, category, cells, total)
+  require could_be_column(tray, convention, category, found)
+  claim total.least <= found.sum() <= total.most
+
+  column_fits_cells(tray, convention, category, cells, found)
+}
+
+proof fn worksheet_allows(tray: Tray, convention: Convention, worksheet: Worksheet, piece: Tally) {
+  require is_worksheet(tray, convention, worksheet) and could_be_tray(tray, convention, piece)
+  claim worksheet.split.allows(totals_of(piece))
+
+  piece_adds_up(piece)
+  prove every category in 0..3 {
+    worksheet.split.spans[category].least
+      <= piece.total(category)
+      <= worksheet.split.spans[category].most
+  } by {
+    column_is_within_total(
+      tray,
+      convention,
+      category,
+      worksheet.columns[category],
+      worksheet.split.spans[category],
+      piece.column(category),
+    )
+  }
+}
+
+spec fn is_final_split(sheet: Sheet, final: Split) -> Bool {
+  final.seeds == seeds_sown_in(sheet.trays) and every category in 0..4 {
+    every total in 0..=final.seeds {
+      (final.spans[category].least <= total <= final.spans[category].most)
+        == could_be_final(sheet, category, total)
+    }
+  }
+}
+
+spec fn rows_of(pieces: [Tally]) -> [Totals] { pieces.map(piece => totals_of(piece)) }
+
+// Whether these pieces hold just the seeds that were sown.
+proof fn pieces_add_up(sheet: Sheet, convention: Convention, pieces: [Tally]) {
+  require sheet.is_sound() and pieces.size == sheet.trays.size
+  require every at, tray in sheet.trays { could_be_tray(tray, convention, pieces[at]) }
+
+  spec all = added(rows_of(pieces))
+  claim all.healthy == pieces.sum(piece => piece.total(0))
+    and all.abnormal == pieces.sum(piece => piece.total(1))
+    and all.dead == pieces.sum(piece => piece.total(2))
+    and all.ungerminated == pieces.sum(piece => piece.total(3))
+  claim all.healthy >= 0 and all.abnormal >= 0 and all.dead >= 0 and all.ungerminated >= 0
+  claim all.healthy + all.abnormal + all.dead + all.ungerminated == seeds_sown_in(sheet.trays)
+
+  prove every piece in pieces {
+    piece.total(0) + piece.total(1) + piece.total(2) + piece.total(3) == piece.sown
+      and piece.total(0) >= 0
+      and piece.total(1) >= 0
+      and piece.total(2) >= 0
+      and piece.total(3) >= 0
+  } by {
+    piece_adds_up(piece)
+  }
+
+  prove every at, tray in sheet.trays { pieces[at].sown == tray.kept() }
+  prove pieces.sum(piece => Int(piece.sown)) == sheet.trays.sum(tray => tray.kept())
+}
+
+proof fn final_allows(sheet: Sheet, convention: Convention, final: Split, pieces: [Tally]) {
+  require sheet.is_sound() and is_final_split(sheet, final) and pieces.size == sheet.trays.size
+  require every at, tray in sheet.trays { could_be_tray(tray, convention, pieces[at]) }
+  claim final.allows(added(rows_of(pieces))) == is_history(sheet, convention, pieces)
+
+  pieces_add_up(sheet, convention, pieces)
+}
+
+spec fn are_worksheets(
+  sheet: Sheet,
+  convention: Convention,
+  worksheets: [Worksheet],
+  splits: [Split],
+) -> Bool {
+  worksheets.size == sheet.trays.size
+    and splits.size == sheet.trays.size
+    and every at, tray in sheet.trays {
+      is_worksheet(tray, convention, worksheets[at]) and splits[at] == worksheets[at].split
+    }
+}
+
+proof fn history_is_solution(
+  sheet: Sheet,
+  convention: Convention,
+  worksheets: [Worksheet],
+  splits: [Split],
+  final: Split,
+  pieces: [Tally],
+) {
+  require sheet.is_sound()
+    and are_worksheets(sheet, convention, worksheets, splits)
+    and is_final_split(sheet, final)
+  require is_history(sheet, convention, pieces)
+  claim balance.is_solution(splits, final, rows_of(pieces))
+
+  final_allows(sheet, convention, final, pieces)
+  prove every at in 0..splits.size { splits[at].allows(rows_of(pieces)[at]) } by {
+    worksheet_allows(sheet.trays[at], convention, worksheets[at], pieces[at])
+  }
+}
