@@ -34,6 +34,15 @@ type Setback = misfit(Text) | inexact(Text)
 // A tray's figures as spans of seeds, with a column for each counted category.
 data Worksheet { columns: List<List<Span>>, split: Split }
 
+// Whether this sheet could have been written by this convention, and could only mean these tallies.
+pub spec fn is_certain(sheet: Sheet, convention: Convention, tallies: [Tally]) -> Bool {
+  any pieces: List<Tally> { is_history(sheet, convention, pieces) } and every pieces: List<Tally> {
+    if is_history(sheet, convention, pieces) {
+      division.is_regrouping(sheet.trays, pieces, tallies)
+    }
+  }
+}
+
 pub fn read_by(sheet: Sheet, convention: Convention) -> Reading {
   require sheet.mistake is none
   proved require sheet.is_sound()
@@ -43,6 +52,10 @@ pub fn read_by(sheet: Sheet, convention: Convention) -> Reading {
   claim if result.outcome is :misfit(_) {
     every pieces: List<Tally> { not is_history(sheet, convention, pieces) }
   }
+
+  // An exact reading is what happened: some history could have been written so, and any that
+  // could comes to these tallies.
+  claim if result.outcome is :exact(tallies, _) { is_certain(sheet, convention, tallies) }
 
   outcome = solve(sheet, convention) catch setback {
     match setback {
@@ -57,7 +70,10 @@ pub fn read_by(sheet: Sheet, convention: Convention) -> Reading {
 // Every test for a misfit comes before the first test for rounding, so an inexact reading does fit.
 fn solve(sheet: Sheet, convention: Convention) -> Outcome {
   proved require sheet.is_sound()
-  claim if succeeds { result is :exact(_, _) }
+  claim if succeeds {
+    result is :exact(tallies, _) and is_certain(sheet, convention, tallies)
+  }
+
   claim if fails Setback.misfit(_) {
     every pieces: List<Tally> { not is_history(sheet, convention, pieces) }
   }
@@ -74,19 +90,42 @@ fn solve(sheet: Sheet, convention: Convention) -> Outcome {
 
   narrowed = balance.narrow(splits, final) else fail Setback.misfit(imbalance(splits, final))
 
-  var pieces = List<Tally>()
-  for at, tray in sheet.trays {
-    pieces.push(settle(tray, convention.style, worksheets[at].columns, narrowed[at]))
+  prove balance.is_well_posed(splits, final)
+  prove every rows: List<Totals> {
+    if balance.is_solution(splits, final, rows) { balance.is_solution(narrowed, final, rows) }
   }
 
-  :exact(division.regroup(sheet.trays, pieces), find_shortfall(sheet, narrowed, final))
+  prove narrowed.size == splits.size
+
+  var pieces = List<Tally>()
+  for at, tray in sheet.trays {
+    invariant pieces.size == at and are_settled(sheet, convention, narrowed, pieces)
+
+    prove any row: Totals { splits[at].allows(row) and narrowed[at].allows(row) }
+    pieces.push(settle(tray, convention, worksheets[at], narrowed[at]))
+  }
+
+  prove every rows: List<Totals> {
+    if balance.is_solution(narrowed, final, rows) { is_history(sheet, convention, pieces) }
+  } by {
+    settled_is_history(sheet, convention, narrowed, final, pieces, rows)
+  }
+
+  prove is_history(sheet, convention, pieces)
+  prove every other: List<Tally> {
+    if is_history(sheet, convention, other) { other == pieces }
+  } by {
+    settled_is_only(sheet, convention, narrowed, pieces, other)
+  }
+
+  :exact(division.regroup(sheet.trays, pieces), find_shortfall(sheet, pieces, final))
 }
 
 // Seeds that were never counted may mean a lost line, so only the sheet can call them ungerminated.
-fn find_shortfall(sheet: Sheet, totals: [Split], final: Split) -> Text? {
+fn find_shortfall(sheet: Sheet, pieces: [Tally], final: Split) -> Text? {
   if final.possible(ungerminated).least > 0 { return none }
   for at, tray in sheet.trays {
-    left = totals[at].spans[ungerminated].least
+    left = pieces[at].ungerminated
     if left > 0 and tray.ungerminated is none {
       return "tray {tray.label}: nothing accounts for {left} of its {tray.seeds} seeds"
     }
@@ -259,34 +298,104 @@ fn imbalance(trays: [Split], final: Split) -> Text {
 }
 
 // Works out each date's counts, once the tray's totals are as narrow as they can be.
-fn settle(tray: Tray, style: Style, columns: [List<Span>], totals: Split) -> Tally {
+fn settle(tray: Tray, convention: Convention, worksheet: Worksheet, totals: Split) -> Tally {
+  proved require is_worksheet(tray, convention, worksheet)
+  proved require any row: Totals { worksheet.split.allows(row) and totals.allows(row) }
   claim if fails { fails Setback.inexact(_) }
+  claim if succeeds {
+    is_only_piece(tray, convention, totals, result) and is_settled_by(totals, result)
+  }
 
-  var found = List.filled(tray.counts.size, [0; 3])
-  for category, cells in columns {
-    name = Category.all[category].name
+  var found = List<List<Int>>()
+  for category, cells in worksheet.columns {
+    invariant found.size == category and every done in 0..category {
+      is_only_column(tray, convention, done, found[done])
+        and found[done].sum() == totals.spans[done].least
+        and totals.spans[done].least == totals.spans[done].most
+    }
+
     total = totals.spans[category]
     if not total.is_exact() {
+      name = Category.all[category].name
       fail Setback.inexact("tray {tray.label}: rounding allows {total.describe()} {name}")
     }
 
-    counts = column.new_counts(style, cells, total.least)
-      else fail Setback.inexact("tray {tray.label}: rounding hides the dates of some {name} seeds")
+    prove is_worked_column(tray, convention, category, cells, worksheet.split.spans[category])
+    prove worksheet.split.spans[category].least
+      <= total.least
+      <= worksheet.split.spans[category].most
+    found.push(settle_column(tray, convention, category, cells, total.least))
+  }
 
-    var next = 0
-    for at, count in tray.counts {
-      if count.figures[category] is none { continue }
-      found[at][category] = counts[next]
-      next += 1
+  prove worksheet.split.allows(least_counted(totals))
+  observations = List.filled_by(tray.counts.size, at => Observation {
+    date: tray.counts[at].date,
+    healthy: found[0][at],
+    abnormal: found[1][at],
+    dead: found[2][at],
+  })
+
+  prove every category in 0..3 {
+    observations.map(observation => observation.found(category)) == found[category]
+  }
+
+  left = totals.seeds - totals.spans[0].least - totals.spans[1].least - totals.spans[2].least
+  piece = Tally { label: tray.label, sown: totals.seeds, observations, ungerminated: left }
+  prove every category in 0..3 { piece.column(category) == found[category] }
+  prove could_be_left(tray, convention, left)
+  prove could_be_tray(tray, convention, piece)
+  prove every other: Tally {
+    if could_be_tray(tray, convention, other) and totals.allows(totals_of(other)) { other == piece }
+  } by {
+    prove every category in 0..3 { other.column(category) == piece.column(category) } by {
+      prove other.total(category) == found[category].sum()
+      prove is_only_column(tray, convention, category, found[category])
     }
+
+    same_columns(tray, convention, other, piece)
   }
 
-  var observations = List<Observation>()
-  for at, count in tray.counts {
-    [healthy, abnormal, dead] = found[at]
-    observations.push(Observation { date: count.date, healthy, abnormal, dead })
+  piece
+}
+
+// Returns the seeds of one category that were new on each date, given how many there were in all.
+fn settle_column(
+  tray: Tray,
+  convention: Convention,
+  category: Int,
+  cells: [Span],
+  seeds: Int,
+) -> List<Int> {
+  proved require are_cells(tray, convention, category, cells, tray.counts.size)
+  proved require column.can_come_to(convention.style, cells, seeds)
+  claim if fails { fails Setback.inexact(_) }
+  claim if succeeds {
+    is_only_column(tray, convention, category, result) and result.sum() == seeds
   }
 
-  left = totals.spans[ungerminated].least
-  Tally { label: tray.label, sown: totals.seeds, observations, ungerminated: left }
+  name = Category.all[category].name
+  counts = column.new_counts(convention.style, cells, seeds)
+    else fail Setback.inexact("tray {tray.label}: rounding hides the dates of some {name} seeds")
+
+  var found = List.filled(tray.counts.size, 0), next = 0
+  for line, count in tray.counts {
+    invariant found.size == tray.counts.size and next == cells_before(tray, category, line)
+    invariant is_packed(tray, category, found, counts, line)
+    invariant every later in line..found.size { found[later] == 0 }
+
+    if count.figures[category] is none { continue }
+    found[line] = counts[next]
+    next += 1
+  }
+
+  proof packing_keeps_fit(tray, convention, category, cells, found, counts, found.size)
+  prove every other: Tally {
+    if could_be_tray(tray, convention, other) and other.total(category) == seeds {
+      other.column(category) == found
+    }
+  } by {
+    column_is_only(tray, convention, category, cells, found, counts, other)
+  }
+
+  found
 }

@@ -1,4 +1,6 @@
 // Decides whether a sheet can be converted, from all of its readings.
+import ./division
+import ./history { is_history }
 import ./reading { Convention, Reading, read_by }
 import ./sheet { Sheet }
 import ./tally { Tally }
@@ -18,6 +20,24 @@ pub fn Verdict.conventions(self) -> List<Convention> {
 
 pub fn judge(sheet: Sheet) -> Verdict {
   proved require sheet.mistake is not none or sheet.is_sound()
+
+  // Whatever really happened, and whichever convention the analyst followed, a converted sheet's
+  // tallies are the true ones. And there is something that could have happened.
+  claim if result.decision is :converted(tallies) {
+    every convention: Convention {
+      every pieces: List<Tally> {
+        if is_history(sheet, convention, pieces) {
+          division.is_regrouping(sheet.trays, pieces, tallies)
+        }
+      }
+    }
+  }
+
+  claim if result.decision is :converted(_) {
+    any convention in Convention.all {
+      any pieces: List<Tally> { is_history(sheet, convention, pieces) }
+    }
+  }
 
   // No convention is overlooked.
   claim if result.decision is :converted(tallies) {

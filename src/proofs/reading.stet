@@ -299,3 +299,123 @@ proof fn history_is_solution(
     worksheet_allows(sheet.trays[at], convention, worksheets[at], pieces[at])
   }
 }
+
+// Whether `found` suits the lines, and nothing else with its total does.
+spec fn is_only_column(tray: Tray, convention: Convention, category: Int, found: [Int]) -> Bool {
+  opaque
+
+  require 0 <= category < 3
+  claim if result { could_be_column(tray, convention, category, found) }
+
+  could_be_column(tray, convention, category, found) and every other: Tally {
+    if could_be_tray(tray, convention, other) and other.total(category) == found.sum() {
+      other.column(category) == found
+    }
+  }
+}
+
+proof fn column_is_only(
+  tray: Tray,
+  convention: Convention,
+  category: Int,
+  cells: [Span],
+  found: [Int],
+  counts: [Int],
+  other: Tally,
+) {
+  require are_cells(tray, convention, category, cells, tray.counts.size)
+  require found.size == tray.counts.size and is_packed(tray, category, found, counts, found.size)
+  require could_be_tray(tray, convention, other)
+  require every rival: List<Int> {
+    if column.is_solution(convention.style, cells, other.total(category), rival) { rival == counts }
+  }
+
+  claim other.column(category) == found
+
+  lines = other.column(category)
+  rival = packed(tray, category, lines, lines.size)
+  packing_keeps_fit(tray, convention, category, cells, lines, rival, lines.size)
+  prove column.is_solution(convention.style, cells, other.total(category), rival)
+  prove rival == counts
+}
+
+// Whether the piece could have been written as the tray, and no other that `totals` allows could.
+spec fn is_only_piece(tray: Tray, convention: Convention, totals: Split, piece: Tally) -> Bool {
+  could_be_tray(tray, convention, piece) and every other: Tally {
+    if could_be_tray(tray, convention, other) and totals.allows(totals_of(other)) { other == piece }
+  }
+}
+
+proof fn same_columns(tray: Tray, convention: Convention, one: Tally, other: Tally) {
+  require could_be_tray(tray, convention, one) and could_be_tray(tray, convention, other)
+  require every category in 0..3 { one.column(category) == other.column(category) }
+  claim one == other
+
+  prove every at in 0..tray.counts.size { one.observations[at] == other.observations[at] } by {
+    prove one.column(0)[at] == other.column(0)[at]
+      and one.column(1)[at] == other.column(1)[at]
+      and one.column(2)[at] == other.column(2)[at]
+  }
+
+  prove one.observations == other.observations
+}
+
+// The totals that a tray has if each counted category has its least.
+spec fn least_counted(totals: Split) -> Totals {
+  (healthy, abnormal, dead) = (totals.spans[0].least, totals.spans[1].least, totals.spans[2].least)
+  Totals { healthy, abnormal, dead, ungerminated: totals.seeds - healthy - abnormal - dead }
+}
+
+spec fn is_settled_by(totals: Split, piece: Tally) -> Bool {
+  totals_of(piece) == least_counted(totals)
+    and every category in 0..3 { totals.spans[category].least == totals.spans[category].most }
+}
+
+spec fn are_settled(
+  sheet: Sheet,
+  convention: Convention,
+  narrowed: [Split],
+  pieces: [Tally],
+) -> Bool {
+  pieces.size <= sheet.trays.size
+    and narrowed.size == sheet.trays.size
+    and every at, piece in pieces {
+      is_only_piece(sheet.trays[at], convention, narrowed[at], piece)
+        and is_settled_by(narrowed[at], piece)
+    }
+}
+
+proof fn settled_is_history(
+  sheet: Sheet,
+  convention: Convention,
+  narrowed: [Split],
+  final: Split,
+  pieces: [Tally],
+  rows: [Totals],
+) {
+  require sheet.is_sound() and is_final_split(sheet, final)
+  require are_settled(sheet, convention, narrowed, pieces) and pieces.size == sheet.trays.size
+  require balance.is_solution(narrowed, final, rows)
+  claim is_history(sheet, convention, pieces)
+
+  prove rows == rows_of(pieces)
+
+  final_allows(sheet, convention, final, pieces)
+}
+
+proof fn settled_is_only(
+  sheet: Sheet,
+  convention: Convention,
+  narrowed: [Split],
+  pieces: [Tally],
+  other: [Tally],
+) {
+  require are_settled(sheet, convention, narrowed, pieces) and pieces.size == sheet.trays.size
+  require is_history(sheet, convention, other) and balance.allow(narrowed, rows_of(other))
+  claim other == pieces
+
+  prove every at in 0..pieces.size { other[at] == pieces[at] } by {
+    prove could_be_tray(sheet.trays[at], convention, other[at])
+      and narrowed[at].allows(totals_of(other[at]))
+  }
+}
