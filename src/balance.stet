@@ -6,7 +6,7 @@
 // as many seeds as the final result needs. With four categories there are only 16 groups to try.
 part proofs/balance, proofs/hoffman
 
-import ./figure { Span }
+import ./figure { Span, max_seeds }
 
 pub const category_count = 4
 const group_count = 1 << category_count
@@ -57,14 +57,23 @@ pub spec fn Split.has_no_empty_span(self) -> Bool {
     and @spans[3].least <= @spans[3].most
 }
 
+// Whether the spans make sense, and adding them up can't overflow.
+pub spec fn Split.is_modest(self) -> Bool {
+  0 <= @seeds <= max_seeds
+    and @has_no_empty_span()
+    and every span in @spans { 0 <= span.least and span.most <= 1 << 56 }
+}
+
 pub spec fn is_well_posed(trays: [Split], final: Split) -> Bool {
   trays.sum(tray => tray.seeds) == final.seeds
-    and final.has_no_empty_span()
-    and every tray in trays { tray.has_no_empty_span() }
+    and final.is_modest()
+    and every tray in trays { tray.is_modest() }
 }
 
 // Adds up the spans in a group, without regard to how many seeds there are.
 fn Split.sum(self, group: Group) -> Span {
+  proved require @is_modest()
+  claim never panics
   claim result.least == @lows().in_group(group) and result.most == @highs().in_group(group)
 
   var sum = Span.exactly(0)
@@ -79,24 +88,47 @@ fn Split.sum(self, group: Group) -> Span {
 }
 
 // Returns how many seeds the four spans come to.
-pub fn Split.accounted(self) -> Span { @sum(group_count - 1) }
+pub fn Split.accounted(self) -> Span {
+  proved require @is_modest()
+
+  @sum(group_count - 1)
+}
 
 fn Split.most_in(self, group: Group) -> Int {
+  proved require @is_modest()
+  claim never panics
   claim result == @capacity(group)
 
   min(@sum(group).most, @seeds - @sum(complement(group)).least)
 }
 
-fn Split.least_in(self, group: Group) -> Int { @seeds - @most_in(complement(group)) }
+fn Split.least_in(self, group: Group) -> Int {
+  proved require @is_modest()
 
-// Returns how many of the seeds can be in one category, given the spans of the others.
-pub fn Split.possible(self, category: Int) -> Span {
-  Span { least: @least_in(1 << category), most: @most_in(1 << category) }
+  claim never panics
+  claim result == @seeds - @capacity(complement(group))
+
+  @seeds - @most_in(complement(group))
+}
+
+// Returns how many of the trays' seeds can be in one category, given the spans of the others.
+pub fn possible(trays: [Split], category: Int) -> Span {
+  proved require every tray in trays { tray.is_modest() and tray.can_add_up() }
+  proved require trays.sum(tray => tray.seeds) <= max_seeds and 0 <= category < category_count
+  claim never panics
+
+  group: Group = 1 << category
+  seeds = trays.sum(tray => tray.seeds)
+
+  Span { least: seeds - most_in_all(trays, complement(group)), most: most_in_all(trays, group) }
 }
 
 // Narrows each tray's spans to the totals that it has in some solution, or returns none if there's
 // no solution. The trays' seeds have to add up to those of `final`.
 pub fn narrow(trays: [Split], final: Split) -> List<Split>? {
+  proved require is_well_posed(trays, final)
+  claim never panics
+
   // No solution is ruled out.
   claim every rows: List<Totals> {
     if is_solution(trays, final, rows) { result is some(narrowed) and allow(narrowed, rows) }
@@ -111,27 +143,49 @@ pub fn narrow(trays: [Split], final: Split) -> List<Split>? {
   }
 
   // There is a solution, unless the result is none.
-  claim if is_well_posed(trays, final) and result is not none {
+  claim if result is not none {
     any rows: List<Totals> { is_solution(trays, final, rows) }
   }
 
   if not final.accounted().has(final.seeds) { return none }
   if not trays.all(tray => tray.accounted().has(tray.seeds)) { return none }
 
+  prove final.can_add_up() and every tray in trays { tray.can_add_up() }
   var spare = [0; group_count]
   for group in 0..group_count {
-    invariant every done in 0..group { 0 <= spare[done] == surplus(trays, final, done) }
+    invariant every done in 0..group {
+      spare[done] == surplus(trays, final, done) and 0 <= spare[done] <= max_seeds
+    }
 
-    spare[group] = trays.sum(tray => tray.most_in(group)) - final.least_in(group)
+    spare[group] = most_in_all(trays, group) - final.least_in(group)
     if spare[group] < 0 { return none }
   }
 
-  prove if is_well_posed(trays, final) { is_solution(trays, final, some_solution(trays, final)) }
+  prove is_solution(trays, final, some_solution(trays, final))
   trays.map(tray => narrow_tray(tray, spare))
+}
+
+fn most_in_all(trays: [Split], group: Group) -> Int {
+  proved require every tray in trays { tray.is_modest() and tray.can_add_up() }
+  proved require trays.sum(tray => tray.seeds) <= max_seeds
+  claim never panics
+  claim result == capacities(trays, group) and 0 <= result <= trays.sum(tray => tray.seeds)
+
+  var most = 0
+  for at, tray in trays {
+    invariant most == capacities(trays[..at], group)
+      and 0 <= most <= trays[..at].sum(done => done.seeds)
+
+    most += tray.most_in(group)
+  }
+
+  most
 }
 
 // `spare` has how many more seeds the trays could put in each group than the final result needs.
 fn narrow_tray(tray: Split, spare: [Int; group_count]) -> Split {
+  proved require tray.is_modest() and every seeds in spare { 0 <= seeds <= max_seeds }
+  claim never panics
   claim every totals: Totals {
     if tray.allows(totals) and does_its_share(tray, totals, spare) { result.allows(totals) }
   }

@@ -1,10 +1,18 @@
 // One category's figures for one tray, in order of date. Each cell is the span of seeds that its
 // figure can stand for, and is never empty or negative. Blanks are left out, since they add
 // nothing.
-import ./figure { Span }
+import ./figure { Span, max_seeds }
 
 // Whether a figure gives the seeds found that day, or all those found so far.
 pub type Style = new | running
+
+// More than there are days in the calendar.
+pub const max_cells = 5_000_000
+
+// Whether adding up these cells can't overflow.
+pub spec fn are_modest(cells: [Span]) -> Bool {
+  cells.size <= max_cells and every cell in cells { 0 <= cell.least <= cell.most <= max_seeds }
+}
 
 // Whether these new counts could have been written as these cells.
 pub spec fn fits(style: Style, cells: [Span], counts: [Int]) -> Bool {
@@ -88,6 +96,9 @@ pub proof fn fitting_counts_come_to(style: Style, cells: [Span], counts: [Int]) 
 
 // Returns how many seeds the column can come to. Running totals mustn't have a fall.
 pub fn total(style: Style, cells: [Span]) -> Span {
+  proved require are_modest(cells)
+  claim never panics
+  claim result.most <= max_cells * max_seeds
   claim every counts: List<Int> {
     if fits(style, cells, counts) { result.least <= counts.sum() <= result.most }
   }
@@ -106,10 +117,11 @@ pub fn total(style: Style, cells: [Span]) -> Span {
 // Returns the new count for each cell, given a number of seeds that the column can come to. Returns
 // none if rounding leaves more than one way to share them among the cells.
 pub fn new_counts(style: Style, cells: [Span], seeds: Int) -> List<Int>? {
+  proved require are_modest(cells) and can_come_to(style, cells, seeds)
+  claim never panics
+
   // These counts could have been written this way, and no others could.
-  claim if can_come_to(style, cells, seeds) and result is some(found) {
-    is_solution(style, cells, seeds, found)
-  }
+  claim if result is some(found) { is_solution(style, cells, seeds, found) }
 
   claim if result is some(found) {
     every other: List<Int> {
@@ -124,9 +136,9 @@ pub fn new_counts(style: Style, cells: [Span], seeds: Int) -> List<Int>? {
 }
 
 fn share_among_new(cells: [Span], seeds: Int) -> List<Int>? {
-  claim if can_come_to(:new, cells, seeds) and result is some(found) {
-    is_solution(:new, cells, seeds, found)
-  }
+  proved require are_modest(cells) and can_come_to(:new, cells, seeds)
+  claim never panics
+  claim if result is some(found) { is_solution(:new, cells, seeds, found) }
 
   claim if result is some(found) {
     every other: List<Int> {
@@ -148,9 +160,9 @@ fn share_among_new(cells: [Span], seeds: Int) -> List<Int>? {
 }
 
 fn share_among_running(cells: [Span], seeds: Int) -> List<Int>? {
-  claim if can_come_to(:running, cells, seeds) and result is some(found) {
-    is_solution(:running, cells, seeds, found)
-  }
+  proved require are_modest(cells) and can_come_to(:running, cells, seeds)
+  claim never panics
+  claim if result is some(found) { is_solution(:running, cells, seeds, found) }
 
   claim if result is some(found) {
     every other: List<Int> {
@@ -168,13 +180,11 @@ fn share_among_running(cells: [Span], seeds: Int) -> List<Int>? {
       }
     }
 
-    invariant if can_come_to(:running, cells, seeds) {
-      every earlier in 0..at { cells[earlier].least <= ceiling }
-        and ceiling <= seeds
-        and every later in at..cells.size {
-          cells[later].least <= ceilings[later] <= min(cells[later].most, seeds)
-        }
-    }
+    invariant every earlier in 0..at { cells[earlier].least <= ceiling }
+      and ceiling <= seeds
+      and every later in at..cells.size {
+        cells[later].least <= ceilings[later] <= min(cells[later].most, seeds)
+      }
 
     ceiling = min(ceiling, cell.most)
     ceilings[at] = ceiling
@@ -183,11 +193,9 @@ fn share_among_running(cells: [Span], seeds: Int) -> List<Int>? {
   var counts = List<Int>(), so_far = 0
   for at, cell in cells {
     invariant counts.size == at and so_far == counts.sum()
-    invariant if can_come_to(:running, cells, seeds) {
-      fits(:running, cells[..at], counts)
-        and so_far <= seeds
-        and (at < cells.size or so_far == seeds)
-    }
+    invariant fits(:running, cells[..at], counts)
+      and so_far <= seeds
+      and (at < cells.size or so_far == seeds)
 
     invariant every other: List<Int> {
       if is_solution(:running, cells, seeds, other) { other[..at] == counts }

@@ -3,6 +3,7 @@
 part proofs/division
 
 import time { Date }
+import ./figure { max_seeds }
 import ./lineage
 import ./sheet { Mistake, Tray, are_traced, family, seeds_sown_in }
 import ./tally { Observation, Tally }
@@ -177,10 +178,16 @@ pub spec fn is_regrouping(trays: [Tray], pieces: [Tally], tallies: [Tally]) -> B
     and every at, root in sown { is_regrouped(trays, pieces, root, tallies[at]) }
 }
 
+pub spec fn are_pieces(trays: [Tray], pieces: [Tally]) -> Bool {
+  pieces.size == trays.size and every at, tray in trays { pieces[at].sown == tray.kept() }
+}
+
 // Adds each part back into the tray that was sown. `pieces` has a tally for each of `trays`, of the
 // seeds that stayed in it.
 pub fn regroup(trays: [Tray], pieces: [Tally]) -> List<Tally> {
-  claim if pieces.size == trays.size { is_regrouping(trays, pieces, result) }
+  proved require are_traced(trays) and are_pieces(trays, pieces)
+  claim never panics
+  claim is_regrouping(trays, pieces, result)
 
   var members = List.filled(trays.size, List<Int>())
   for at, tray in trays {
@@ -194,8 +201,8 @@ pub fn regroup(trays: [Tray], pieces: [Tally]) -> List<Tally> {
   var tallies = List<Tally>()
   for root, tray in trays {
     invariant tallies.size == sown_among(trays, root).size
-    invariant if pieces.size == trays.size {
-      every at, done in sown_among(trays, root) { is_regrouped(trays, pieces, done, tallies[at]) }
+    invariant every at, done in sown_among(trays, root) {
+      is_regrouped(trays, pieces, done, tallies[at])
     }
 
     if tray.divided_from is none { tallies.push(gather(trays, pieces, root, members[root])) }
@@ -206,7 +213,16 @@ pub fn regroup(trays: [Tray], pieces: [Tally]) -> List<Tally> {
 
 fn gather(trays: [Tray], pieces: [Tally], root: Size, members: [Int]) -> Tally {
   proved require root < trays.size and members == family(trays, root)
-  claim if pieces.size == trays.size { is_regrouped(trays, pieces, root, result) }
+  proved require are_pieces(trays, pieces)
+    and members.sum(at => trays[at].kept()) == trays[root].seeds
+  claim never panics
+  claim is_regrouped(trays, pieces, root, result)
+
+  proof pieces_hold_their_seeds(trays, pieces, members)
+  prove members.sum(at => Int(pieces[at].ungerminated)) <= max_seeds
+  prove every count in 0..=members.size {
+    0 <= members[..count].sum(at => Int(pieces[at].ungerminated)) <= max_seeds
+  }
 
   Tally {
     label: trays[root].label,
@@ -218,7 +234,9 @@ fn gather(trays: [Tray], pieces: [Tally], root: Size, members: [Int]) -> Tally {
 }
 
 fn merge_by_date(observations: [Observation]) -> List<Observation> {
-  claim is_merged(observations, result)
+  proved require seeds_in(observations) <= max_seeds
+  claim never panics
+  claim is_merged(observations, result) and seeds_in(result) == seeds_in(observations)
 
   sorted = observations.sorted_by(observation => observation.date)
   var merged = List<Observation>()
@@ -230,6 +248,10 @@ fn merge_by_date(observations: [Observation]) -> List<Observation> {
     }
 
     invariant is_merged(sorted[..at], merged)
+    invariant seeds_in(merged) == seeds_in(sorted[..at])
+
+    prove seeds_in(merged) + found.seeds() <= max_seeds
+    prove if merged.last() is some(last) { last.seeds() <= seeds_in(merged) }
 
     if edit merged.last() is some(last) and last.date == found.date {
       last.healthy += found.healthy

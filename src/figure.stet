@@ -53,6 +53,8 @@ pub fn Figure.parse(text: Str) -> Figure? {
 }
 
 pub fn Figure.describe(self) -> Text {
+  claim never panics
+
   var text = "{@digits / @scale}"
 
   // Adding the scale puts a 1 in front of the fraction, which keeps its leading zeros.
@@ -102,6 +104,8 @@ pub spec fn Figure.could_be_percentage(self, count: Int, seeds: Int, rounding: R
 
 // Reads the figure as a rounded percentage of `seeds`, and returns every count that it could mean.
 pub fn Figure.as_percentage(self, seeds: Seeds, rounding: Rounding) -> Span {
+  claim never panics
+  claim 0 <= result.least and result.most <= seeds
   claim every count: Int {
     (result.least <= count <= result.most) == @could_be_percentage(count, seeds, rounding)
   }

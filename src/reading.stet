@@ -48,6 +48,9 @@ pub fn read_by(sheet: Sheet, convention: Convention) -> Reading {
   proved require sheet.is_sound()
   claim result.convention == convention
 
+  // No sheet can stop the run. In particular, every tally's counts are in range and add up.
+  claim never panics
+
   // A reading is ruled out only if nothing that could have happened would have been written so.
   claim if result.outcome is :misfit(_) {
     every pieces: List<Tally> { not is_history(sheet, convention, pieces) }
@@ -70,6 +73,7 @@ pub fn read_by(sheet: Sheet, convention: Convention) -> Reading {
 // Every test for a misfit comes before the first test for rounding, so an inexact reading does fit.
 fn solve(sheet: Sheet, convention: Convention) -> Outcome {
   proved require sheet.is_sound()
+  claim never panics
   claim if succeeds {
     result is :exact(tallies, _) and is_certain(sheet, convention, tallies)
   }
@@ -88,9 +92,9 @@ fn solve(sheet: Sheet, convention: Convention) -> Outcome {
     history_is_solution(sheet, convention, worksheets, splits, final, pieces)
   }
 
+  prove balance.is_well_posed(splits, final)
   narrowed = balance.narrow(splits, final) else fail Setback.misfit(imbalance(splits, final))
 
-  prove balance.is_well_posed(splits, final)
   prove every rows: List<Totals> {
     if balance.is_solution(splits, final, rows) { balance.is_solution(narrowed, final, rows) }
   }
@@ -118,12 +122,16 @@ fn solve(sheet: Sheet, convention: Convention) -> Outcome {
     settled_is_only(sheet, convention, narrowed, pieces, other)
   }
 
+  prove division.are_pieces(sheet.trays, pieces)
   :exact(division.regroup(sheet.trays, pieces), find_shortfall(sheet, pieces, final))
 }
 
 // Seeds that were never counted may mean a lost line, so only the sheet can call them ungerminated.
 fn find_shortfall(sheet: Sheet, pieces: [Tally], final: Split) -> Text? {
-  if final.possible(ungerminated).least > 0 { return none }
+  proved require final.is_modest() and final.can_add_up() and pieces.size == sheet.trays.size
+  claim never panics
+
+  if balance.possible([final], ungerminated).least > 0 { return none }
   for at, tray in sheet.trays {
     left = pieces[at].ungerminated
     if left > 0 and tray.ungerminated is none {
@@ -162,6 +170,11 @@ fn seeds_meant(figure: Figure, tray: Tray, convention: Convention) -> Span {
 // Returns the cells of one category's column.
 fn read_column(tray: Tray, convention: Convention, category: Int) -> List<Span> {
   require 0 <= category < ungerminated
+  claim never panics
+  claim if succeeds {
+    every cell in result { cell.most <= tray.seeds }
+  }
+
   claim if succeeds {
     are_cells(tray, convention, category, result, tray.counts.size)
       and column.is_column(convention.style, result)
@@ -174,6 +187,8 @@ fn read_column(tray: Tray, convention: Convention, category: Int) -> List<Span> 
   var cells = List<Span>()
   for line, count in tray.counts {
     invariant are_cells(tray, convention, category, cells, line)
+    invariant cells.size
+      == tray.counts[..line].count(earlier => earlier.figures[category] is not none)
     invariant every cell in cells { 0 <= cell.least <= cell.most <= tray.seeds }
 
     if count.figures[category] is some(figure) {
@@ -204,11 +219,17 @@ fn read_column(tray: Tray, convention: Convention, category: Int) -> List<Span> 
 
 fn work_out(tray: Tray, convention: Convention) -> Worksheet {
   proved require tray.moved <= tray.seeds and (tray.moved == 0 or tray.ungerminated is none)
-  claim if succeeds { is_worksheet(tray, convention, result) }
+  proved require tray.is_in_order()
+  claim never panics
+  claim if succeeds {
+    is_worksheet(tray, convention, result) and result.split.can_add_up()
+  }
+
   claim if fails {
     every piece: Tally { not could_be_tray(tray, convention, piece) }
   }
 
+  proof lines_are_few(tray)
   var columns = List<List<Span>>(), spans = [Span { least: 0, most: tray.seeds }; 4]
   for category in 0..ungerminated {
     invariant columns.size == category
@@ -250,7 +271,11 @@ fn work_out(tray: Tray, convention: Convention) -> Worksheet {
 
 fn final_split(sheet: Sheet) -> Split {
   proved require sheet.is_sound()
-  claim if succeeds { is_final_split(sheet, result) and result.has_no_empty_span() }
+  claim never panics
+  claim if succeeds {
+    is_final_split(sheet, result) and result.is_modest() and result.can_add_up()
+  }
+
   claim if fails {
     every convention: Convention {
       every pieces: List<Tally> { not is_history(sheet, convention, pieces) }
@@ -282,12 +307,11 @@ fn final_split(sheet: Sheet) -> Split {
 
 // Says why trays that each add up don't give the final result.
 fn imbalance(trays: [Split], final: Split) -> Text {
-  for category, wanted in final.spans {
-    alone = Span {
-      least: trays.sum(tray => tray.possible(category).least),
-      most: trays.sum(tray => tray.possible(category).most),
-    }
+  proved require balance.is_well_posed(trays, final) and every tray in trays { tray.can_add_up() }
+  claim never panics
 
+  for category, wanted in final.spans {
+    alone = balance.possible(trays, category)
     if alone.most < wanted.least or wanted.most < alone.least {
       name = Category.all[category].name
       return "it gives {alone.describe()} {name} but the final result means {wanted.describe()}"
@@ -301,6 +325,7 @@ fn imbalance(trays: [Split], final: Split) -> Text {
 fn settle(tray: Tray, convention: Convention, worksheet: Worksheet, totals: Split) -> Tally {
   proved require is_worksheet(tray, convention, worksheet)
   proved require any row: Totals { worksheet.split.allows(row) and totals.allows(row) }
+  claim never panics
   claim if fails { fails Setback.inexact(_) }
   claim if succeeds {
     is_only_piece(tray, convention, totals, result) and is_settled_by(totals, result)
@@ -328,6 +353,12 @@ fn settle(tray: Tray, convention: Convention, worksheet: Worksheet, totals: Spli
   }
 
   prove worksheet.split.allows(least_counted(totals))
+  prove every category in 0..3 {
+    every seeds in found[category] { 0 <= seeds <= tray.seeds }
+  } by {
+    counts_fit_tray(tray, convention, category, found[category])
+  }
+
   observations = List.filled_by(tray.counts.size, at => Observation {
     date: tray.counts[at].date,
     healthy: found[0][at],
@@ -337,6 +368,11 @@ fn settle(tray: Tray, convention: Convention, worksheet: Worksheet, totals: Spli
 
   prove every category in 0..3 {
     observations.map(observation => observation.found(category)) == found[category]
+  }
+
+  prove observations.sum(observation => observation.seeds())
+      == found[0].sum() + found[1].sum() + found[2].sum() by {
+    columns_add_up(observations)
   }
 
   left = totals.seeds - totals.spans[0].least - totals.spans[1].least - totals.spans[2].least
@@ -367,7 +403,8 @@ fn settle_column(
   seeds: Int,
 ) -> List<Int> {
   proved require are_cells(tray, convention, category, cells, tray.counts.size)
-  proved require column.can_come_to(convention.style, cells, seeds)
+  proved require column.are_modest(cells) and column.can_come_to(convention.style, cells, seeds)
+  claim never panics
   claim if fails { fails Setback.inexact(_) }
   claim if succeeds {
     is_only_column(tray, convention, category, result) and result.sum() == seeds

@@ -101,3 +101,18 @@ proof fn sheet_keeps_what_was_sown(trays: [Tray], written: [Tray], parents: [Siz
 
   chosen_keep_what_was_sown(trays, written, parents, trays.map(_ => true))
 }
+
+spec fn seeds_in(observations: [Observation]) -> Int {
+  observations.sum(observation => observation.seeds())
+}
+
+proof fn pieces_hold_their_seeds(trays: [Tray], pieces: [Tally], members: [Int]) {
+  require are_pieces(trays, pieces) and every at in members { 0 <= at < trays.size }
+  claim seeds_in(members.flat_map(at => pieces[at].observations))
+      + members.sum(at => Int(pieces[at].ungerminated))
+    == members.sum(at => trays[at].kept())
+
+  if members.size > 0 {
+    pieces_hold_their_seeds(trays, pieces, members[..members.size - 1])
+  }
+}

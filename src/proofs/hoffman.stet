@@ -2,7 +2,7 @@
 // a tray at a time, and within a tray a category at a time.
 part of balance
 
-spec fn Split.can_add_up(self) -> Bool {
+pub spec fn Split.can_add_up(self) -> Bool {
   @has_no_empty_span() and @lows().in_group(15) <= @seeds <= @highs().in_group(15)
 }
 

@@ -151,11 +151,13 @@ spec fn is_worked_column(
 ) -> Bool {
   opaque
 
-  claim if result { 0 <= total.least <= total.most }
+  claim if result { 0 <= total.least <= total.most <= 1 << 56 }
 
   are_cells(tray, convention, category, cells, tray.counts.size)
     and column.is_column(convention.style, cells)
     and column.is_total(convention.style, cells, total)
+    and column.are_modest(cells)
+    and total.most <= 1 << 56
 }
 
 spec fn is_left_span(tray: Tray, convention: Convention, span: Span) -> Bool {
@@ -168,10 +170,11 @@ spec fn is_worksheet(tray: Tray, convention: Convention, worksheet: Worksheet) -
   opaque
 
   claim if result {
-    worksheet.split.seeds == tray.kept() and worksheet.split.has_no_empty_span()
+    worksheet.split.seeds == tray.kept() and worksheet.split.is_modest()
   }
 
-  worksheet.columns.size == 3
+  tray.moved <= tray.seeds
+    and worksheet.columns.size == 3
     and worksheet.split.seeds == tray.kept()
     and every category in 0..3 {
       is_worked_column(
@@ -418,4 +421,42 @@ proof fn settled_is_only(
     prove could_be_tray(sheet.trays[at], convention, other[at])
       and narrowed[at].allows(totals_of(other[at]))
   }
+}
+
+// A tray has no date twice, so the calendar limits its lines.
+proof fn dates_limit_lines(tray: Tray, line: Int) {
+  require tray.is_in_order() and 0 <= line < tray.counts.size
+
+  spec date = tray.counts[line].date
+  claim line <= (date.year * 13 + date.month) * 32 + date.day
+
+  if line > 0 { dates_limit_lines(tray, line - 1) }
+}
+
+proof fn lines_are_few(tray: Tray) {
+  require tray.is_in_order()
+  claim tray.counts.size <= column.max_cells
+
+  if tray.counts.size > 0 { dates_limit_lines(tray, tray.counts.size - 1) }
+}
+
+proof fn counts_fit_tray(tray: Tray, convention: Convention, category: Int, found: [Int]) {
+  require 0 <= category < 3 and could_be_column(tray, convention, category, found)
+  claim every seeds in found { 0 <= seeds <= tray.seeds }
+
+  prove every at in 0..found.size { found[at] >= 0 } by {
+    prove could_be_cell(tray, convention, category, found, at)
+  }
+
+  prove every at in 0..found.size { found[at] <= tray.seeds } by {
+    prove could_be_cell(tray, convention, category, found, at)
+    prove found[at] <= found[..at + 1].sum()
+  }
+}
+
+proof fn columns_add_up(observations: [Observation]) {
+  claim observations.sum(observation => observation.seeds())
+    == observations.map(observation => observation.found(0)).sum()
+      + observations.map(observation => observation.found(1)).sum()
+      + observations.map(observation => observation.found(2)).sum()
 }
