@@ -6,7 +6,7 @@ import time { Date }
 import ./figure { max_seeds }
 import ./lineage
 import ./sheet { Mistake, Tray, are_traced, family, seeds_sown_in }
-import ./tally { Observation, Tally }
+import ./tally { Observation, Tally, are_alike, have_same_dates }
 
 // Fills in each tray's `root` and `moved`. The trays' counts have to be in order of date.
 pub fn trace_divisions(edit trays: List<Tray>) {

@@ -36,6 +36,22 @@ pub spec fn Tally.total(self, category: Int) -> Int {
   if category == 3 { @ungerminated } else { @column(category).sum() }
 }
 
+pub spec fn have_same_dates(ones: [Observation], others: [Observation]) -> Bool {
+  ones.size == others.size and every at, one in ones { one.date == others[at].date }
+}
+
+// Whether two tallies are the same, apart from their counts.
+pub spec fn Tally.is_like(self, other: Tally) -> Bool {
+  @label == other.label
+    and @sown == other.sown
+    and @parts == other.parts
+    and have_same_dates(@observations, other.observations)
+}
+
+pub spec fn are_alike(ones: [Tally], others: [Tally]) -> Bool {
+  ones.size == others.size and every at, one in ones { one.is_like(others[at]) }
+}
+
 // Returns the seeds in each category, over all of these trays.
 pub fn grand_totals(tallies: [Tally]) -> [Int; 4] {
   var healthy = 0, abnormal = 0, dead = 0

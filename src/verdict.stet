@@ -1,9 +1,11 @@
 // Decides whether a sheet can be converted, from all of its readings.
+part proofs/verdict
+
 import ./division
-import ./history { is_history }
-import ./reading { Convention, Reading, read_by }
+import ./history { could_be_tray, is_history }
+import ./reading { Convention, Reading, is_certain, read_by }
 import ./sheet { Sheet }
-import ./tally { Tally }
+import ./tally { Tally, are_alike, have_same_dates }
 
 pub type Decision =
   | converted(tallies: List<Tally>)
@@ -20,6 +22,9 @@ pub fn Verdict.conventions(self) -> List<Convention> {
 
 pub fn judge(sheet: Sheet) -> Verdict {
   proved require sheet.mistake is not none or sheet.is_sound()
+
+  // No sheet can stop the run.
+  claim never panics
 
   // Whatever really happened, and whichever convention the analyst followed, a converted sheet's
   // tallies are the true ones. And there is something that could have happened.
@@ -56,10 +61,22 @@ pub fn judge(sheet: Sheet) -> Verdict {
   }
 
   readings = Convention.all.map(convention => read_by(sheet, convention))
+  prove every one in readings {
+    every other in readings { are_comparable(one, other) }
+  } by {
+    readings_are_comparable(sheet, one, other)
+  }
+
   Verdict { readings, decision: decide(readings) }
 }
 
 fn decide(readings: [Reading]) -> Decision {
+  proved require every one in readings {
+    every other in readings { are_comparable(one, other) }
+  }
+
+  claim never panics
+
   // A sheet is converted only when some reading gives its observations, and all that fit agree.
   claim if result is :converted(tallies) {
     any reading in readings { is_exactly(reading, tallies) } and every reading in readings {
@@ -103,6 +120,10 @@ spec fn is_beyond_doubt(chosen: Reading, readings: [Reading]) -> Bool {
 
 // Says where two readings that fit first differ, or why one of them is inexact.
 fn doubt(one: Reading, other: Reading) -> Text {
+  proved require one.fits() and other.fits() and are_comparable(one, other)
+  proved require if one.outcome is :exact(tallies, _) { not is_exactly(other, tallies) }
+  claim never panics
+
   for reading in [one, other] {
     if reading.outcome is :inexact(reason) { return "by {reading.convention.name}, {reason}" }
   }
@@ -110,13 +131,19 @@ fn doubt(one: Reading, other: Reading) -> Text {
   (:exact(ones, _), :exact(others, _)) =
     (one.outcome, other.outcome) else panic("both readings fit")
   for at, tally in ones {
+    invariant every done in 0..at { ones[done] == others[done] }
+
     for line, found in tally.observations {
+      invariant every done in 0..line { tally.observations[done] == others[at].observations[done] }
+
       rival = others[at].observations[line]
       if found != rival {
         return "tray {tally.label} on {found.date} has {found.describe()} by "
           + "{one.convention.name} but {rival.describe()} by {other.convention.name}"
       }
     }
+
+    prove tally.observations == others[at].observations
   }
 
   panic("the readings of one sheet have the same trays and dates, so an observation differs")

@@ -116,3 +116,73 @@ proof fn pieces_hold_their_seeds(trays: [Tray], pieces: [Tally], members: [Int])
     pieces_hold_their_seeds(trays, pieces, members[..members.size - 1])
   }
 }
+
+// Two lists that are in order of date, and have the same dates, have them in the same places.
+proof fn dates_line_up(ones: [Observation], others: [Observation]) {
+  require every at in 1..ones.size { ones[at - 1].date < ones[at].date }
+  require every at in 1..others.size { others[at - 1].date < others[at].date }
+  require every date: Date {
+    ones.any(one => one.date == date) == others.any(other => other.date == date)
+  }
+
+  claim have_same_dates(ones, others)
+
+  if (ones.last(), others.last()) is (some(last), some(rival)) {
+    (earlier, before) = (ones[..ones.size - 1], others[..others.size - 1])
+    prove every one in earlier { one.date < last.date }
+    prove every other in before { other.date < rival.date }
+    prove others.any(other => other.date == last.date) and ones.any(one => one.date == rival.date)
+    prove last.date == rival.date
+    dates_line_up(earlier, before)
+  } else {
+    prove if ones.last() is some(last) { others.any(other => other.date == last.date) }
+    prove if others.last() is some(last) { ones.any(one => one.date == last.date) }
+  }
+}
+
+proof fn joined_dates_line_up(pieces: [Tally], rivals: [Tally], members: [Int]) {
+  require pieces.size == rivals.size and every at in members { 0 <= at < pieces.size }
+  require every at, piece in pieces { have_same_dates(piece.observations, rivals[at].observations) }
+  claim have_same_dates(
+    members.flat_map(at => pieces[at].observations),
+    members.flat_map(at => rivals[at].observations),
+  )
+
+  if members.size > 0 {
+    joined_dates_line_up(pieces, rivals, members[..members.size - 1])
+  }
+}
+
+proof fn regrouped_alike(
+  trays: [Tray],
+  root: Int,
+  pieces: [Tally],
+  one: Tally,
+  rivals: [Tally],
+  other: Tally,
+) {
+  require pieces.size == trays.size and rivals.size == trays.size and 0 <= root < trays.size
+  require is_regrouped(trays, pieces, root, one) and is_regrouped(trays, rivals, root, other)
+  require every at, piece in pieces { have_same_dates(piece.observations, rivals[at].observations) }
+  claim one.is_like(other)
+
+  joined_dates_line_up(pieces, rivals, family(trays, root))
+  dates_line_up(one.observations, other.observations)
+}
+
+// Pieces that have the same dates regroup into tallies that differ only in their counts.
+pub proof fn regroupings_are_alike(
+  trays: [Tray],
+  pieces: [Tally],
+  ones: [Tally],
+  rivals: [Tally],
+  others: [Tally],
+) {
+  require is_regrouping(trays, pieces, ones) and is_regrouping(trays, rivals, others)
+  require every at, piece in pieces { have_same_dates(piece.observations, rivals[at].observations) }
+  claim are_alike(ones, others)
+
+  prove every at, root in sown_among(trays, trays.size) { ones[at].is_like(others[at]) } by {
+    regrouped_alike(trays, root, pieces, ones[at], rivals, others[at])
+  }
+}

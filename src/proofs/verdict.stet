@@ -1,0 +1,45 @@
+// Why two readings of one sheet can only differ in an observation's counts.
+part of verdict
+
+proof fn certain_readings_are_alike(
+  sheet: Sheet,
+  one: Convention,
+  ones: [Tally],
+  other: Convention,
+  others: [Tally],
+) {
+  require is_certain(sheet, one, ones) and is_certain(sheet, other, others)
+  claim are_alike(ones, others)
+
+  prove every pieces: List<Tally> {
+    every rivals: List<Tally> {
+      if is_history(sheet, one, pieces) and is_history(sheet, other, rivals) {
+        are_alike(ones, others)
+      }
+    }
+  } by {
+    prove every at, tray in sheet.trays {
+      have_same_dates(pieces[at].observations, rivals[at].observations)
+    } by {
+      prove could_be_tray(tray, one, pieces[at]) and could_be_tray(tray, other, rivals[at])
+    }
+
+    division.regroupings_are_alike(sheet.trays, pieces, ones, rivals, others)
+  }
+}
+
+spec fn are_comparable(one: Reading, other: Reading) -> Bool {
+  if (one.outcome, other.outcome) is (:exact(ones, _), :exact(others, _)) {
+    are_alike(ones, others)
+  }
+}
+
+proof fn readings_are_comparable(sheet: Sheet, one: Reading, other: Reading) {
+  require if one.outcome is :exact(ones, _) { is_certain(sheet, one.convention, ones) }
+  require if other.outcome is :exact(others, _) { is_certain(sheet, other.convention, others) }
+  claim are_comparable(one, other)
+
+  if (one.outcome, other.outcome) is (:exact(ones, _), :exact(others, _)) {
+    certain_readings_are_alike(sheet, one.convention, ones, other.convention, others)
+  }
+}
