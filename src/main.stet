@@ -10,6 +10,15 @@ import ./certificates
 import ./report { File, Report }
 import ./rows { BadTable }
 
+// A run only writes by making a folder, and never asks for that to replace what's there.
+claim never uses files except [
+  io.read_text,
+  file_trees.save_tree_with,
+  file_trees.TreeWriter.add_file,
+]
+
+claim before file_trees.save_tree_with(_, options, _) { not options.replace_target }
+
 // Converts germination counting sheets into tests, trays and dated observations. Exits with 1 if
 // the output lists something for a person to look at.
 data Options {

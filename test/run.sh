@@ -32,6 +32,18 @@ expect_text converted/observations.csv A,1,2026-03-08,23,3,2
 expect_exit 3 "$PROGRAM" in converted
 expect_text err exists
 
+# Nor is an empty folder, a file or a broken link replaced.
+mkdir empty
+echo kept > file
+ln -s nowhere link
+for name in empty file link; do
+  expect_exit 3 "$PROGRAM" in $name
+  expect_text err exists
+done
+rmdir empty
+expect_text file kept
+test "$(readlink link)" = nowhere
+
 expect_exit 2 "$PROGRAM" missing other
 expect_text err 'no such file or folder'
 
