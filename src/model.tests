@@ -263,7 +263,7 @@ fn sown_in(place: Place, histories: [History]) -> Int {
   sown_in(parent.place, histories)
 }
 
-// Returns the rows that trays.csv and observations.csv should have.
+// Returns the totals that tests.csv should have, and the rows of trays.csv and observations.csv.
 fn show(histories: [History]) -> Text {
   var trays = "", observations = ""
   for history in histories {
@@ -280,7 +280,8 @@ fn show(histories: [History]) -> Text {
     }
   }
 
-  trays + observations
+  totals = sheet_totals(histories)
+  "{totals.sum()},{commas(totals)}\n{trays}{observations}"
 }
 
 // What became of a sheet, and whether it fits each of the ways.
@@ -335,8 +336,10 @@ fn convert(page: Page) -> Result {
     "ambiguous"
   } else if rows["rejected.csv"].contains("nothing accounts for") {
     "short"
-  } else {
+  } else if not rows["rejected.csv"].is_empty() {
     rows["rejected.csv"].trim_prefix("S,Ann,").trim()
+  } else {
+    rows["tests.csv"].trim_prefix("S,L,Ann,2026-02-28,,,converted,")
   }
 
   Result {
