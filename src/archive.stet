@@ -46,6 +46,8 @@ pub fn read_sheets(sheets_csv: Str, trays_csv: Str, counts_csv: Str) -> List<She
   for at, edit sheet in sheets {
     invariant sheets.size == listed.size
       and every later in at..sheets.size { sheets[later] == listed[later] }
+
+    // Each sheet so far is sound or has a mistake, and is ready to be linked.
     invariant every done in 0..at {
       sheets[done].id == listed[done].id
         and sheets[done].original is none
@@ -151,12 +153,20 @@ fn finish(edit sheet: Sheet) {
   for edit tray in sheet.trays { tray.counts.sort_by(count => count.date) }
   division.trace_divisions(edit sheet.trays)
 
+  // Tracing leaves the counts in order. This step only makes the proof quicker.
+  prove every tray in sheet.trays {
+    every at in 1..tray.counts.size { tray.counts[at - 1].date <= tray.counts[at].date }
+  }
+
   if sheet.trays.is_empty() { fail Mistake { message: "the sheet has no trays" } }
   if sheet.seeds_sown() > max_seeds {
     fail Mistake { message: "the sheet has more than a billion seeds" }
   }
 
-  for tray in sheet.trays {
+  for done, tray in sheet.trays {
+    // Sorted counts with no date twice are in order.
+    invariant every earlier in 0..done { sheet.trays[earlier].is_in_order() }
+
     if tray.counts.is_empty() and not tray.is_divided() {
       fail Mistake { message: "tray {tray.label} has no counts" }
     }

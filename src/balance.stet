@@ -192,6 +192,7 @@ fn narrow_tray(tray: Split, spare: [Int; group_count]) -> Split {
 
   var narrowed = tray
   for group in 0..group_count {
+    // No group rules out totals that could be part of a solution.
     invariant every totals: Totals {
       if tray.allows(totals) and does_its_share(tray, totals, spare) { narrowed.allows(totals) }
     }

@@ -54,9 +54,6 @@ pub fn find_fall(cells: [Span]) -> Size? {
   for at, cell in cells {
     invariant floor == 0 or any earlier in 0..at { floor == cells[earlier].least }
     invariant never_falls(cells[..at]) and every earlier in 0..at { cells[earlier].least <= floor }
-    invariant every counts: List<Int> {
-      if fits(:running, cells, counts) { floor <= counts[..at].sum() }
-    }
 
     if cell.most < floor { return at }
     floor = max(floor, cell.least)

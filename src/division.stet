@@ -26,8 +26,6 @@ pub fn trace_divisions(edit trays: List<Tray>) {
   parents = find_parents(trays)
   roots = lineage.find_roots(parents)
   for at in 0..trays.size {
-    invariant trays.size == old trays.size
-      and every other, tray in trays { is_kept((old trays)[other], tray) }
     invariant every done in 0..at { roots[done] == trays[done].root }
     invariant every other, tray in trays {
       tray.moved == moved_from(old trays, parents, other, at) and tray.moved <= tray.seeds
@@ -46,7 +44,6 @@ pub fn trace_divisions(edit trays: List<Tray>) {
     trays[parent].moved = moved
   }
 
-  prove follows_links(trays, old trays, parents)
   proof sheet_keeps_what_was_sown(trays, old trays, parents)
   prove every root in 0..trays.size {
     if trays[root].divided_from is none {

@@ -51,7 +51,6 @@ pub fn find_roots(parents: [Size?]) -> List<Size?> {
   var is_seen = List.filled(parents.size, false)
   spec var climbed = 0
   for start in 0..parents.size {
-    invariant roots.size == parents.size and is_seen.size == parents.size
     invariant climbed == is_seen.count(seen => seen)
     invariant every item in 0..start { is_seen[item] }
     invariant every item in 0..parents.size {
@@ -67,7 +66,6 @@ pub fn find_roots(parents: [Size?]) -> List<Size?> {
     spec was_seen = is_seen
     spec earlier = roots
     while not is_seen[at] {
-      invariant roots.size == parents.size and is_seen.size == parents.size and at < parents.size
       invariant climbed + path.size == is_seen.count(seen => seen)
       invariant at == start or is_seen[start]
       invariant every item in 0..parents.size {
@@ -116,12 +114,9 @@ pub fn find_roots(parents: [Size?]) -> List<Size?> {
       if was_seen[item] and earlier[item] is some(top) {
         ancestor(parents, item, climbed + path.size) == top
       }
-    } by {
-      stays_at_root(parents, item, climbed, climbed + path.size)
     }
 
     for done, item in path {
-      invariant roots.size == parents.size
       invariant every other in 0..parents.size { path.has(other) or roots[other] == earlier[other] }
       invariant every step in 0..done { roots[path[step]] == root }
 
@@ -129,13 +124,6 @@ pub fn find_roots(parents: [Size?]) -> List<Size?> {
     }
 
     spec climbed += path.size
-  }
-
-  prove follow_parents(parents, roots)
-  prove every at in 0..parents.size {
-    if roots[at] is some(root) { leads_to(parents, at, root) }
-  } by {
-    stays_at_root(parents, at, climbed, parents.size)
   }
 
   prove every at in 0..parents.size {

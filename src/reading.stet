@@ -186,20 +186,10 @@ fn read_column(tray: Tray, convention: Convention, category: Int) -> List<Span> 
 
   var cells = List<Span>()
   for line, count in tray.counts {
-    invariant are_cells(tray, convention, category, cells, line)
     invariant cells.size
       == tray.counts[..line].count(earlier => earlier.figures[category] is not none)
-    invariant every cell in cells { 0 <= cell.least <= cell.most <= tray.seeds }
 
-    if count.figures[category] is some(figure) {
-      prove every piece: Tally {
-        if could_be_tray(tray, convention, piece) {
-          could_be_cell(tray, convention, category, piece.column(category), line)
-        }
-      }
-
-      cells.push(seeds_meant(figure, tray, convention))
-    }
+    if count.figures[category] is some(figure) { cells.push(seeds_meant(figure, tray, convention)) }
   }
 
   if convention.style is :running and column.find_fall(cells) is some(at) {
@@ -234,9 +224,6 @@ fn work_out(tray: Tray, convention: Convention) -> Worksheet {
   for category in 0..ungerminated {
     invariant columns.size == category
       and spans[ungerminated] == Span { least: 0, most: tray.seeds }
-    invariant every done in 0..category {
-      is_worked_column(tray, convention, done, columns[done], spans[done])
-    }
 
     cells = read_column(tray, convention, category)
     spans[category] = column.total(convention.style, cells)
@@ -250,8 +237,6 @@ fn work_out(tray: Tray, convention: Convention) -> Worksheet {
   if tray.is_divided() { spans[ungerminated] = Span.exactly(0) }
   split = Split { seeds: tray.seeds - tray.moved, spans }
   worksheet = Worksheet { columns, split }
-  prove is_left_span(tray, convention, spans[ungerminated])
-  prove is_worksheet(tray, convention, worksheet)
   accounted = split.accounted()
   if not accounted.has(split.seeds) {
     prove every piece: Tally {
@@ -345,18 +330,11 @@ fn settle(tray: Tray, convention: Convention, worksheet: Worksheet, totals: Spli
       fail Setback.inexact("tray {tray.label}: rounding allows {total.describe()} {name}")
     }
 
-    prove is_worked_column(tray, convention, category, cells, worksheet.split.spans[category])
-    prove worksheet.split.spans[category].least
-      <= total.least
-      <= worksheet.split.spans[category].most
     found.push(settle_column(tray, convention, category, cells, total.least))
   }
 
-  prove worksheet.split.allows(least_counted(totals))
   prove every category in 0..3 {
     every seeds in found[category] { 0 <= seeds <= tray.seeds }
-  } by {
-    counts_fit_tray(tray, convention, category, found[category])
   }
 
   observations = List.filled_by(tray.counts.size, at => Observation {
@@ -365,15 +343,6 @@ fn settle(tray: Tray, convention: Convention, worksheet: Worksheet, totals: Spli
     abnormal: found[1][at],
     dead: found[2][at],
   })
-
-  prove every category in 0..3 {
-    observations.map(observation => observation.found(category)) == found[category]
-  }
-
-  prove observations.sum(observation => observation.seeds())
-      == found[0].sum() + found[1].sum() + found[2].sum() by {
-    columns_add_up(observations)
-  }
 
   left = totals.seeds - totals.spans[0].least - totals.spans[1].least - totals.spans[2].least
   piece = Tally { label: tray.label, sown: totals.seeds, observations, ungerminated: left }
@@ -417,8 +386,6 @@ fn settle_column(
   var found = List.filled(tray.counts.size, 0), next = 0
   for line, count in tray.counts {
     invariant found.size == tray.counts.size and next == cells_before(tray, category, line)
-    invariant is_packed(tray, category, found, counts, line)
-    invariant every later in line..found.size { found[later] == 0 }
 
     if count.figures[category] is none { continue }
     found[line] = counts[next]

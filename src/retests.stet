@@ -27,8 +27,9 @@ pub fn link(edit sheets: List<Sheet>, positions: Map<Text, Size>) {
   prove parents == links(sheets)
   roots = lineage.find_roots(parents)
   for at in 0..sheets.size {
-    invariant sheets.size == old sheets.size
     invariant every later in at..sheets.size { sheets[later] == (old sheets)[later] }
+
+    // Each retest so far is linked or has a mistake, and nothing else has changed.
     invariant every done in 0..at {
       is_kept((old sheets)[done], sheets[done])
         and (sheets[done].retest_of is none or is_linked(old sheets, done, sheets[done]))

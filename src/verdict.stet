@@ -142,8 +142,6 @@ fn doubt(one: Reading, other: Reading) -> Text {
           + "{one.convention.name} but {rival.describe()} by {other.convention.name}"
       }
     }
-
-    prove tally.observations == others[at].observations
   }
 
   panic("the readings of one sheet have the same trays and dates, so an observation differs")

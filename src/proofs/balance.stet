@@ -73,5 +73,4 @@ proof fn solution_needs_surplus(trays: [Split], final: Split, rows: [Totals], gr
   }
 
   unused_capacity(trays, rows, group)
-  within_capacity(final, added(rows), complement(group))
 }

@@ -132,11 +132,7 @@ proof fn dates_line_up(ones: [Observation], others: [Observation]) {
     prove every one in earlier { one.date < last.date }
     prove every other in before { other.date < rival.date }
     prove others.any(other => other.date == last.date) and ones.any(one => one.date == rival.date)
-    prove last.date == rival.date
     dates_line_up(earlier, before)
-  } else {
-    prove if ones.last() is some(last) { others.any(other => other.date == last.date) }
-    prove if others.last() is some(last) { ones.any(one => one.date == last.date) }
   }
 }
 

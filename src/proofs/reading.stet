@@ -18,11 +18,6 @@ spec fn is_meaning(span: Span, figure: Figure, tray: Tray, convention: Conventio
   }
 }
 
-proof fn use_meaning(span: Span, figure: Figure, tray: Tray, convention: Convention, seeds: Int) {
-  require is_meaning(span, figure, tray, convention)
-  claim (span.least <= seeds <= span.most) == could_mean(figure, tray, convention, seeds)
-}
-
 // Whether these are the cells of a tray's first lines.
 spec fn are_cells(
   tray: Tray,
@@ -98,16 +93,6 @@ proof fn packing_keeps_fit(
   if lines > 0 {
     line = lines - 1
     packing_keeps_fit(tray, convention, category, cells, found, counts, line)
-    if tray.counts[line].figures[category] is some(figure) {
-      at = cells_before(tray, category, line)
-      use_meaning(cells[at], figure, tray, convention, found[line])
-      use_meaning(cells[at], figure, tray, convention, found[..lines].sum())
-      prove counts[..at + 1].sum() == found[..lines].sum()
-      prove column.fits_at(convention.style, cells, counts, at)
-        == could_be_cell(tray, convention, category, found, line)
-    } else {
-      prove could_be_cell(tray, convention, category, found, line)
-    }
   }
 }
 
@@ -353,14 +338,6 @@ proof fn same_columns(tray: Tray, convention: Convention, one: Tally, other: Tal
   require could_be_tray(tray, convention, one) and could_be_tray(tray, convention, other)
   require every category in 0..3 { one.column(category) == other.column(category) }
   claim one == other
-
-  prove every at in 0..tray.counts.size { one.observations[at] == other.observations[at] } by {
-    prove one.column(0)[at] == other.column(0)[at]
-      and one.column(1)[at] == other.column(1)[at]
-      and one.column(2)[at] == other.column(2)[at]
-  }
-
-  prove one.observations == other.observations
 }
 
 // The totals that a tray has if each counted category has its least.
@@ -416,11 +393,6 @@ proof fn settled_is_only(
   require are_settled(sheet, convention, narrowed, pieces) and pieces.size == sheet.trays.size
   require is_history(sheet, convention, other) and balance.allow(narrowed, rows_of(other))
   claim other == pieces
-
-  prove every at in 0..pieces.size { other[at] == pieces[at] } by {
-    prove could_be_tray(sheet.trays[at], convention, other[at])
-      and narrowed[at].allows(totals_of(other[at]))
-  }
 }
 
 // A tray has no date twice, so the calendar limits its lines.
@@ -438,25 +410,4 @@ proof fn lines_are_few(tray: Tray) {
   claim tray.counts.size <= column.max_cells
 
   if tray.counts.size > 0 { dates_limit_lines(tray, tray.counts.size - 1) }
-}
-
-proof fn counts_fit_tray(tray: Tray, convention: Convention, category: Int, found: [Int]) {
-  require 0 <= category < 3 and could_be_column(tray, convention, category, found)
-  claim every seeds in found { 0 <= seeds <= tray.seeds }
-
-  prove every at in 0..found.size { found[at] >= 0 } by {
-    prove could_be_cell(tray, convention, category, found, at)
-  }
-
-  prove every at in 0..found.size { found[at] <= tray.seeds } by {
-    prove could_be_cell(tray, convention, category, found, at)
-    prove found[at] <= found[..at + 1].sum()
-  }
-}
-
-proof fn columns_add_up(observations: [Observation]) {
-  claim observations.sum(observation => observation.seeds())
-    == observations.map(observation => observation.found(0)).sum()
-      + observations.map(observation => observation.found(1)).sum()
-      + observations.map(observation => observation.found(2)).sum()
 }
