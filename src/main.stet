@@ -13,6 +13,7 @@ import ./rows { BadTable }
 // A run only writes by making a folder, and never asks for that to replace what's there.
 claim never uses files except [
   io.read_text,
+  io.list_names,
   file_trees.save_tree_with,
   file_trees.TreeWriter.add_file,
 ]
@@ -35,7 +36,9 @@ fn convert_folder(folder: Path) -> Report {
     io.read_text("{folder}/counts.csv"),
   )
 
-  issued = io.read_text("{folder}/certificates.csv") catch io.Error { reason: :missing, .. } {
+  issued = io.read_text("{folder}/certificates.csv") catch io.Error(fault) {
+    // A broken link is reported as missing too, but it stands for certificates that would be lost.
+    if fault.reason is not :missing or io.list_names(folder).has("certificates.csv") { fail fault }
     return report.convert(sheets, none)
   }
 

@@ -47,5 +47,11 @@ test "$(readlink link)" = nowhere
 expect_exit 2 "$PROGRAM" missing other
 expect_text err 'no such file or folder'
 
+# Certificates that are out of reach aren't taken for none.
+ln -s moved.csv in/certificates.csv
+expect_exit 2 "$PROGRAM" in other
+expect_text err certificates.csv
+test ! -e other
+
 expect_exit 0 "$PROGRAM" --help
 expect_text out usage
