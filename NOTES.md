@@ -18,6 +18,8 @@ SPEC.md is a brief, so these are my decisions. The laboratory should confirm the
 - **How was a divided tray written down?** All its uncounted seeds went to its parts, and each part
   was then written as a tray of its own, with totals that start again from zero.
 - **Is a certificate evidence for a reading?** No. It may average a test with its retest, or be wrong.
+- **May a chain of retests join two lots?** It can, through a sheet whose lot is blank, since each
+  retest is compared only with the sheet that it names.
 
 ## Rules that always hold
 1. Every converted tray accounts for exactly the seeds sown, in whole, nonnegative counts.
@@ -29,6 +31,7 @@ SPEC.md is a brief, so these are my decisions. The laboratory should confirm the
 
 ## Other rules
 - A row that names an unknown sheet stops the run, since the sheet that it was meant for could be misread.
+- A certificates.csv that's there but can't be read stops the run, even if it's only a broken link.
 - Only a sheet's first mistake is reported.
 - Ids and labels are compared exactly, apart from spaces around them.
 - A figure with more than six decimal places is rounded to six. A comma in a figure is refused.

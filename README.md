@@ -61,21 +61,39 @@ An ambiguous sheet is usually settled by filling in its final result or a tray's
 running again into a new folder. NOTES.md has the assumptions that the laboratory should confirm.
 
 ## What's proved, and what isn't
+A *history* is what really happened to a sheet's seeds: how many were new in each tray, date and
+category. src/history.stet says when one could have been written as a sheet, under the assumptions in
+NOTES.md. The proofs about converting start from a sheet as it was read from the tables, and end at its
+verdict. They say nothing of a sheet that was miscopied or mixes conventions.
+
 **Proved**
-- A sheet is converted only if each of the four readings either doesn't fit or gives those very
-  observations, and one of them does. Whether a reading fits is only tested, apart from the next two points.
+- If a sheet is converted, some history could have been written as it, and every history that could, by
+  any of the four conventions, gives those very observations.
+- A reading is ruled out only if no history could have been written that way.
+- Every converted tray's counts are whole, aren't negative, and add up to the seeds sown. That's still
+  checked as each tray is made, but the check can't fail. Nothing else in judging a sheet can crash the
+  run either, short of running out of memory.
 - A figure is taken to mean exactly the counts that could have been written as it, given the rounding
   in NOTES.md.
-- In one column of one tray, no possible total is ruled out, and counts are given dates only if no other
-  counts with that total could have been written the same way.
-- Linking retests removes no sheet, changes no figure, and leaves a sheet that isn't a retest untouched.
+- A part of a divided tray is regrouped into the tray where its chain of divisions ends, and each of its
+  seeds keeps its date and category. The regrouped tray has each date once, in order.
+- Linking retests removes no sheet, changes no figure, keeps any mistake that a sheet had, and leaves a
+  sheet that isn't a retest untouched. A retest's original is the test where its chain of sound links
+  ends. If there's none, the retest has a mistake. No two sheets have the same id.
 - The report holds the text of certificates.csv unchanged. Reading and saving the file are only tested.
+- The program only writes by saving a new folder, and never asks for that to replace anything.
 
-**Checked on every run:** each converted tray's counts are whole, aren't negative, and add up to the
-seeds sown. The program would stop rather than write one that didn't.
+**Only tested**
+- That a sheet isn't held back needlessly: that one listed as ambiguous really has two histories, and
+  that a mistake is really one. It's proved only that a sheet is converted if the readings that fit are
+  all exact, agree, and report no seeds unaccounted for.
+- Whether seeds that are left over are accounted for, and the reasons that are given.
+- Reading the tables into sheets, figures and dates included, and laying out the output tables. That
+  includes that no sheet goes missing. The guards in that code are checked at run time.
+- Comparing certificates, analysts' habits, and that the output appears whole or not at all.
 
-**Only tested:** reading and writing the tables, balancing trays against the final result, regrouping,
-finding a retest's original, comparing certificates, and that the output appears whole or not at all.
-Sheets with undivided trays are compared with a model that tries every history.
+Thousands of random sheets go from the input tables to the output tables, and are compared with a model
+that tries every history. They have up to four dates a tray, decimals, `%` signs, miscopied figures, and
+trays that are divided more than once.
 
 It holds the archive in memory. Half a million sheets of four trays took 11 seconds and 2 GB.
