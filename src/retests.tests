@@ -42,3 +42,10 @@ test "a retest keeps a mistake of its own, whether or not its link is sound" {
   of = each("A", "Z")
   expect links([("A", "L", 1, ""), ("B", "L", 0, of)])[1].contains("sown_on isn't a date")
 }
+
+test "a sheet with no lot or date can't join a retest to another lot, or to a later test" {
+  expect links([("A", "L", 1, ""), ("B", "", 2, "A"), ("C", "M", 3, "B"), ("D", "L", 3, "B")])
+    == ["", "A", "it leads back to A, which is from another lot", "A"]
+  expect links([("A", "L", 5, ""), ("B", "L", 0, "A"), ("C", "L", 4, "B"), ("D", "L", 5, "B")])[2..]
+    == ["it leads back to A, which was sown later", "A"]
+}
