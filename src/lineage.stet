@@ -16,6 +16,11 @@ spec fn ancestor(parents: [Size?], at: Int, steps: Int) -> Int {
   if steps <= 0 { at } else { step_up(parents, ancestor(parents, at, steps - 1)) }
 }
 
+// Whether `other` is on an item's chain of parents, which starts with the item itself.
+pub spec fn descends(parents: [Size?], at: Int, other: Int) -> Bool {
+  any steps in 0..=parents.size { ancestor(parents, at, steps) == other }
+}
+
 // Whether an item's chain of parents ends at `root`. No chain that ends has more steps than items.
 pub spec fn leads_to(parents: [Size?], at: Int, root: Int) -> Bool {
   0 <= root < parents.size and parents[root] is none and ancestor(parents, at, parents.size) == root

@@ -1,5 +1,5 @@
 // Links each retest to the test that it repeats. Both stay tests in their own right.
-import ./lineage { leads_to }
+import ./lineage { descends, leads_to }
 import ./sheet { Sheet }
 
 // Fills in each retest's `original`, or notes why it has none. `positions` finds a sheet by its id.
@@ -11,7 +11,8 @@ pub fn link(edit sheets: List<Sheet>, positions: Map<Text, Size>) {
   claim sheets.size == old sheets.size
   claim every at in 0..sheets.size { is_kept((old sheets)[at], sheets[at]) }
 
-  // A retest's original is where its chain of sound links ends. If there's none, it has a mistake.
+  // A retest's original is where its chain ends, provided that the chain stays within one lot and
+  // never leads to a later sowing. Otherwise it has a mistake.
   claim every at in 0..sheets.size {
     if sheets[at].retest_of is not none { is_linked(old sheets, at, sheets[at]) }
   }
@@ -24,7 +25,6 @@ pub fn link(edit sheets: List<Sheet>, positions: Map<Text, Size>) {
     if faults[at] is none { positions.get(earlier) } else { at }
   })
 
-  prove parents == links(sheets)
   roots = lineage.find_roots(parents)
   for at in 0..sheets.size {
     invariant every later in at..sheets.size { sheets[later] == (old sheets)[later] }
@@ -56,39 +56,58 @@ pub spec fn is_index(positions: Map<Text, Size>, sheets: [Sheet]) -> Bool {
     and every id, at in positions { at < sheets.size and sheets[at].id == id }
 }
 
-spec fn may_repeat(retest: Sheet, earlier: Sheet) -> Bool {
-  retest.retest_of == earlier.id
-    and (retest.lot == earlier.lot or retest.lot == "" or earlier.lot == "")
-    and if (retest.sown_on, earlier.sown_on) is (some(again), some(first)) { first <= again }
-}
-
-// Has the sheet that each retest repeats. One whose link is faulty gets no further than itself.
+// Has the sheet that each retest names. One that names no sheet gets no further than itself.
 spec fn links(sheets: [Sheet]) -> [Size?] {
   range_list(0, sheets.size).map(at => link_of(sheets, at))
 }
 
 spec fn link_of(sheets: [Sheet], at: Int) -> Size? {
-  retest = try sheets.get(at)
-  if retest.retest_of is none { return none }
-  Size.of(sheets.find_where(earlier => may_repeat(retest, earlier)) else at)
+  id = try (try sheets.get(at)).retest_of
+  Size.of(sheets.find_where(earlier => earlier.id == id) else at)
+}
+
+spec fn may_repeat(retest: Sheet, earlier: Sheet) -> Bool {
+  (retest.lot == earlier.lot or retest.lot == "" or earlier.lot == "")
+    and if (retest.sown_on, earlier.sown_on) is (some(again), some(first)) { first <= again }
+}
+
+// Whether a sheet could be a retest of the one that it names, and of all that that leads back to.
+spec fn suits_chain(sheets: [Sheet], parents: [Size?], at: Int) -> Bool {
+  require 0 <= at < sheets.size
+
+  some(some(named)) = parents.get(at) else return true
+  every earlier in 0..sheets.size {
+    if descends(parents, named, earlier) { may_repeat(sheets[at], sheets[earlier]) }
+  }
+}
+
+spec fn is_sound_chain(sheets: [Sheet], parents: [Size?], at: Int) -> Bool {
+  every link in 0..sheets.size {
+    if descends(parents, at, link) { suits_chain(sheets, parents, link) }
+  }
 }
 
 spec fn is_linked(sheets: [Sheet], at: Int, after: Sheet) -> Bool {
   require 0 <= at < sheets.size
 
   match after.original {
-    some(id) => after.mistake == sheets[at].mistake and any root, first in sheets {
-      leads_to(links(sheets), at, root) and first.id == id and first.retest_of is none
+    some(id) => after.mistake == sheets[at].mistake
+      and is_sound_chain(sheets, links(sheets), at)
+      and any root, first in sheets {
+        leads_to(links(sheets), at, root) and first.id == id and first.retest_of is none
+      }
+    none => after.mistake is not none and every root in 0..sheets.size {
+      not (leads_to(links(sheets), at, root) and is_sound_chain(sheets, links(sheets), at))
     }
-    none => after.mistake is not none
-      and every root in 0..sheets.size { not leads_to(links(sheets), at, root) }
   }
 }
 
 fn find_fault(retest: Sheet, sheets: [Sheet], positions: Map<Text, Size>) -> Text? {
   proved require is_index(positions, sheets)
   claim (result is none)
-    == (retest.retest_of is none or any earlier in sheets { may_repeat(retest, earlier) })
+    == (retest.retest_of is none or any earlier in sheets {
+      retest.retest_of == earlier.id and may_repeat(retest, earlier)
+    })
 
   id = try retest.retest_of
   at = positions.get(id) else return "it's a retest of {id}, which isn't in sheets.csv"
