@@ -18,8 +18,8 @@ SPEC.md is a brief, so these are my decisions. The laboratory should confirm the
 - **How was a divided tray written down?** All its uncounted seeds went to its parts, and each part
   was then written as a tray of its own, with totals that start again from zero.
 - **Is a certificate evidence for a reading?** No. It may average a test with its retest, or be wrong.
-- **May a chain of retests join two lots?** It can, through a sheet whose lot is blank, since each
-  retest is compared only with the sheet that it names.
+- **May a test whose lot is blank have retests from different lots?** It can, if neither retest leads
+  back to the other. One of them must be wrong, but nothing says which. Both could be rejected.
 
 ## Rules that always hold
 1. Every converted tray accounts for exactly the seeds sown, in whole, nonnegative counts.
@@ -38,6 +38,6 @@ SPEC.md is a brief, so these are my decisions. The laboratory should confirm the
 - A sheet may have up to a billion seeds.
 - If rounding leaves any part of a divided tray inexact, the sheet is ambiguous, even where the parts'
   doubts would cancel out once they were regrouped.
-- A retest is rejected if the sheet that it names is missing, is from another lot or was sown later,
-  or if it doesn't lead back to an original. A blank lot matches any.
+- A retest is rejected if the sheet that it names is missing, if any sheet that it leads back to is from
+  another lot or was sown later, or if it doesn't lead back to an original. A blank lot matches any.
 - In analysts.csv, names that differ only in case are one analyst's, and a blank name is left out.

@@ -78,8 +78,9 @@ verdict. They say nothing of a sheet that was miscopied or mixes conventions.
 - A part of a divided tray is regrouped into the tray where its chain of divisions ends, and each of its
   seeds keeps its date and category. The regrouped tray has each date once, in order.
 - Linking retests removes no sheet, changes no figure, keeps any mistake that a sheet had, and leaves a
-  sheet that isn't a retest untouched. A retest's original is the test where its chain of sound links
-  ends. If there's none, the retest has a mistake. No two sheets have the same id.
+  sheet that isn't a retest untouched. A retest's original is the test where its chain ends, provided
+  that the chain stays within one lot and never leads to a later sowing. Otherwise the retest has a
+  mistake. No two sheets have the same id.
 - The report holds the text of certificates.csv unchanged. Reading and saving the file are only tested.
 - The program only writes by saving a new folder, and never asks for that to replace anything.
 

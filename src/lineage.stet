@@ -8,11 +8,11 @@ pub spec fn are_in_range(parents: [Size?]) -> Bool {
   }
 }
 
-spec fn step_up(parents: [Size?], at: Int) -> Int {
+pub spec fn step_up(parents: [Size?], at: Int) -> Int {
   if parents.get(at) is some(some(parent)) { parent } else { at }
 }
 
-spec fn ancestor(parents: [Size?], at: Int, steps: Int) -> Int {
+pub spec fn ancestor(parents: [Size?], at: Int, steps: Int) -> Int {
   if steps <= 0 { at } else { step_up(parents, ancestor(parents, at, steps - 1)) }
 }
 
@@ -140,6 +140,44 @@ pub fn find_roots(parents: [Size?]) -> List<Size?> {
   }
 
   roots
+}
+
+// Whether each item has the first marked one on its chain, if there is one.
+pub spec fn are_nearest(parents: [Size?], is_marked: [Bool], nearest: [Size?]) -> Bool {
+  are_in_range(parents)
+    and is_marked.size == parents.size
+    and nearest.size == parents.size
+    and every at in 0..parents.size {
+      if is_marked[at] {
+        nearest[at] is some(own) and own == at
+      } else if parents[at] is some(parent) {
+        nearest[at] == nearest[parent]
+      } else {
+        nearest[at] is none
+      }
+    }
+    and every at in 0..parents.size {
+      if nearest[at] is some(found) {
+        found < parents.size and is_marked[found] and descends(parents, at, found)
+      }
+    }
+}
+
+// Returns the position of the first marked item on each item's chain, which may be its own.
+pub fn find_nearest(parents: [Size?], is_marked: [Bool]) -> List<Size?> {
+  proved require are_in_range(parents) and is_marked.size == parents.size
+  claim are_nearest(parents, is_marked, result)
+
+  cut: List<Size?> =
+    List.filled_by(parents.size, at => if is_marked[at] { none } else { parents[at] })
+  ends = find_roots(cut)
+  prove every at in 0..parents.size {
+    if ends[at] is some(end) { descends(parents, at, end) }
+  } by {
+    shorter_chain_descends(parents, cut, at, parents.size)
+  }
+
+  ends.map(end => if end is some(at) and is_marked[at] { end } else { none })
 }
 
 test "agrees with climbing from each item" (links: List<u8?>) {

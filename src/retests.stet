@@ -1,5 +1,7 @@
 // Links each retest to the test that it repeats. Both stay tests in their own right.
-import ./lineage { descends, leads_to }
+part proofs/retests
+
+import ./lineage { ancestor, descends, leads_to, step_up }
 import ./sheet { Sheet }
 
 // Fills in each retest's `original`, or notes why it has none. `positions` finds a sheet by its id.
@@ -17,15 +19,23 @@ pub fn link(edit sheets: List<Sheet>, positions: Map<Text, Size>) {
     if sheets[at].retest_of is not none { is_linked(old sheets, at, sheets[at]) }
   }
 
-  faults = sheets.map(sheet => find_fault(sheet, sheets, positions))
-  parents: List<Size?> = List.filled_by(sheets.size, at => {
-    earlier = try sheets[at].retest_of
+  named: List<Size?> =
+    List.filled_by(sheets.size, at => { positions.get(try sheets[at].retest_of) else at })
 
-    // A faulty link is made a circle, so that no later retest finds an original through it.
-    if faults[at] is none { positions.get(earlier) } else { at }
-  })
+  prove named == links(sheets)
+  nearest = find_nearest(sheets, named)
+  faults = List.filled_by(sheets.size, at => find_fault(sheets, named, nearest, at))
+
+  // A faulty link is made a circle, so that no later retest finds an original through it.
+  parents: List<Size?> =
+    List.filled_by(sheets.size, at => if faults[at] is none { named[at] } else { at })
 
   roots = lineage.find_roots(parents)
+  prove are_sifted(sheets, named, nearest, parents)
+  prove every at in 0..sheets.size { is_original(sheets, named, at, roots[at]) } by {
+    sound_links_suffice(sheets, named, nearest, parents, roots, at)
+  }
+
   for at in 0..sheets.size {
     invariant every later in at..sheets.size { sheets[later] == (old sheets)[later] }
 
@@ -102,23 +112,49 @@ spec fn is_linked(sheets: [Sheet], at: Int, after: Sheet) -> Bool {
   }
 }
 
-fn find_fault(retest: Sheet, sheets: [Sheet], positions: Map<Text, Size>) -> Text? {
-  proved require is_index(positions, sheets)
-  claim (result is none)
-    == (retest.retest_of is none or any earlier in sheets {
-      retest.retest_of == earlier.id and may_repeat(retest, earlier)
-    })
+// A sheet with no lot or date suits any other, so a retest is compared with the nearest sheets on
+// its chain that have them. These are their positions, for the chain that starts at each sheet.
+data Nearest { with_lot: List<Size?>, with_date: List<Size?> }
 
-  id = try retest.retest_of
-  at = positions.get(id) else return "it's a retest of {id}, which isn't in sheets.csv"
-  earlier = sheets[at]
-  if retest.lot != earlier.lot and not retest.lot.is_empty() and not earlier.lot.is_empty() {
-    return "it's a retest of {id}, which is from another lot"
+fn find_nearest(sheets: [Sheet], named: [Size?]) -> Nearest {
+  proved require named.size == sheets.size and lineage.are_in_range(named)
+  claim is_nearest(sheets, named, result)
+
+  Nearest {
+    with_lot: lineage.find_nearest(named, sheets.map(sheet => sheet.lot != "")),
+    with_date: lineage.find_nearest(named, sheets.map(sheet => sheet.sown_on is not none)),
+  }
+}
+
+fn find_fault(sheets: [Sheet], named: [Size?], nearest: Nearest, at: Int) -> Text? {
+  proved require 0 <= at < sheets.size and is_nearest(sheets, named, nearest)
+  proved require (named[at] is none) == (sheets[at].retest_of is none)
+  claim (result is none)
+    == (suits_nearest(sheets, named, nearest, at)
+      and if named[at] is some(earlier) { sheets[at].retest_of == sheets[earlier].id })
+
+  retest = sheets[at]
+  (some(id), some(earlier)) = (retest.retest_of, named[at]) else return none
+  if sheets[earlier].id != id { return "it's a retest of {id}, which isn't in sheets.csv" }
+
+  if nearest.with_lot[earlier] is some(other)
+      and retest.lot != ""
+      and retest.lot != sheets[other].lot {
+    return "{relation(retest, sheets[other])}, which is from another lot"
   }
 
-  if (retest.sown_on, earlier.sown_on) is (some(again), some(first)) and again < first {
-    return "it's a retest of {id}, which was sown later"
+  other = try nearest.with_date[earlier]
+  if (retest.sown_on, sheets[other].sown_on) is (some(again), some(first)) and again < first {
+    return "{relation(retest, sheets[other])}, which was sown later"
   }
 
   none
+}
+
+fn relation(retest: Sheet, earlier: Sheet) -> Text {
+  if retest.retest_of == earlier.id {
+    "it's a retest of {earlier.id}"
+  } else {
+    "it leads back to {earlier.id}"
+  }
 }

@@ -1,7 +1,7 @@
 // Facts about climbing from an item through its parents.
 part of lineage
 
-proof fn climbs_add(parents: [Size?], at: Int, first: Int, second: Int) {
+pub proof fn climbs_add(parents: [Size?], at: Int, first: Int, second: Int) {
   require first >= 0 and second >= 0
   claim ancestor(parents, ancestor(parents, at, first), second)
     == ancestor(parents, at, first + second)
@@ -9,7 +9,7 @@ proof fn climbs_add(parents: [Size?], at: Int, first: Int, second: Int) {
   if second > 0 { climbs_add(parents, at, first, second - 1) }
 }
 
-proof fn stays_at_root(parents: [Size?], at: Int, steps: Int, more_steps: Int) {
+pub proof fn stays_at_root(parents: [Size?], at: Int, steps: Int, more_steps: Int) {
   require 0 <= steps <= more_steps
   require step_up(parents, ancestor(parents, at, steps)) == ancestor(parents, at, steps)
   claim ancestor(parents, at, more_steps) == ancestor(parents, at, steps)
@@ -23,6 +23,22 @@ proof fn ancestors_share_root(parents: [Size?], roots: [Size?], at: Int, steps: 
   claim roots[ancestor(parents, at, steps)] == roots[at]
 
   if steps > 0 { ancestors_share_root(parents, roots, at, steps - 1) }
+}
+
+// Cutting some links can only make a chain end sooner.
+proof fn shorter_chain_descends(parents: [Size?], cut: [Size?], at: Int, steps: Int) {
+  require cut.size == parents.size and 0 <= steps <= parents.size
+  require every item in 0..cut.size { cut[item] is none or cut[item] == parents[item] }
+  claim any count in 0..=steps { ancestor(parents, at, count) == ancestor(cut, at, steps) }
+
+  prove ancestor(parents, at, 0) == at
+
+  if steps > 0 {
+    shorter_chain_descends(parents, cut, at, steps - 1)
+    prove every count in 0..steps {
+      ancestor(parents, at, count + 1) == step_up(parents, ancestor(parents, at, count))
+    }
+  }
 }
 
 // Whether an item's root is its parent's, and if it has one, is within so many steps.
