@@ -63,3 +63,11 @@ test "a sheet is rejected if it has a mistake, or if no reading fits" {
   expect decision("1,100,", "") == "rejected: tray 1 has no counts"
   expect decision("1,100,", "1,day 4,80,,; 1,day 7,70,,") == "rejected: no reading fits"
 }
+
+test "a zero doesn't say that seeds were left over, even if it could be rounded" {
+  // Two seeds of 400 are half a percent.
+  expect decision("1,400,{each("0", "0%")}", "1,day 4,99.5,,")
+    == "rejected: tray 1: nothing accounts for 2 of its 400 seeds"
+  expect decision("1,400,{each("1", "0.5")}", "1,day 4,99.5,,") == "1: 398/0/0, 2 left"
+  expect decision("1,400,0", "1,day 4,99.5,,", ",,,0.5") == "1: 398/0/0, 2 left"
+}
