@@ -24,6 +24,28 @@ pub spec fn could_be_final(sheet: Sheet, category: Int, total: Int) -> Bool {
   figure.could_be_percentage(total, seeds_sown_in(sheet.trays), :up_or_down)
 }
 
+// Whether seeds are left over only where the sheet says that there were some: either in that tray,
+// or by a final result that couldn't be true without them.
+pub spec fn is_accounted_for(sheet: Sheet, pieces: [Tally]) -> Bool {
+  not could_have_none_left(sheet) or every at, piece in pieces {
+    piece.ungerminated == 0
+      or (sheet.trays.get(at)?.ungerminated is some(figure) and figure.digits > 0)
+  }
+}
+
+pub spec fn could_have_none_left(sheet: Sheet) -> Bool {
+  opaque
+
+  sown = seeds_sown_in(sheet.trays)
+  could_be_final(sheet, 3, 0) and any healthy in 0..=sown {
+    any abnormal in 0..=sown - healthy {
+      could_be_final(sheet, 0, healthy)
+        and could_be_final(sheet, 1, abnormal)
+        and could_be_final(sheet, 2, sown - healthy - abnormal)
+    }
+  }
+}
+
 pub spec fn could_be_tray(tray: Tray, convention: Convention, piece: Tally) -> Bool {
   opaque
   piece.label == tray.label

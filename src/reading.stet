@@ -7,7 +7,7 @@ import ./division
 import ./figure { Figure, Seeds, Span }
 import ./history {
   could_be_cell, could_be_column, could_be_final, could_be_left, could_be_tray, could_mean,
-  is_history,
+  could_have_none_left, is_accounted_for, is_history,
 }
 import ./sheet { Category, Sheet, Tray, seeds_sown_in, ungerminated }
 import ./tally { Observation, Tally }
@@ -43,6 +43,15 @@ pub spec fn is_certain(sheet: Sheet, convention: Convention, tallies: [Tally]) -
   }
 }
 
+// Whether a reading reports a shortfall just when its history leaves seeds unaccounted for.
+pub spec fn is_shortfall(sheet: Sheet, convention: Convention, shortfall: Text?) -> Bool {
+  every pieces: List<Tally> {
+    if is_history(sheet, convention, pieces) {
+      (shortfall is none) == is_accounted_for(sheet, pieces)
+    }
+  }
+}
+
 pub fn read_by(sheet: Sheet, convention: Convention) -> Reading {
   require sheet.mistake is none
   proved require sheet.is_sound()
@@ -59,6 +68,7 @@ pub fn read_by(sheet: Sheet, convention: Convention) -> Reading {
   // An exact reading is what happened: some history could have been written so, and any that
   // could comes to these tallies.
   claim if result.outcome is :exact(tallies, _) { is_certain(sheet, convention, tallies) }
+  claim if result.outcome is :exact(_, shortfall) { is_shortfall(sheet, convention, shortfall) }
 
   outcome = solve(sheet, convention) catch setback {
     match setback {
@@ -75,7 +85,9 @@ fn solve(sheet: Sheet, convention: Convention) -> Outcome {
   proved require sheet.is_sound()
   claim never panics
   claim if succeeds {
-    result is :exact(tallies, _) and is_certain(sheet, convention, tallies)
+    result is :exact(tallies, shortfall)
+      and is_certain(sheet, convention, tallies)
+      and is_shortfall(sheet, convention, shortfall)
   }
 
   claim if fails Setback.misfit(_) {
@@ -129,8 +141,11 @@ fn solve(sheet: Sheet, convention: Convention) -> Outcome {
 // Seeds that were never counted may mean a lost line, so only the sheet can call them ungerminated.
 fn find_shortfall(sheet: Sheet, pieces: [Tally], final: Split) -> Text? {
   proved require final.is_modest() and final.can_add_up() and pieces.size == sheet.trays.size
+  proved require is_final_split(sheet, final)
   claim never panics
+  claim (result is none) == is_accounted_for(sheet, pieces)
 
+  proof none_left_suits_final(sheet, final)
   if balance.possible([final], ungerminated).least > 0 { return none }
   for at, tray in sheet.trays {
     left = pieces[at].ungerminated

@@ -2,7 +2,7 @@
 part proofs/verdict
 
 import ./division
-import ./history { could_be_tray, is_history }
+import ./history { could_be_tray, is_accounted_for, is_history }
 import ./reading { Convention, Reading, is_certain, read_by }
 import ./sheet { Sheet }
 import ./tally { Tally, are_alike, have_same_dates }
@@ -44,6 +44,15 @@ pub fn judge(sheet: Sheet) -> Verdict {
     }
   }
 
+  // Seeds that nobody counted are called ungerminated only if the sheet says that there were some.
+  claim if result.decision is :converted(_) {
+    every convention: Convention {
+      every pieces: List<Tally> {
+        if is_history(sheet, convention, pieces) { is_accounted_for(sheet, pieces) }
+      }
+    }
+  }
+
   // No convention is overlooked.
   claim if result.decision is :converted(tallies) {
     sheet.mistake is none and every convention: Convention {
@@ -82,6 +91,10 @@ fn decide(readings: [Reading]) -> Decision {
     any reading in readings { is_exactly(reading, tallies) } and every reading in readings {
       reading.outcome is :misfit(_) or is_exactly(reading, tallies)
     }
+  }
+
+  claim if result is :converted(_) {
+    every reading in readings { reading.outcome is not :exact(_, some(_)) }
   }
 
   // If they do agree and leave no seed unexplained, it is converted.

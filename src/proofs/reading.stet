@@ -218,6 +218,23 @@ spec fn is_final_split(sheet: Sheet, final: Split) -> Bool {
   }
 }
 
+// The final result allows none to be left just when the other categories can take every seed.
+proof fn none_left_suits_final(sheet: Sheet, final: Split) {
+  require is_final_split(sheet, final) and final.is_modest() and final.can_add_up()
+
+  spec spans = final.spans
+  claim could_have_none_left(sheet)
+    == (spans[3].least == 0 and spans[0].most + spans[1].most + spans[2].most >= final.seeds)
+
+  if spans[3].least == 0 and spans[0].most + spans[1].most + spans[2].most >= final.seeds {
+    healthy = min(spans[0].most, final.seeds - spans[1].least - spans[2].least)
+    abnormal = min(spans[1].most, final.seeds - healthy - spans[2].least)
+    prove could_be_final(sheet, 0, healthy)
+      and could_be_final(sheet, 1, abnormal)
+      and could_be_final(sheet, 2, final.seeds - healthy - abnormal)
+  }
+}
+
 spec fn rows_of(pieces: [Tally]) -> [Totals] { pieces.map(piece => totals_of(piece)) }
 
 // Whether these pieces hold just the seeds that were sown.
