@@ -8,7 +8,8 @@ SPEC.md is a brief, so these are my decisions. The laboratory should confirm the
 - **What of seeds that are never counted as healthy, abnormal or dead?** They're a fourth category,
   ungerminated. A reading that leaves some over still fits, so that 30 then 70 in a tray of 100 isn't
   taken for new counts just because it adds up. But a sheet is converted with seeds left over only
-  if it says that there were some.
+  if it says that there were some, by a figure above zero in that tray or by a final result that
+  couldn't be true without them.
 - **May an analyst's habit settle an ambiguous sheet?** No. Each sheet is judged by its own figures.
 - **Can one sheet mix conventions?** I assume not: one convention covers all its trays and columns.
   A sheet that does mix them usually fits no reading, but could fit a wrong one by chance.

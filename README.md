@@ -73,6 +73,7 @@ verdict. They say nothing of a sheet that was miscopied or mixes conventions.
 - Every converted tray's counts are whole, aren't negative, and add up to the seeds sown. That's still
   checked as each tray is made, but the check can't fail. Nothing else in judging a sheet can crash the
   run either, short of running out of memory.
+- A converted sheet has seeds left over only if it says that there were some, as NOTES.md describes.
 - A figure is taken to mean exactly the counts that could have been written as it, given the rounding
   in NOTES.md.
 - A part of a divided tray is regrouped into the tray where its chain of divisions ends, and each of its
@@ -88,7 +89,7 @@ verdict. They say nothing of a sheet that was miscopied or mixes conventions.
 - That a sheet isn't held back needlessly: that one listed as ambiguous really has two histories, and
   that a mistake is really one. It's proved only that a sheet is converted if the readings that fit are
   all exact, agree, and report no seeds unaccounted for.
-- Whether seeds that are left over are accounted for, and the reasons that are given.
+- The reasons that are given.
 - Reading the tables into sheets, figures and dates included, and laying out the output tables. That
   includes that no sheet goes missing. The guards in that code are checked at run time.
 - Comparing certificates, analysts' habits, and that the output appears whole or not at all.

@@ -249,7 +249,8 @@ fn Page.may_have_none_left(self) -> Bool {
 
 fn Page.is_short(self, histories: [History]) -> Bool {
   for at, history in histories {
-    if history.totals()[3] > 0 and @trays[at].left is none { return @may_have_none_left() }
+    noted = @trays[at].left?.digits else 0
+    if history.totals()[3] > 0 and noted == 0 { return @may_have_none_left() }
   }
 
   false

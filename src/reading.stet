@@ -149,7 +149,8 @@ fn find_shortfall(sheet: Sheet, pieces: [Tally], final: Split) -> Text? {
   if balance.possible([final], ungerminated).least > 0 { return none }
   for at, tray in sheet.trays {
     left = pieces[at].ungerminated
-    if left > 0 and tray.ungerminated is none {
+    is_noted = tray.ungerminated is some(figure) and figure.digits > 0
+    if left > 0 and not is_noted {
       return "tray {tray.label}: nothing accounts for {left} of its {tray.seeds} seeds"
     }
   }

@@ -3,7 +3,7 @@ part proofs/verdict
 
 import ./division
 import ./history { could_be_tray, is_accounted_for, is_history }
-import ./reading { Convention, Reading, is_certain, read_by }
+import ./reading { Convention, Reading, is_certain, is_shortfall, read_by }
 import ./sheet { Sheet }
 import ./tally { Tally, are_alike, have_same_dates }
 
@@ -74,6 +74,11 @@ pub fn judge(sheet: Sheet) -> Verdict {
     every other in readings { are_comparable(one, other) }
   } by {
     readings_are_comparable(sheet, one, other)
+  }
+
+  prove every convention: Convention { readings[Int(convention)].convention == convention }
+  prove every one in readings {
+    if one.outcome is :exact(_, shortfall) { is_shortfall(sheet, one.convention, shortfall) }
   }
 
   Verdict { readings, decision: decide(readings) }
