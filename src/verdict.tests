@@ -71,3 +71,8 @@ test "a zero doesn't say that seeds were left over, even if it could be rounded"
   expect decision("1,400,{each("1", "0.5")}", "1,day 4,99.5,,") == "1: 398/0/0, 2 left"
   expect decision("1,400,0", "1,day 4,99.5,,", ",,,0.5") == "1: 398/0/0, 2 left"
 }
+
+test "a percentage with more than six places still fits the count that it came from" {
+  expect decision("1,11,", "1,day 4,45.4545455,,54.5454545") == "1: 5/0/6, 0 left"
+  expect decision("1,101,", "1,day 4,49.50495050,,50.49504950") == "1: 50/0/51, 0 left"
+}
