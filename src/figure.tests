@@ -34,3 +34,29 @@ test "a final result may have been rounded either way" {
   expect figure("90").as_percentage(400, :up_or_down) == Span { least: 357, most: 363 }
   expect figure("90").as_percentage(100, :up_or_down) == Span.exactly(90)
 }
+
+// Writes the percentage by long division, to the nearest last digit.
+fn percentage(count: Int, seeds: Int, places: Int) -> Text {
+  var digits = 100 * count / seeds, rest = 100 * count % seeds
+  for _ in 0..places {
+    digits = 10 * digits + 10 * rest / seeds
+    rest = 10 * rest % seeds
+  }
+
+  if 2 * rest >= seeds { digits += 1 }
+  scale = Int(10).pow(places)
+  if places == 0 { "{digits}" } else { "{digits / scale}.{(digits % scale).zero_pad(places)}" }
+}
+
+test "however many places a percentage has, it can mean the count that it came from" {
+  places = each(0..=15)
+  for seeds in 1..=400 {
+    for count in 0..=seeds {
+      written = figure(percentage(count, seeds, places))
+      for rounding in Rounding.all {
+        meant = written.as_percentage(seeds, rounding)
+        expect meant.has(count) and (places == 0 or meant.is_exact())
+      }
+    }
+  }
+}
