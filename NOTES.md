@@ -35,7 +35,8 @@ SPEC.md is a brief, so these are my decisions. The laboratory should confirm the
 - A certificates.csv that's there but can't be read stops the run, even if it's only a broken link.
 - Only a sheet's first mistake is reported.
 - Ids and labels are compared exactly, apart from spaces around them.
-- A figure with more than six decimal places is rounded to six. A comma in a figure is refused.
+- A figure with more than six decimal places is rounded to six, and as a percentage may then have gone
+  up or down. A comma in a figure is refused.
 - A sheet may have up to a billion seeds.
 - If rounding leaves any part of a divided tray inexact, the sheet is ambiguous, even where the parts'
   doubts would cancel out once they were regrouped.

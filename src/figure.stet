@@ -28,7 +28,14 @@ type Scale = Int where 1 <= it <= 1_000_000
 
 // A number whose value is `digits / scale`. The scale keeps how precisely it was written, since
 // 12.0 says more than 12 does.
-pub data Figure { digits: Digits, scale: Scale = 1, has_percent_sign: Bool = false }
+pub data Figure {
+  digits: Digits,
+  scale: Scale = 1,
+  has_percent_sign: Bool = false,
+  // Whether it was written with more places. Two roundings can take it over half a step from the
+  // truth.
+  is_shortened: Bool = false,
+}
 
 pub type Rounding = nearest | up_or_down
 
@@ -49,7 +56,8 @@ pub fn Figure.parse(text: Str) -> Figure? {
     }
   }
 
-  Figure { digits, scale, has_percent_sign: text.ends_with("%") }
+  is_shortened = fraction is some(places) and places.size > max_places
+  Figure { digits, scale, has_percent_sign: text.ends_with("%"), is_shortened }
 }
 
 pub fn Figure.describe(self) -> Text {
@@ -89,8 +97,8 @@ spec fn rounds_to(count: Int, seeds: Int, figure: Figure, rounding: Rounding) ->
   // The distance from the true percentage, where `seeds` is one step of the last digit.
   error = count * 100 * figure.scale - figure.digits * seeds
   match rounding {
-    :nearest => -seeds <= 2 * error <= seeds
-    :up_or_down => -seeds < error < seeds
+    :nearest if not figure.is_shortened => -seeds <= 2 * error <= seeds
+    :nearest | :up_or_down => -seeds < error < seeds
   }
 }
 
@@ -113,8 +121,8 @@ pub fn Figure.as_percentage(self, seeds: Seeds, rounding: Rounding) -> Span {
   hundred = 100 * @scale
   if @digits > hundred { return no_number }
   leeway = match rounding {
-    :nearest => seeds / 2
-    :up_or_down => seeds - 1
+    :nearest if not @is_shortened => seeds / 2
+    :nearest | :up_or_down => seeds - 1
   }
 
   middle = @digits * seeds
