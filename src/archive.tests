@@ -66,3 +66,14 @@ test "a fault that can't be laid to one sheet stops the reading" {
   expect fault(sheets_csv(row), "sheet,tray\n") == "trays.csv has no column named seeds"
   expect fault(sheets_csv(row), trays_csv("") + "A,1\n").starts_with("trays.csv: ")
 }
+
+test "a dash can't name a tray or a sheet, since a link to it would be taken for none" {
+  expect mistake("-,10,5; a,5,,-", "-,day 2,5,,; a,day 4,5,,")
+    == "trays.csv line 2: the tray has no label"
+  expect fault(sheets_csv("-,,,2026-03-01; B,,,2026-03-02,,,,,-"), trays_csv(""))
+    == "sheets.csv line 2: the sheet has no id"
+}
+
+test "a dash of any length means that nothing was found" {
+  expect mistake("1,5,", "1,day 4,5,{each("-", "–", "—")},") == "no mistake"
+}
