@@ -46,14 +46,18 @@ table Slip | text: Str {
 data Damage { file: u8, line: u8, cell: u8, slip: Slip }
 type Damages = List<Damage> where it.size <= 4
 
+// Replaces a cell that isn't a heading. The numbers wrap around.
+fn retype(edit text: Text, row: Int, column: Int, typed: Str) {
+  var lines = text.lines().map(line => line.split(',').map(cell => copy cell))
+  edit cells = lines[1 + row % (lines.size - 1)]
+  cells[column % cells.size] = typed
+  text = lines.map(line => line.join(",")).join("\n")
+}
+
 test "whatever is mistyped, no sheet or seed goes missing" (damages: Damages) {
   var tables = sample()
   for damage in damages {
-    edit text = tables[damage.file % 4]
-    var lines = text.lines().map(line => line.split(',').map(cell => copy cell))
-    edit cells = lines[1 + Int(damage.line) % (lines.size - 1)]
-    cells[Int(damage.cell) % cells.size] = damage.slip.text
-    text = lines.map(line => line.join(",")).join("\n")
+    retype(edit tables[damage.file % 4], damage.line, damage.cell, damage.slip.text)
   }
 
   report = convert_tables(tables) catch _ { return }
@@ -65,5 +69,27 @@ test "whatever is mistyped, no sheet or seed goes missing" (damages: Damages) {
   for tray in report.rows("trays") {
     observations = report.rows("observations").filter(row => row[..2] == tray[..2])
     expect observations.sum(row => sum_of(row[3..])) + sum_of(tray[7..]) == sum_of(tray[3..4])
+  }
+}
+
+// Returns all that a run would say, apart from its copy of the certificates.
+fn outcome(tables: [Text]) -> Text {
+  report = convert_tables(tables) catch e { return e.message }
+  report.files.filter(file => file.name != "certificates.csv").map(file => file.contents).join("")
+}
+
+test "in every cell of every table, a dash means what a blank does" {
+  file = each(0..4)
+  rows = csv.rows(sample()[file], ',')
+  for row in 0..rows.size - 1 {
+    for column in 0..rows[0].size {
+      var tables = sample()
+      retype(edit tables[file], row, column, "")
+      expected = outcome(tables)
+      for dash in ["-", " – ", "—"] {
+        retype(edit tables[file], row, column, dash)
+        expect outcome(tables) == expected
+      }
+    }
   }
 }
