@@ -24,7 +24,8 @@ That reads the folder sample/, creates tmp/converted, and prints:
 
 ## Input
 The tables are comma-separated UTF-8, and sample/ shows each one. Every column below has to be there, in
-any order, and others are ignored. Copy figures as the analyst wrote them, with any `%` sign.
+any order, and others are ignored. Copy figures as the analyst wrote them, with any `%` sign. A dash
+(-, – or —) is the same as a blank, in every column.
 
 **sheets.csv** has a row for each sheet. Only `sheet` and `sown_on` have to be filled in.
 - `sheet`, `lot`, `analyst`, and `sown_on` as in 2026-03-02.
@@ -39,7 +40,7 @@ any order, and others are ignored. Copy figures as the analyst wrote them, with 
 
 **counts.csv** has a row for each time that a tray was counted.
 - `sheet`, `tray`, and `date`, which may be a number of days after the sowing, as in `day 7`.
-- `healthy`, `abnormal` and `dead`. A blank or a dash means that nothing new was found.
+- `healthy`, `abnormal` and `dead`. A blank means that nothing new was found.
 
 **certificates.csv** is optional. It has `certificate`, `sheet` and the four percent columns.
 

@@ -23,24 +23,30 @@ pub fn each_row(file: Str, text: Str, columns: Str, handle: fn(Row) fails BadTab
     }
 
     while row.reader.next() {
-      if not row.reader.row.all(cell => unicode.trim(cell).is_empty()) { handle(row) }
+      if not row.reader.row.all(cell => contents(cell).is_empty()) { handle(row) }
     }
   } catch csv.ParseError(e) {
     fail BadTable { message: "{file}: {e}" }
   }
 }
 
+// Returns what's in a cell. A dash is the same as a blank.
+fn contents(cell: Str) -> Str {
+  text = unicode.trim(cell)
+  if text is "-" | "–" | "—" { "" } else { text }
+}
+
 // Puts the row's place before a message.
 pub fn Row.locate(self, message: Str) -> Text { "{@file} line {@reader.line}: {message}" }
 
 pub fn Row.text(self, column: Str) -> Str {
-  unicode.trim(@reader.get(column) else panic("each_row was told of every column that's read"))
+  contents(@reader.get(column) else panic("each_row was told of every column that's read"))
 }
 
-// Returns none for a blank or a dash.
+// Returns none for a blank.
 pub fn Row.optional_text(self, column: Str) -> Text? {
   text = @text(column)
-  if text.is_empty() or text == "-" { none } else { text }
+  if text.is_empty() { none } else { text }
 }
 
 pub fn Row.figure(self, column: Str) -> Figure? {
