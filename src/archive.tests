@@ -77,3 +77,13 @@ test "a dash can't name a tray or a sheet, since a link to it would be taken for
 test "a dash of any length means that nothing was found" {
   expect mistake("1,5,", "1,day 4,5,{each("-", "–", "—")},") == "no mistake"
 }
+
+test "columns that are ignored may have the same heading, and a line of spaces is blank" {
+  trays = each(
+    "note,sheet,tray,seeds,ungerminated,divided_from,note\nwet,S,1,50,,,mouldy\n",
+    "sheet,tray,seeds,ungerminated,divided_from\n  \nS,1,50,,\n",
+  )
+
+  sheets = read_sheets(sheets_csv("S,,,2026-03-01"), trays, counts_csv("S,1,day 4,50,,"))
+  expect sheets[0].mistake is none and sheets[0].seeds_sown() == 50
+}
