@@ -93,3 +93,24 @@ test "in every cell of every table, a dash means what a blank does" {
     }
   }
 }
+
+data Extra { at: u8, heading: u8, cell: Text }
+
+// The sample's tables have none of these.
+const extra_headings: List<Text> = ["", "note", "note", " Note", "checked by"]
+
+test "columns that aren't read change nothing, wherever they are" (file: u8, extras: List<Extra>) {
+  var tables = sample(), rows = csv.rows(tables[file % 4], ',')
+  for extra in extras.first_items(6) {
+    heading = extra_headings[Int(extra.heading) % extra_headings.size]
+    for line, edit cells in rows {
+      cell = if line == 0 { heading } else { extra.cell }
+      cells.insert(Int(extra.at) % (cells.size + 1), cell)
+    }
+  }
+
+  var writer = csv.Writer.for_programs(',')
+  for cells in rows { writer.write_row(cells) }
+  tables[file % 4] = writer.take_text()
+  expect outcome(tables) == outcome(sample())
+}
