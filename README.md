@@ -23,9 +23,9 @@ That reads the folder sample/, creates tmp/converted, and prints:
 | 3 | The output folder couldn't be created, or exists already. |
 
 ## Input
-The tables are comma-separated UTF-8, and sample/ shows each one. Every column below has to be there, in
-any order, and others are ignored. Copy figures as the analyst wrote them, with any `%` sign. A dash
-(-, – or —) is the same as a blank, in every column.
+The tables are comma-separated UTF-8, and sample/ shows each one. Every column below has to be there
+once, in any order, and others are ignored. Copy figures as the analyst wrote them, with any `%` sign. A
+dash (-, – or —) is the same as a blank, in every column.
 
 **sheets.csv** has a row for each sheet. Only `sheet` and `sown_on` have to be filled in.
 - `sheet`, `lot`, `analyst`, and `sown_on` as in 2026-03-02.

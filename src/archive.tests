@@ -64,7 +64,10 @@ test "a fault that can't be laid to one sheet stops the reading" {
   expect fault(sheets_csv(row), trays_csv("a,1,50,"))
     == "trays.csv line 2: sheet 'a' isn't in sheets.csv"
   expect fault(sheets_csv(row), "sheet,tray\n") == "trays.csv has no column named seeds"
-  expect fault(sheets_csv(row), trays_csv("") + "A,1\n").starts_with("trays.csv: ")
+  expect fault(sheets_csv(row), "") == "trays.csv has no column named sheet"
+  expect fault(sheets_csv(row), "Seeds," + trays_csv("")) == "trays.csv has two columns named seeds"
+  expect fault(sheets_csv(row), trays_csv("") + each("A,1\n", "A,1,50,,,\n"))
+    == "trays.csv: a row has a different number of cells than the header, on line 3"
 }
 
 test "a dash can't name a tray or a sheet, since a link to it would be taken for none" {

@@ -8,22 +8,36 @@ import ./sheet { Mistake, Percentages }
 // A fault in a table that can't be laid to one sheet, and so stops the run.
 pub data BadTable { message: Text }
 
-pub type Row { file: Str, reader: csv.Reader }
+// `positions` has the columns that are read, by name.
+pub type Row { file: Str, reader: csv.Reader, positions: Map<Text, Size> = Map() }
 
 // Calls `handle` for each row that isn't blank. Each of the comma-separated `columns` has to be
-// there, so that a misspelled heading can't pass for an empty column.
+// there just once, so that a misspelled heading can't pass for an empty column.
 pub fn each_row(file: Str, text: Str, columns: Str, handle: fn(Row) fails BadTable) {
   {
-    var row = Row { file, reader: csv.named_reader(text, ',') }
-    row.reader.rename_columns(name => unicode.trim(name).lower_ascii())
+    // A named reader would refuse a heading that's repeated, even in a column that's ignored.
+    var row = Row { file, reader: csv.reader(text, ',') }
+    headings: List<Text> = if row.reader.next() {
+      row.reader.row.map(name => unicode.trim(name).lower_ascii())
+    } else {
+      []
+    }
+
     for column in columns.split(',') {
-      if not row.reader.names.any(name => name == column) {
-        fail BadTable { message: "{file} has no column named {column}" }
+      row.positions[column] = headings.find_where(name => name == column)
+        else fail BadTable { message: "{file} has no column named {column}" }
+      if headings.count(name => name == column) > 1 {
+        fail BadTable { message: "{file} has two columns named {column}" }
       }
     }
 
     while row.reader.next() {
-      if not row.reader.row.all(cell => contents(cell).is_empty()) { handle(row) }
+      if row.reader.row.all(cell => contents(cell).is_empty()) { continue }
+      if row.reader.row.size != headings.size {
+        fail csv.ParseError { line: row.reader.line, kind: :wrong_cell_count }
+      }
+
+      handle(row)
     }
   } catch csv.ParseError(e) {
     fail BadTable { message: "{file}: {e}" }
@@ -40,7 +54,8 @@ fn contents(cell: Str) -> Str {
 pub fn Row.locate(self, message: Str) -> Text { "{@file} line {@reader.line}: {message}" }
 
 pub fn Row.text(self, column: Str) -> Str {
-  contents(@reader.get(column) else panic("each_row was told of every column that's read"))
+  at = @positions.get(column) else panic("each_row was told of every column that's read")
+  contents(@reader.row[at])
 }
 
 // Returns none for a blank.
