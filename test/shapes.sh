@@ -30,6 +30,12 @@ write_family() {
   }'
 }
 
-write_family 'i - 1' 0
-(ulimit -t 30; "$PROGRAM" in out)
-grep -qx "S,1,2026-03-05,$n,0,0" out/observations.csv
+# A fan, a balanced tree, a chain, and two chains side by side.
+for parent in 1 'int(i / 2)' 'i - 1' '(i > 2 ? i - 2 : 1)'; do
+  for is_counted in 1 0; do
+    echo "tray i comes from $parent, and is_counted is $is_counted"
+    write_family "$parent" $is_counted
+    (ulimit -t 30; "$PROGRAM" in out)
+    grep -qx "S,1,2026-03-05,$n,0,0" out/observations.csv
+  done
+done
