@@ -53,6 +53,7 @@ pub fn trace_divisions(edit trays: List<Tray>) {
     family_keeps_what_was_sown(trays, old trays, parents, root)
   }
 
+  counted = lineage.find_nearest(parents, trays.map(tray => not tray.counts.is_empty()))
   for at, tray in trays {
     if tray.is_divided() and tray.ungerminated is not none {
       fail Mistake {
@@ -61,7 +62,9 @@ pub fn trace_divisions(edit trays: List<Tray>) {
     }
 
     first = tray.counts.first() else continue
-    if last_count_above(trays, parents, at) is some(date) and first.date < date {
+    parent = parents[at] else continue
+    above = counted[parent] else continue
+    if trays[above].counts.last() is some(last) and first.date < last.date {
       fail Mistake { message: "tray {tray.label} was counted before it was divided off" }
     }
   }
@@ -114,15 +117,6 @@ fn find_parents(trays: [Tray]) -> List<Size?> {
   }
 
   parents
-}
-
-// Returns when a part's seeds were last counted in a tray that they came from.
-fn last_count_above(trays: [Tray], parents: [Size?], part: Size) -> Date? {
-  var at = part
-  loop {
-    at = try parents[at]
-    if trays[at].counts.last() is some(count) { return count.date }
-  }
 }
 
 spec fn found_on(observations: [Observation], date: Date, category: Int) -> Int {

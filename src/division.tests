@@ -39,5 +39,7 @@ test "a division that can't have happened is a mistake" {
     == "tray 1 was divided, so only its parts can have seeds left"
   expect decision(each("1,6,; a,5,,1", "1,6,; m,5,,1; a,5,,m"), "1,day 3,1,,; {counts}")
     == "tray a was counted before it was divided off"
+  expect decision("1,7,; m,6,,1; a,5,,m", "1,day 1,1,,; m,day 3,1,,; {counts}")
+    == "tray a was counted before it was divided off"
   expect decision("1,9,; a,5,,1; b,4,,1", counts) == "tray b has no counts"
 }
