@@ -114,3 +114,11 @@ test "columns that aren't read change nothing, wherever they are" (file: u8, ext
   tables[file % 4] = writer.take_text()
   expect outcome(tables) == outcome(sample())
 }
+
+test "the labels of a tray's parts can be told apart, even if they have spaces" {
+  var tables = sample()
+  for edit text in tables { text = text.replace("1a", "1 left") }
+  trays = convert_tables(tables).rows("trays")
+  expect trays.filter(row => row[0] == "G-103").map(row => row[2]) == ["\"1 left\" 1b"]
+  expect trays[0][2] == ""
+}
