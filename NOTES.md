@@ -42,4 +42,6 @@ SPEC.md is a brief, so these are my decisions. The laboratory should confirm the
   doubts would cancel out once they were regrouped.
 - A retest is rejected if the sheet that it names is missing, if any sheet that it leads back to is from
   another lot or was sown later, or if it doesn't lead back to an original. A blank lot matches any.
+- In trays.csv, `parts` has labels with spaces between them. One that holds a space or a quote is itself
+  quoted, as in CSV.
 - In analysts.csv, names that differ only in case are one analyst's, and a blank name is left out.

@@ -147,7 +147,7 @@ fn Tables.add_test(edit self, sheet: Sheet, status: Str, totals: [Text]) {
 }
 
 fn Tables.add_tray(edit self, test_id: Str, tally: Tally) {
-  cells: List<Text> = [test_id, tally.label, tally.parts.join(" ")]
+  cells: List<Text> = [test_id, tally.label, list_labels(tally.parts)]
   @add(:trays, cells + total_cells([tally]))
   for found in tally.observations {
     date = "{found.date}"
@@ -160,6 +160,14 @@ fn Tables.add_tray(edit self, test_id: Str, tally: Tally) {
       "{found.dead}",
     ])
   }
+}
+
+// Separates the labels by spaces, and quotes any that need it.
+fn list_labels(labels: [Text]) -> Text {
+  if labels.is_empty() { return "" }
+  var writer = csv.Writer.for_programs(' ', line_ending: :lf)
+  writer.write_row(labels)
+  writer.take_text().trim_suffix("\n")
 }
 
 const no_totals: List<Text> = ["", "", "", "", ""]
