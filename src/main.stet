@@ -18,7 +18,9 @@ claim never uses files except [
   file_trees.TreeWriter.add_file,
 ]
 
-claim before file_trees.save_tree_with(_, options, _) { not options.replace_target }
+claim before file_trees.save_tree_with(_, options, _) {
+  not options.replace_target and not options.allow_empty_target
+}
 
 // Converts germination counting sheets into tests, trays and dated observations. Exits with 1 if
 // the output lists something for a person to look at.

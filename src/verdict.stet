@@ -65,6 +65,17 @@ pub fn judge(sheet: Sheet) -> Verdict {
     any convention in Convention.all { is_exactly(read_by(sheet, convention), tallies) }
   }
 
+  // The readings that are reported are the sheet's own, and if they leave no doubt it's converted.
+  claim if sheet.mistake is none {
+    result.readings.size == Convention.all.size and every at, convention in Convention.all {
+      result.readings[at] == read_by(sheet, convention)
+    }
+  }
+
+  claim if any chosen in result.readings { is_beyond_doubt(chosen, result.readings) } {
+    result.decision is :converted(_)
+  }
+
   if sheet.mistake is some(mistake) {
     return Verdict { readings: [], decision: :rejected(mistake) }
   }
