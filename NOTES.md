@@ -12,12 +12,20 @@ SPEC.md is a brief, so these are my decisions. The laboratory should confirm the
   couldn't be true without them.
 - **May an analyst's habit settle an ambiguous sheet?** No. Each sheet is judged by its own figures.
 - **Can one sheet mix conventions?** I assume not: one convention covers all its trays and columns.
-  A sheet that does mix them usually fits no reading, but could fit a wrong one by chance.
+  A sheet that does mix them usually fits no reading, but could fit a wrong one by chance. In two
+  trays of 100 with no final result, new counts of 60 and 40 get running totals of 30 and 70 converted
+  as new counts too. Judging each tray alone would prevent that, but leave more sheets ambiguous.
 - **How were percentages rounded?** A tray's percentage is of that tray's seeds, to the nearest last
   digit, with a tie going either way. A final or certified result may be rounded up or down, since
   laboratories adjust those to add up to 100.
 - **How was a divided tray written down?** All its uncounted seeds went to its parts, and each part
   was then written as a tray of its own, with totals that start again from zero.
+- **Should doubts that cancel out between a tray's parts hold a sheet back?** They do. If rounding leaves
+  any part inexact, the sheet is ambiguous, even where the regrouped tray could only be one thing.
+- **How long can a test last?** There's no limit, so a count that's dated 2062 for 2026 is believed, and
+  put last. Given a limit, its sheet could be rejected.
+- **Should a run with no certificates.csv have to say so?** It needn't, so a file that's misnamed, even
+  as Certificates.csv, is passed over. The summary then has no line on certificates.
 - **Is a certificate evidence for a reading?** No. It may average a test with its retest, or be wrong.
 - **May a test whose lot is blank have retests from different lots?** It can, if neither retest leads
   back to the other. One of them must be wrong, but nothing says which. Both could be rejected.
@@ -38,8 +46,6 @@ SPEC.md is a brief, so these are my decisions. The laboratory should confirm the
 - A figure with more than six decimal places is rounded to six, and as a percentage may then have gone
   up or down. A comma in a figure is refused.
 - A sheet may have up to a billion seeds.
-- If rounding leaves any part of a divided tray inexact, the sheet is ambiguous, even where the parts'
-  doubts would cancel out once they were regrouped.
 - A retest is rejected if the sheet that it names is missing, if any sheet that it leads back to is from
   another lot or was sown later, or if it doesn't lead back to an original. A blank lot matches any.
 - In trays.csv, `parts` has labels with spaces between them. One that holds a space or a quote is itself

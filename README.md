@@ -22,6 +22,8 @@ That reads the folder sample/, creates tmp/converted, and prints:
 | 2 | The command line or a table couldn't be read. Nothing was written. |
 | 3 | The output folder couldn't be created, or exists already. |
 
+If the summary can't be printed, the output is whole, but the code is 101, or 141 for a closed pipe.
+
 ## Input
 The tables are comma-separated UTF-8, and sample/ shows each one. Every column below has to be there
 once, in any order, and others are ignored. Copy figures as the analyst wrote them, with any `%` sign. A
@@ -88,9 +90,9 @@ verdict. They say nothing of a sheet that was miscopied or mixes conventions.
 
 **Only tested**
 - That a sheet isn't held back needlessly: that one listed as ambiguous really has two histories, and
-  that a mistake is really one. It's proved only that a sheet is converted if the readings that fit are
-  all exact, agree, and report no seeds unaccounted for.
-- The reasons that are given.
+  that a mistake is really one, apart from a retest's link. It's proved only that a sheet is converted if
+  the readings that fit are all exact, agree, and report no seeds unaccounted for.
+- That a part wasn't counted before it was divided off, and the reasons that are given.
 - Reading the tables into sheets, figures and dates included, and laying out the output tables. That
   includes that no sheet goes missing. The guards in that code are checked at run time.
 - Comparing certificates, analysts' habits, and that the output appears whole or not at all.
