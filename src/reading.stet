@@ -363,6 +363,8 @@ fn settle(tray: Tray, convention: Convention, worksheet: Worksheet, totals: Spli
   left = totals.seeds - totals.spans[0].least - totals.spans[1].least - totals.spans[2].least
   piece = Tally { label: tray.label, sown: totals.seeds, observations, ungerminated: left }
   prove every category in 0..3 { piece.column(category) == found[category] }
+
+  // The piece fits the tray, and any other that fits has the same columns.
   prove could_be_left(tray, convention, left)
   prove could_be_tray(tray, convention, piece)
   prove every other: Tally {

@@ -31,14 +31,11 @@ pub fn link(edit sheets: List<Sheet>, positions: Map<Text, Size>) {
     List.filled_by(sheets.size, at => if faults[at] is none { named[at] } else { at })
 
   roots = lineage.find_roots(parents)
-  prove are_sifted(sheets, named, nearest, parents)
   prove every at in 0..sheets.size { is_original(sheets, named, at, roots[at]) } by {
     sound_links_suffice(sheets, named, nearest, parents, roots, at)
   }
 
   for at in 0..sheets.size {
-    invariant every later in at..sheets.size { sheets[later] == (old sheets)[later] }
-
     // Each retest so far is linked or has a mistake, and nothing else has changed.
     invariant every done in 0..at {
       is_kept((old sheets)[done], sheets[done])

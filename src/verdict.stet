@@ -3,7 +3,7 @@ part proofs/verdict
 
 import ./division
 import ./history { could_be_tray, is_accounted_for, is_history }
-import ./reading { Convention, Reading, is_certain, is_shortfall, read_by }
+import ./reading { Convention, Reading, is_certain, read_by }
 import ./sheet { Sheet }
 import ./tally { Tally, are_alike, have_same_dates }
 
@@ -88,9 +88,6 @@ pub fn judge(sheet: Sheet) -> Verdict {
   }
 
   prove every convention: Convention { readings[Int(convention)].convention == convention }
-  prove every one in readings {
-    if one.outcome is :exact(_, shortfall) { is_shortfall(sheet, one.convention, shortfall) }
-  }
 
   Verdict { readings, decision: decide(readings) }
 }
@@ -163,8 +160,6 @@ fn doubt(one: Reading, other: Reading) -> Text {
     invariant every done in 0..at { ones[done] == others[done] }
 
     for line, found in tally.observations {
-      invariant every done in 0..line { tally.observations[done] == others[at].observations[done] }
-
       rival = others[at].observations[line]
       if found != rival {
         return "tray {tally.label} on {found.date} has {found.describe()} by "

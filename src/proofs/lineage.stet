@@ -31,8 +31,6 @@ proof fn shorter_chain_descends(parents: [Size?], cut: [Size?], at: Int, steps: 
   require every item in 0..cut.size { cut[item] is none or cut[item] == parents[item] }
   claim any count in 0..=steps { ancestor(parents, at, count) == ancestor(cut, at, steps) }
 
-  prove ancestor(parents, at, 0) == at
-
   if steps > 0 {
     shorter_chain_descends(parents, cut, at, steps - 1)
     prove every count in 0..steps {

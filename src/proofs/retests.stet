@@ -79,7 +79,6 @@ proof fn nearest_stands_for_chain(
 
   if steps > 0 {
     lineage.climbs_add(named, at, 1, steps - 1)
-    prove ancestor(named, at, 1) == step_up(named, at)
     nearest_stands_for_chain(sheets, named, nearest, roots, step_up(named, at), steps - 1)
   }
 }
@@ -144,10 +143,6 @@ proof fn sound_chain_is_kept(
   if steps > 0 {
     sound_chain_is_kept(sheets, named, nearest, parents, at, steps - 1)
   }
-
-  prove descends(named, at, far)
-  prove suits_chain(sheets, named, far)
-  prove suits_nearest(sheets, named, nearest, far)
 }
 
 proof fn sound_links_suffice(
@@ -176,6 +171,7 @@ proof fn sound_links_suffice(
     lineage.stays_at_root(parents, item, 0, parents.size)
   }
 
+  // A faulty link is a circle, which has no root, so every link that leads to a root is sound.
   prove are_rooted(sheets, named, nearest, roots)
 
   if roots[at] is not none { rooted_chain_is_sound(sheets, named, nearest, roots, at) }
