@@ -20,7 +20,7 @@ pub fn link(edit sheets: List<Sheet>, positions: Map<Text, Size>) {
   }
 
   named: List<Size?> =
-    List.filled_by(sheets.size, at => { positions.get(try sheets[at].retest_of) else at })
+    List.filled_by(sheets.size, at => positions.get(try sheets[at].retest_of) else at)
 
   prove named == links(sheets)
   nearest = find_nearest(sheets, named)
