@@ -51,6 +51,61 @@ test "sheets that aren't converted are listed, and give no observations" with sc
   })
 }
 
+test "a count with a mistyped year gets its sheet rejected" with scenarios {
+  with_tool(() => {
+    write_file("in/sheets.csv", sheets_csv("A,Rye,Ann,2026-03-02"))
+    write_file("in/trays.csv", trays_csv("A,1,100"))
+    write_file("in/counts.csv", counts_csv("A,1,2062-03-06,30; A,1,2026-03-09,70"))
+    expect run_command("in out")
+      == CommandResult { exit_code: 1, stdout: "1 sheet: 0 converted, 0 ambiguous, 1 rejected\n" }
+    expect output("rejected")
+      == ["A,Ann,counts.csv line 2: the count is more than 365 days after the sowing"]
+    expect output("observations").is_empty()
+  })
+}
+
+test "a tray may be counted 365 days after its sowing, with a leap day among them" with scenarios {
+  with_tool(() => {
+    write_file("in/sheets.csv", sheets_csv("A,Yew,Ann,2027-03-02; B,Yew,Ann,2027-03-02"))
+    write_file("in/trays.csv", trays_csv("A,1,100; B,1,100"))
+    write_file("in/counts.csv", counts_csv("A,1,day 365,90,4,6; B,1,2028-03-01,90,4,6"))
+    expect run_command("in out")
+      == CommandResult { stdout: "2 sheets: 2 converted, 0 ambiguous, 0 rejected\n" }
+    expect output("observations") == ["A,1,2028-03-01,90,4,6", "B,1,2028-03-01,90,4,6"]
+  })
+}
+
+test "day 366 is too late, even in a part, and a retest's days are its own" with scenarios {
+  with_tool(() => {
+    write_file(
+      "in/sheets.csv",
+      sheets_csv(
+        "A,Yew,Ann,2027-03-02; B,Yew,Ann,2027-03-02; C,Yew,Ann,2027-03-02; "
+          + "D,Yew,Ann,2027-04-01,,,,,A"
+      ),
+    )
+    write_file(
+      "in/trays.csv",
+      trays_csv("A,1,100; B,1,100; C,1,100; C,1a,50,,1; C,1b,50,,1; D,1,100"),
+    )
+    write_file(
+      "in/counts.csv",
+      counts_csv(
+        "A,1,day 366,90,4,6; B,1,2028-03-02,90,4,6; C,1a,day 7,45,2,3; C,1b,day 366,45,2,3; "
+          + "D,1,day 365,90,4,6"
+      ),
+    )
+    expect run_command("in out")
+      == CommandResult { exit_code: 1, stdout: "4 sheets: 1 converted, 0 ambiguous, 3 rejected\n" }
+    expect output("tests")[3] == "D,Yew,Ann,2027-04-01,A,A,converted,100,90,4,6,0"
+    expect output("rejected") == [
+      "A,Ann,counts.csv line 2: the count is more than 365 days after the sowing",
+      "B,Ann,counts.csv line 3: the count is more than 365 days after the sowing",
+      "C,Ann,counts.csv line 5: the count is more than 365 days after the sowing",
+    ]
+  })
+}
+
 test "a retest is a test of its own, and its original's rows are unchanged" with scenarios {
   with_tool(() => {
     write_file("in/sheets.csv", sheets_csv("R,L1,Bo,2026-04-01,96,,,,A; A,L1,Ann,2026-03-01,88"))
