@@ -4,7 +4,7 @@ import ./division
 import ./figure { Seeds, max_seeds }
 import ./retests
 import ./rows { BadTable, Row, each_row, percent_columns }
-import ./sheet { Count, Mistake, Sheet, Tray }
+import ./sheet { Count, Mistake, Sheet, Tray, are_counted_during_test }
 
 type Archive {
   sheets: List<Sheet> = [],
@@ -15,6 +15,7 @@ type Archive {
   claim every sheet in @sheets {
     sheet.original is none and every tray in sheet.trays { tray.moved == 0 }
   }
+  claim every sheet in @sheets { are_counted_during_test(sheet.trays, sheet.sown_on) }
 
 // Returns the sheets in the order that they're listed. No two have the same id.
 pub fn read_sheets(sheets_csv: Str, trays_csv: Str, counts_csv: Str) -> List<Sheet> {
@@ -147,6 +148,7 @@ fn read_count_date(row: Row, sown_on: Date) -> Date {
 // Puts the sheet in order, and looks for the mistakes that no single row shows.
 fn finish(edit sheet: Sheet) {
   proved require every tray in sheet.trays { tray.moved == 0 }
+  proved require are_counted_during_test(sheet.trays, sheet.sown_on)
   claim sheet == Sheet { ..old sheet, trays: sheet.trays }
   claim if succeeds { sheet.is_sound() }
 

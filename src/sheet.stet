@@ -81,8 +81,21 @@ pub spec fn Tray.is_in_order(self) -> Bool {
   every at in 1..@counts.size { @counts[at - 1].date < @counts[at].date }
 }
 
+// Whether a date is that of the sowing, or at most 365 days after it.
+pub spec fn is_during_test(date: Date, sown_on: Date?) -> Bool {
+  sown_on is some(start) and start <= date and date.day_number() - start.day_number() <= 365
+}
+
+pub spec fn are_counted_during_test(trays: [Tray], sown_on: Date?) -> Bool {
+  every tray in trays {
+    every count in tray.counts { is_during_test(count.date, sown_on) }
+  }
+}
+
 // What holds of every sheet that has no mistake.
-pub spec fn Sheet.is_sound(self) -> Bool { are_sound(@trays) }
+pub spec fn Sheet.is_sound(self) -> Bool {
+  are_sound(@trays) and are_counted_during_test(@trays, @sown_on)
+}
 
 pub spec fn are_sound(trays: [Tray]) -> Bool {
   opaque

@@ -4,7 +4,7 @@ part proofs/verdict
 import ./division
 import ./history { could_be_tray, is_accounted_for, is_history }
 import ./reading { Convention, Reading, is_certain, read_by }
-import ./sheet { Sheet }
+import ./sheet { Sheet, is_during_test }
 import ./tally { Tally, are_alike, have_same_dates }
 
 pub type Decision =
@@ -53,6 +53,13 @@ pub fn judge(sheet: Sheet) -> Verdict {
     }
   }
 
+  // No observation is dated before the sowing, or more than 365 days after it.
+  claim if result.decision is :converted(tallies) {
+    every tally in tallies {
+      every found in tally.observations { is_during_test(found.date, sheet.sown_on) }
+    }
+  }
+
   // No convention is overlooked.
   claim if result.decision is :converted(tallies) {
     sheet.mistake is none and every convention: Convention {
@@ -85,6 +92,14 @@ pub fn judge(sheet: Sheet) -> Verdict {
     every other in readings { are_comparable(one, other) }
   } by {
     readings_are_comparable(sheet, one, other)
+  }
+
+  prove every one in readings {
+    if one.outcome is :exact(tallies, _) { are_observed_during_test(sheet, tallies) }
+  } by {
+    if one.outcome is :exact(tallies, _) {
+      certain_reading_is_during_test(sheet, one.convention, tallies)
+    }
   }
 
   prove every convention: Convention { readings[Int(convention)].convention == convention }

@@ -182,3 +182,34 @@ pub proof fn regroupings_are_alike(
     regrouped_alike(trays, root, pieces, ones[at], rivals, others[at])
   }
 }
+
+proof fn regrouped_adds_no_date(trays: [Tray], pieces: [Tally], root: Int, tally: Tally) {
+  require pieces.size == trays.size and 0 <= root < trays.size
+  require is_regrouped(trays, pieces, root, tally)
+  claim every found in tally.observations {
+    any piece in pieces { piece.observations.any(one => one.date == found.date) }
+  }
+
+  spec joined = family(trays, root).flat_map(at => pieces[at].observations)
+  prove every found in tally.observations { joined.any(one => one.date == found.date) }
+  prove every one in joined {
+    any piece in pieces { piece.observations.has(one) }
+  }
+}
+
+pub proof fn regrouping_adds_no_date(trays: [Tray], pieces: [Tally], tallies: [Tally]) {
+  require is_regrouping(trays, pieces, tallies)
+  claim every tally in tallies {
+    every found in tally.observations {
+      any piece in pieces { piece.observations.any(one => one.date == found.date) }
+    }
+  }
+
+  prove every at, root in sown_among(trays, trays.size) {
+    every found in tallies[at].observations {
+      any piece in pieces { piece.observations.any(one => one.date == found.date) }
+    }
+  } by {
+    regrouped_adds_no_date(trays, pieces, root, tallies[at])
+  }
+}

@@ -1,4 +1,4 @@
-// Why two readings of one sheet can only differ in an observation's counts.
+// Why every reading has the sheet's own dates, and two can only differ in an observation's counts.
 part of verdict
 
 proof fn certain_readings_are_alike(
@@ -41,5 +41,28 @@ proof fn readings_are_comparable(sheet: Sheet, one: Reading, other: Reading) {
 
   if (one.outcome, other.outcome) is (:exact(ones, _), :exact(others, _)) {
     certain_readings_are_alike(sheet, one.convention, ones, other.convention, others)
+  }
+}
+
+spec fn are_observed_during_test(sheet: Sheet, tallies: [Tally]) -> Bool {
+  every tally in tallies {
+    every found in tally.observations { is_during_test(found.date, sheet.sown_on) }
+  }
+}
+
+proof fn certain_reading_is_during_test(sheet: Sheet, convention: Convention, tallies: [Tally]) {
+  require sheet.is_sound() and is_certain(sheet, convention, tallies)
+  claim are_observed_during_test(sheet, tallies)
+
+  prove every pieces: List<Tally> {
+    if is_history(sheet, convention, pieces) { are_observed_during_test(sheet, tallies) }
+  } by {
+    prove every at, piece in pieces {
+      every found in piece.observations { is_during_test(found.date, sheet.sown_on) }
+    } by {
+      prove could_be_tray(sheet.trays[at], convention, piece)
+    }
+
+    division.regrouping_adds_no_date(sheet.trays, pieces, tallies)
   }
 }
