@@ -22,8 +22,6 @@ SPEC.md is a brief, so these are my decisions. The laboratory should confirm the
   was then written as a tray of its own, with totals that start again from zero.
 - **Should doubts that cancel out between a tray's parts hold a sheet back?** They do. If rounding leaves
   any part inexact, the sheet is ambiguous, even where the regrouped tray could only be one thing.
-- **How long can a test last?** There's no limit, so a count that's dated 2062 for 2026 is believed, and
-  put last. Given a limit, its sheet could be rejected.
 - **Should a run with no certificates.csv have to say so?** It needn't, so a file that's misnamed, even
   as Certificates.csv, is passed over. The summary then has no line on certificates.
 - **Is a certificate evidence for a reading?** No. It may average a test with its retest, or be wrong.
@@ -37,6 +35,7 @@ SPEC.md is a brief, so these are my decisions. The laboratory should confirm the
 4. Certified results are kept as issued.
 5. No sheet goes missing: each is converted, or listed with the reason why it wasn't.
 6. A run never changes an existing file, and its output appears whole or not at all.
+7. No observation is dated before its test's sowing, or more than 365 days after it.
 
 ## Other rules
 - A row that names an unknown sheet stops the run, since the sheet that it was meant for could be misread.
@@ -45,6 +44,8 @@ SPEC.md is a brief, so these are my decisions. The laboratory should confirm the
 - Ids and labels are compared exactly, apart from spaces around them.
 - A figure with more than six decimal places is rounded to six, and as a percentage may then have gone
   up or down. A comma in a figure is refused.
+- A count that's outside those 365 days gets its sheet rejected, with its line of counts.csv, whether
+  it's in a whole tray or a part. A retest's days run from its own sowing.
 - A sheet may have up to a billion seeds.
 - A retest is rejected if the sheet that it names is missing, if any sheet that it leads back to is from
   another lot or was sown later, or if it doesn't lead back to an original. A blank lot matches any.

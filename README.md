@@ -41,7 +41,8 @@ dash (-, – or —) is the same as a blank, in every column.
 - `divided_from` is the tray that a part came from. That tray needs a row too, but needn't have counts.
 
 **counts.csv** has a row for each time that a tray was counted.
-- `sheet`, `tray`, and `date`, which may be a number of days after the sowing, as in `day 7`.
+- `sheet`, `tray`, and `date`, which may be a number of days after the sowing, as in `day 7`. A count
+  that's before the sheet's own sowing, or more than 365 days after it, gets the sheet rejected.
 - `healthy`, `abnormal` and `dead`. A blank means that nothing new was found.
 
 **certificates.csv** is optional. It has `certificate`, `sheet` and the four percent columns.
@@ -77,6 +78,8 @@ verdict. They say nothing of a sheet that was miscopied or mixes conventions.
   checked as each tray is made, but the check can't fail. Nothing else in judging a sheet can crash the
   run either, short of running out of memory.
 - A converted sheet has seeds left over only if it says that there were some, as NOTES.md describes.
+- No observation is dated before its test's sowing, or more than 365 days after it. That a count within
+  those days is accepted is only tested.
 - A figure is taken to mean exactly the counts that could have been written as it, given the rounding
   in NOTES.md.
 - A part of a divided tray is regrouped into the tray where its chain of divisions ends, and each of its

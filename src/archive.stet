@@ -6,6 +6,9 @@ import ./retests
 import ./rows { BadTable, Row, each_row, percent_columns }
 import ./sheet { Count, Mistake, Sheet, Tray, are_counted_during_test }
 
+// How long after its sowing a tray may be counted.
+const max_days = 365
+
 type Archive {
   sheets: List<Sheet> = [],
   sheet_positions: Map<Text, Size> = Map(),
@@ -131,6 +134,8 @@ fn Archive.add_count(edit self, at: Size, row: Row) {
     fail Mistake { message: "the count is dated before the sowing" }
   }
 
+  if date.day_number() - sown_on.day_number() > max_days { fail late_count() }
+
   figures = [row.figure("healthy"), row.figure("abnormal"), row.figure("dead")]
   sheet.trays[tray].counts.push(Count { date, figures })
 }
@@ -138,11 +143,18 @@ fn Archive.add_count(edit self, at: Size, row: Row) {
 // A count has either a date or a number of days after the sowing, as in "day 7".
 fn read_count_date(row: Row, sown_on: Date) -> Date {
   text = row.text("date").lower_ascii()
-  if text.strip_prefix("day") is some(rest) and rest.trim().to_int() is some(days) {
-    return sown_on.plus_days(days) else fail Mistake { message: "{text} is beyond the calendar" }
+  number = (text.strip_prefix("day") else return row.date("date")).trim()
+  days = number.parse_int() catch e {
+    if e is :too_large and not number.starts_with("-") { fail late_count() }
+    return row.date("date")
   }
 
-  row.date("date")
+  if days > max_days { fail late_count() }  // It may be too late to have a date at all.
+  sown_on.plus_days(days) else fail Mistake { message: "{text} is beyond the calendar" }
+}
+
+fn late_count() -> Mistake {
+  Mistake { message: "the count is more than {max_days} days after the sowing" }
 }
 
 // Puts the sheet in order, and looks for the mistakes that no single row shows.

@@ -35,10 +35,34 @@ test "a mistake in a count or a final result spoils its sheet" {
     == "counts.csv line 2: date isn't a date like 2026-03-01: '3/4/26'"
   expect mistake("1,50,", "1,{each("2026-02-28", "day -1")},1,,")
     == "counts.csv line 2: the count is dated before the sowing"
-  expect mistake("1,50,", "1,day 9223372036854775807,1,,").ends_with("is beyond the calendar")
+  expect mistake("1,50,", "1,day -9223372036854775807,1,,").ends_with("is beyond the calendar")
   expect mistake("1,50,", "1,day 4,1,,; 1,2026-03-05,1,,") == "tray 1 has two counts on 2026-03-05"
   expect mistake("1,50,", "1,day 4,1,,", "100.5,,,")
     == "sheets.csv line 2: healthy_percent is over 100"
+}
+
+test "a count may be on the day of the sowing, or up to 365 days after it" {
+  expect mistake("1,50,", "1,{each("day 0", "2026-03-01", "day 365", "2027-03-01")},1,,")
+    == "no mistake"
+}
+
+test "a later count is a mistake, however late it is" {
+  date = each(
+    "day 366",
+    "2027-03-02",
+    "9999-12-31",
+    "day 9223372036854775807",
+    "day 9223372036854775808",
+  )
+
+  expect mistake("1,50,", "1,day 4,1,,; 1,{date},1,,")
+    == "counts.csv line 3: the count is more than 365 days after the sowing"
+}
+
+test "a day that isn't a number isn't taken for a late one" {
+  date = each("day", "day 400x", "day 99999999999999999999x", "day -99999999999999999999")
+  expect mistake("1,50,", "1,{date},1,,")
+    == "counts.csv line 2: date isn't a date like 2026-03-01: '{date}'"
 }
 
 test "one sheet's mistake leaves the others alone" {

@@ -1,6 +1,7 @@
 #!/bin/sh
 # Converts a large archive: $SHEETS ordinary sheets, each a retest of the one before, one sheet
-# whose tray is divided again and again, and one whose tray is counted on every day.
+# whose tray is divided again and again, and one whose trays are counted on every day
+# from the sowing to day 365.
 set -eu
 sheets=${SHEETS:-20000}
 
@@ -24,11 +25,13 @@ awk -v n="$sheets" 'BEGIN {
 
   print "deep,L,,2026-03-01,,100,,," > s
   print "long,L,,2026-03-01,,100,,," > s
-  print "long,1," n ",0," > t
   for (i = 1; i <= n; i++) {
     print "deep," i "," n - i + 1 ",," (i > 1 ? i - 1 : "") > t
-    print "deep," i ",day " i ",1,," > c
-    print "long,1,day " i "," i ",," > c
+    print "deep," i ",day " int(365 * i / n) ",1,," > c
+
+    tray = int((i - 1) / 366); day = (i - 1) % 366
+    print "long," tray ",day " day "," day + 1 ",," > c
+    if (day == 365 || i == n) print "long," tray "," day + 1 ",0," > t
   }
 }'
 
