@@ -193,6 +193,41 @@ test "certificates that can't be read stop the run, and aren't left behind" with
   })
 }
 
+test "certificates under another name stop the run" with scenarios {
+  with_tool(() => {
+    write_file("in/Certificates.csv", certificates_csv("C-1,A,95,2,3,0"))
+    expect run_command("in out") == CommandResult {
+      exit_code: 2,
+      stderr: "germinate: found 'Certificates.csv', but certificates are read only from "
+        + "certificates.csv\n",
+    }
+
+    expect read_file("out/tests.csv") is none
+  })
+}
+
+test "of several misnamed certificate files, the first in byte order is given" with scenarios {
+  with_tool(() => {
+    write_file("in/certificates.csv.csv", certificates_csv("C-1,A,95,2,3,0"))
+    write_file("in/certificate.csv", certificates_csv(""))
+    result = run_command("in out")
+    expect result.exit_code == 2 and result.stdout == ""
+    expect result.stderr.contains("'certificate.csv'")
+    expect read_file("out/tests.csv") is none
+  })
+}
+
+test "beside certificates.csv, other names are ignored" with scenarios {
+  with_tool(() => {
+    write_file("in/certificates.csv", certificates_csv("C-1,A,88,6,6,0"))
+    write_file("in/certificates-2025.csv", certificates_csv("C-0,A,95,2,3,0"))
+    expect run_command("in out") == CommandResult {
+      stdout: "1 sheet: 1 converted, 0 ambiguous, 0 rejected\n"
+        + "1 certificate kept as issued: 0 to look at\n",
+    }
+  })
+}
+
 test "input that can't be read writes nothing" with scenarios {
   with_tool(() => {
     expect run_command("x out") == CommandResult {
