@@ -228,6 +228,48 @@ test "beside certificates.csv, other names are ignored" with scenarios {
   })
 }
 
+table Stem | text: Str      | is_noticed: Bool {
+  plural   | "certificates" | true
+  singular | "certificate"  | true
+  short    | "certificat"   | false
+  prefixed | "acertificate" | false
+  other    | "notes"        | false
+}
+
+const endings: List<Text> = [".csv", "", ".CSV", ".csv.csv", " (1).csv", "_2025.xlsx", "-é.txt"]
+
+// `capitals` has a bit for each letter of the stem.
+data Name { stem: Stem, capitals: u16, ending: u8 }
+type Names = List<Name> where it.size <= 4
+
+fn Name.spell(self) -> Text {
+  var name = ""
+  for at in 0..@stem.text.size {
+    letter = @stem.text[at..at + 1]
+    name.add(if ((@capitals >> at) & 1) == 1 { letter.upper_ascii() } else { letter })
+  }
+
+  name + endings[Int(@ending) % endings.size]
+}
+
+test "whatever the folder holds, certificates are kept or the run stops" (names: Names)
+    with scenarios {
+  with_tool(() => {
+    issued = certificates_csv("C-1,A,88")
+    for name in names { write_file("in/{name.spell()}", issued) }
+    noticed = names.filter(name => name.stem.is_noticed).map(name => name.spell())
+    result = run_command("in out")
+    if noticed.has("certificates.csv") {
+      expect result.exit_code == 0 and read_file("out/certificates.csv") == issued
+    } else if noticed.min() is some(first) {
+      expect result.exit_code == 2 and result.stderr.contains("'{first}'")
+      expect read_file("out/tests.csv") is none
+    } else {
+      expect result == CommandResult { stdout: "1 sheet: 1 converted, 0 ambiguous, 0 rejected\n" }
+    }
+  })
+}
+
 test "input that can't be read writes nothing" with scenarios {
   with_tool(() => {
     expect run_command("x out") == CommandResult {
