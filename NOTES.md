@@ -22,8 +22,6 @@ SPEC.md is a brief, so these are my decisions. The laboratory should confirm the
   was then written as a tray of its own, with totals that start again from zero.
 - **Should doubts that cancel out between a tray's parts hold a sheet back?** They do. If rounding leaves
   any part inexact, the sheet is ambiguous, even where the regrouped tray could only be one thing.
-- **Should a run with no certificates.csv have to say so?** It needn't, so a file that's misnamed, even
-  as Certificates.csv, is passed over. The summary then has no line on certificates.
 - **Is a certificate evidence for a reading?** No. It may average a test with its retest, or be wrong.
 - **May a test whose lot is blank have retests from different lots?** It can, if neither retest leads
   back to the other. One of them must be wrong, but nothing says which. Both could be rejected.
@@ -40,6 +38,9 @@ SPEC.md is a brief, so these are my decisions. The laboratory should confirm the
 ## Other rules
 - A row that names an unknown sheet stops the run, since the sheet that it was meant for could be misread.
 - A certificates.csv that's there but can't be read stops the run, even if it's only a broken link.
+- With no certificates.csv, any name in the input folder that begins with `certificate`, in any mix of
+  cases, stops the run, even a folder's. The message gives the first in byte order. With no such name,
+  the run goes on, and its summary has no line on certificates.
 - Only a sheet's first mistake is reported.
 - Ids and labels are compared exactly, apart from spaces around them.
 - A figure with more than six decimal places is rounded to six, and as a percentage may then have gone

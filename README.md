@@ -19,7 +19,7 @@ That reads the folder sample/, creates tmp/converted, and prints:
 |-|-|
 | 0 | Every sheet was converted, and every certificate agrees. |
 | 1 | The output was written, and lists sheets or certificates to look at. |
-| 2 | The command line or a table couldn't be read. Nothing was written. |
+| 2 | The command line or a table couldn't be read, or the certificates are misnamed. Nothing was written. |
 | 3 | The output folder couldn't be created, or exists already. |
 
 If the summary can't be printed, the output is whole, but the code is 101, or 141 for a closed pipe.
@@ -46,6 +46,9 @@ dash (-, – or —) is the same as a blank, in every column.
 - `healthy`, `abnormal` and `dead`. A blank means that nothing new was found.
 
 **certificates.csv** is optional. It has `certificate`, `sheet` and the four percent columns.
+Certificates are read only from a file of just that name. If there's none, but a name in the folder begins
+with `certificate` in upper or lower case, as Certificates.csv and certificates.csv.csv do, the run stops
+with exit 2. Other names, such as certs.csv, aren't noticed, and beside a certificates.csv none is.
 
 ## Output
 | File | A row for each |
@@ -98,7 +101,8 @@ verdict. They say nothing of a sheet that was miscopied or mixes conventions.
 - That a part wasn't counted before it was divided off, and the reasons that are given.
 - Reading the tables into sheets, figures and dates included, and laying out the output tables. That
   includes that no sheet goes missing. The guards in that code are checked at run time.
-- Comparing certificates, analysts' habits, and that the output appears whole or not at all.
+- Noticing misnamed certificates, comparing certificates, analysts' habits, and that the output appears
+  whole or not at all.
 
 Thousands of random sheets go from the input tables to the output tables, and are compared with a model
 that tries every history. They have up to four dates a tray, decimals, `%` signs, miscopied figures, and

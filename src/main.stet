@@ -39,8 +39,19 @@ fn convert_folder(folder: Path) -> Report {
   )
 
   issued = io.read_text("{folder}/certificates.csv") catch io.Error(fault) {
+    if fault.reason is not :missing { fail fault }
+
     // A broken link is reported as missing too, but it stands for certificates that would be lost.
-    if fault.reason is not :missing or io.list_names(folder).has("certificates.csv") { fail fault }
+    names = io.list_names(folder)
+    if names.has("certificates.csv") { fail fault }
+
+    misnamed = names.filter(name => name.lower_ascii().starts_with("certificate"))
+    if misnamed.min_by(name => system.raw_name_bytes(name)) is some(name) {
+      fail BadTable {
+        message: "found '{name}', but certificates are read only from certificates.csv",
+      }
+    }
+
     return report.convert(sheets, none)
   }
 

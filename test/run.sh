@@ -47,10 +47,22 @@ test "$(readlink link)" = nowhere
 expect_exit 2 "$PROGRAM" missing other
 expect_text err 'no such file or folder'
 
+# Misnamed certificates stop the run. A real listing has to give the first name in byte order.
+touch in/certificate.csv in/Certificates.csv in/CERTIFICATES_old.csv
+expect_exit 2 "$PROGRAM" in other
+expect_text err "'CERTIFICATES_old.csv', but certificates are read only from certificates.csv"
+test ! -e other
+
+# That holds even for a name that isn't UTF-8.
+touch in/CERTIFICATEé "in/CERTIFICATE$(printf '\200')"
+rm in/CERTIFICATES_old.csv
+expect_exit 2 "$PROGRAM" in other
+expect_text err 'CERTIFICATE\x{80}'
+
 # Certificates that are out of reach aren't taken for none.
 ln -s moved.csv in/certificates.csv
 expect_exit 2 "$PROGRAM" in other
-expect_text err certificates.csv
+expect_text err 'certificates.csv": no such file or folder'
 test ! -e other
 
 expect_exit 0 "$PROGRAM" --help
