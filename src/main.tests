@@ -137,6 +137,59 @@ test "a retest is linked to an original that can't be converted, but not to a mi
   })
 }
 
+// Writes these rows of sheets.csv, and gives each sheet a tray that can be converted.
+fn write_sheets(rows: [Str]) {
+  ids = rows.map(row => row.cut(',').0)
+  write_file("in/sheets.csv", sheets_csv(rows.join("; ")))
+  write_file("in/trays.csv", trays_csv(ids.map(id => "{id},1,100").join("; ")))
+  write_file("in/counts.csv", counts_csv(ids.map(id => "{id},1,day 7,90,4,6").join("; ")))
+}
+
+test "rye and wheat don't share an original whose lot is blank" with scenarios {
+  with_tool(() => {
+    write_sheets([
+      "A,,Ann,2026-03-02",
+      "B,Rye,Ann,2026-03-16,,,,,A",
+      "C,Wheat,Ann,2026-03-16,,,,,A",
+      "D,,Ann,2026-03-30,,,,,B",
+      "E,,Ann,2026-03-16,,,,,A",
+    ])
+    expect run_command("in out")
+      == CommandResult { exit_code: 1, stdout: "5 sheets: 2 converted, 0 ambiguous, 3 rejected\n" }
+    expect output("tests") == [
+      "A,,Ann,2026-03-02,,,converted,100,90,4,6,0",
+      "B,Rye,Ann,2026-03-16,,,rejected,,,,,",
+      "C,Wheat,Ann,2026-03-16,,,rejected,,,,,",
+      "D,,Ann,2026-03-30,,,rejected,,,,,",
+      "E,,Ann,2026-03-16,A,A,converted,100,90,4,6,0",
+    ]
+    expect output("rejected") == [
+      "B,Ann,\"it leads back to A, whose retests are from different lots\"",
+      "C,Ann,\"it leads back to A, whose retests are from different lots\"",
+      "D,Ann,its chain of retests doesn't lead to an original",
+    ]
+  })
+}
+
+test "a retest whose link is already faulty doesn't count against the others" with scenarios {
+  with_tool(() => {
+    write_sheets([
+      "A,,Ann,2026-03-02",
+      "B,Rye,Ann,2026-03-16,,,,,A",
+      "C,Rye,Ann,2026-03-16,,,,,A",
+      "D,Wheat,Ann,2026-03-30,,,,,B",
+      "E,Wheat,Ann,2026-02-16,,,,,A",
+    ])
+    expect run_command("in out")
+      == CommandResult { exit_code: 1, stdout: "5 sheets: 3 converted, 0 ambiguous, 2 rejected\n" }
+    expect output("tests")[..3] == [
+      "A,,Ann,2026-03-02,,,converted,100,90,4,6,0",
+      "B,Rye,Ann,2026-03-16,A,A,converted,100,90,4,6,0",
+      "C,Rye,Ann,2026-03-16,A,A,converted,100,90,4,6,0",
+    ]
+  })
+}
+
 test "each analyst's habit is reported, but doesn't settle an ambiguous sheet" with scenarios {
   with_tool(() => {
     // In a tray of 9, 5 then 9 are running totals, 5 then 4 are new counts, and 2 then 7 may be
