@@ -32,6 +32,8 @@ pub fn read_sheets(sheets_csv: Str, trays_csv: Str, counts_csv: Str) -> List<She
     every sheet in result { sheet.mistake is not none or sheet.is_sound() }
   }
 
+  claim if succeeds { retests.keeps_lots_apart(result) }
+
   var archive = Archive {}
   sheet_columns = "sheet,lot,analyst,sown_on,{percent_columns},retest_of"
   each_row("sheets.csv", sheets_csv, sheet_columns, row => archive.add_sheet(row))

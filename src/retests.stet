@@ -19,6 +19,8 @@ pub fn link(edit sheets: List<Sheet>, positions: Map<Text, Size>) {
     if sheets[at].retest_of is not none { is_linked(old sheets, at, sheets[at]) }
   }
 
+  claim keeps_lots_apart(sheets)
+
   named: List<Size?> =
     List.filled_by(sheets.size, at => positions.get(try sheets[at].retest_of) else at)
 
@@ -55,6 +57,18 @@ spec fn is_kept(before: Sheet, after: Sheet) -> Bool {
   after == Sheet { ..before, original: after.original, mistake: after.mistake }
     and (before.retest_of is not none or after == before)
     and (before.mistake is none or after.mistake == before.mistake)
+}
+
+// Whether each original and all the retests that are linked to it give at most one lot between
+// them.
+pub spec fn keeps_lots_apart(sheets: [Sheet]) -> Bool {
+  every retest in sheets {
+    every other in sheets {
+      if retest.original is some(id) and (other.id == id or other.original == id) {
+        retest.lot == other.lot or retest.lot == "" or other.lot == ""
+      }
+    }
+  }
 }
 
 // Whether `positions` has just these sheets, which also means that no two have the same id.
