@@ -23,8 +23,6 @@ SPEC.md is a brief, so these are my decisions. The laboratory should confirm the
 - **Should doubts that cancel out between a tray's parts hold a sheet back?** They do. If rounding leaves
   any part inexact, the sheet is ambiguous, even where the regrouped tray could only be one thing.
 - **Is a certificate evidence for a reading?** No. It may average a test with its retest, or be wrong.
-- **May a test whose lot is blank have retests from different lots?** It can, if neither retest leads
-  back to the other. One of them must be wrong, but nothing says which. Both could be rejected.
 
 ## Rules that always hold
 1. Every converted tray accounts for exactly the seeds sown, in whole, nonnegative counts.
@@ -34,6 +32,7 @@ SPEC.md is a brief, so these are my decisions. The laboratory should confirm the
 5. No sheet goes missing: each is converted, or listed with the reason why it wasn't.
 6. A run never changes an existing file, and its output appears whole or not at all.
 7. No observation is dated before its test's sowing, or more than 365 days after it.
+8. An original and all the retests that are linked to it give at most one lot between them.
 
 ## Other rules
 - A row that names an unknown sheet stops the run, since the sheet that it was meant for could be misread.
@@ -50,6 +49,10 @@ SPEC.md is a brief, so these are my decisions. The laboratory should confirm the
 - A sheet may have up to a billion seeds.
 - A retest is rejected if the sheet that it names is missing, if any sheet that it leads back to is from
   another lot or was sown later, or if it doesn't lead back to an original. A blank lot matches any.
+- If the other retests of one original give two or more lots between them, whatever their counts, each
+  that gives a lot is rejected, and so is each that leads back through one of those. They have no link in
+  tests.csv. The original is untouched, and a retest whose whole chain has blank lots stays linked. One
+  that has a mistake of its own still counts, and that mistake is the reason that's given for it.
 - In trays.csv, `parts` has labels with spaces between them. One that holds a space or a quote is itself
   quoted, as in CSV.
 - In analysts.csv, names that differ only in case are one analyst's, and a blank name is left out.

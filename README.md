@@ -33,7 +33,8 @@ dash (-, – or —) is the same as a blank, in every column.
 - `sheet`, `lot`, `analyst`, and `sown_on` as in 2026-03-02.
 - `healthy_percent`, `abnormal_percent`, `dead_percent` and `ungerminated_percent` are the final result,
   over all of the sheet's trays.
-- `retest_of` is the sheet that this one repeats.
+- `retest_of` is the sheet that this one repeats. If one original's retests are from different lots,
+  those that give a lot are rejected, along with any retests of them.
 
 **trays.csv** has a row for each tray, and for each part of a divided one.
 - `sheet`, `tray`, and `seeds`, which is how many were put in it.
@@ -89,8 +90,10 @@ verdict. They say nothing of a sheet that was miscopied or mixes conventions.
   seeds keeps its date and category. The regrouped tray has each date once, in order.
 - Linking retests removes no sheet, changes no figure, keeps any mistake that a sheet had, and leaves a
   sheet that isn't a retest untouched. A retest's original is the test where its chain ends, provided
-  that the chain stays within one lot and never leads to a later sowing. Otherwise the retest has a
-  mistake. No two sheets have the same id.
+  that the chain stays within one lot and never leads to a later sowing. If such chains give one
+  original several lots, only those with no lot at all are linked. Any other retest has a mistake. No two
+  sheets have the same id.
+- An original and all the retests that are linked to it give at most one lot between them.
 - The report holds the text of certificates.csv unchanged. Reading and saving the file are only tested.
 - The program only writes by saving a new folder, and never asks for that to replace anything.
 

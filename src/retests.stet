@@ -14,7 +14,8 @@ pub fn link(edit sheets: List<Sheet>, positions: Map<Text, Size>) {
   claim every at in 0..sheets.size { is_kept((old sheets)[at], sheets[at]) }
 
   // A retest's original is where its chain ends, provided that the chain stays within one lot and
-  // never leads to a later sowing. Otherwise it has a mistake.
+  // never leads to a later sowing. If such chains give one original several lots, only those with
+  // no lot at all are linked. Any other retest has a mistake.
   claim every at in 0..sheets.size {
     if sheets[at].retest_of is not none { is_linked(old sheets, at, sheets[at]) }
   }
@@ -37,6 +38,19 @@ pub fn link(edit sheets: List<Sheet>, positions: Map<Text, Size>) {
     sound_links_suffice(sheets, named, nearest, parents, roots, at)
   }
 
+  is_mixed = find_mixed(sheets, roots)
+  prove every root in 0..sheets.size { is_mixed[root] == is_disputed(sheets, named, root) } by {
+    mixed_is_disputed(sheets, named, roots, root)
+  }
+
+  prove every at in 0..sheets.size {
+    if roots[at] is not none {
+      (nearest.with_lot[at] is none) == is_blank_chain(sheets, named, at)
+    }
+  } by {
+    nearest_shows_blank_chain(sheets, named, nearest, at)
+  }
+
   for at in 0..sheets.size {
     // Each retest so far is linked or has a mistake, and nothing else has changed.
     invariant every done in 0..at {
@@ -45,8 +59,11 @@ pub fn link(edit sheets: List<Sheet>, positions: Map<Text, Size>) {
     }
 
     if sheets[at].retest_of is none { continue }
-    if roots[at] is some(root) {
+    if roots[at] is some(root) and (not is_mixed[root] or nearest.with_lot[at] is none) {
       sheets[at].original = sheets[root].id
+    } else if roots[at] is some(root) and sheets[at].lot != "" {
+      reason = "it leads back to {sheets[root].id}, whose retests are from different lots"
+      sheets[at].note_mistake(reason)
     } else {
       sheets[at].note_mistake(faults[at] else "its chain of retests doesn't lead to an original")
     }
@@ -108,18 +125,45 @@ spec fn is_sound_chain(sheets: [Sheet], parents: [Size?], at: Int) -> Bool {
   }
 }
 
+spec fn leads_soundly_to(sheets: [Sheet], parents: [Size?], at: Int, root: Int) -> Bool {
+  leads_to(parents, at, root) and is_sound_chain(sheets, parents, at)
+}
+
+spec fn are_different_lots(one: Sheet, other: Sheet) -> Bool {
+  one.lot != "" and other.lot != "" and one.lot != other.lot
+}
+
+// Whether the sheets whose sound chains end at `root` give two or more lots between them.
+spec fn is_disputed(sheets: [Sheet], parents: [Size?], root: Int) -> Bool {
+  any one in 0..sheets.size {
+    any other in 0..sheets.size {
+      leads_soundly_to(sheets, parents, one, root)
+        and leads_soundly_to(sheets, parents, other, root)
+        and are_different_lots(sheets[one], sheets[other])
+    }
+  }
+}
+
+spec fn is_blank_chain(sheets: [Sheet], parents: [Size?], at: Int) -> Bool {
+  every link in 0..sheets.size {
+    if descends(parents, at, link) { sheets[link].lot == "" }
+  }
+}
+
+spec fn may_link(sheets: [Sheet], parents: [Size?], at: Int, root: Int) -> Bool {
+  leads_soundly_to(sheets, parents, at, root)
+    and (not is_disputed(sheets, parents, root) or is_blank_chain(sheets, parents, at))
+}
+
 spec fn is_linked(sheets: [Sheet], at: Int, after: Sheet) -> Bool {
   require 0 <= at < sheets.size
 
   match after.original {
-    some(id) => after.mistake == sheets[at].mistake
-      and is_sound_chain(sheets, links(sheets), at)
-      and any root, first in sheets {
-        leads_to(links(sheets), at, root) and first.id == id and first.retest_of is none
-      }
-    none => after.mistake is not none and every root in 0..sheets.size {
-      not (leads_to(links(sheets), at, root) and is_sound_chain(sheets, links(sheets), at))
+    some(id) => after.mistake == sheets[at].mistake and any root, first in sheets {
+      may_link(sheets, links(sheets), at, root) and first.id == id and first.retest_of is none
     }
+    none => after.mistake is not none
+      and every root in 0..sheets.size { not may_link(sheets, links(sheets), at, root) }
   }
 }
 
@@ -160,6 +204,34 @@ fn find_fault(sheets: [Sheet], named: [Size?], nearest: Nearest, at: Int) -> Tex
   }
 
   none
+}
+
+// Returns, at each root's position, whether the sheets that have that root give several lots.
+fn find_mixed(sheets: [Sheet], roots: [Size?]) -> List<Bool> {
+  proved require roots.size == sheets.size and lineage.are_in_range(roots)
+  claim result.size == sheets.size
+    and every root in 0..sheets.size { result[root] == are_mixed(sheets, roots, root, sheets.size) }
+
+  var first_with_lot: List<Size?> = List.filled(sheets.size, none)
+  var is_mixed = List.filled(sheets.size, false)
+  for at, sheet in sheets {
+    invariant every top in 0..sheets.size {
+      is_mixed[top] == are_mixed(sheets, roots, top, at) and match first_with_lot[top] {
+        some(found) => found < at and has_root(roots, found, top) and sheets[found].lot != ""
+        none => every done in 0..at { not has_root(roots, done, top) or sheets[done].lot == "" }
+      }
+    }
+
+    root = roots[at] else continue
+    if sheet.lot == "" { continue }
+    if first_with_lot[root] is some(first) {
+      if sheets[first].lot != sheet.lot { is_mixed[root] = true }
+    } else {
+      first_with_lot[root] = at
+    }
+  }
+
+  is_mixed
 }
 
 fn relation(retest: Sheet, earlier: Sheet) -> Text {

@@ -57,12 +57,15 @@ data Drawn { lot: Text, day: Int, of: Int?, is_counted: Bool }
 fn draw_sheets(edit rng: Rng) -> List<Drawn> {
   size = 2 + rng.below(7)
   var drawn = List<Drawn>()
-  for _ in 0..size {
-    is_original = rng.below(4) == 0
+  for at in 0..size {
+    is_original = rng.below(at + 2) == 0
+
+    // Links that go just anywhere are mostly circles, so most go to a sheet that's listed earlier.
+    choices = if at > 0 and rng.below(3) > 0 { at } else { size + 1 }
     drawn.push(Drawn {
       lot: ["", "", "", "Rye", "Wheat", "Oat"][rng.below(if is_original { 4 } else { 6 })],
       day: if rng.below(5) == 0 { rng.below(4) } else { 2 },
-      of: if is_original { none } else { rng.below(size + 1) },
+      of: if is_original { none } else { rng.below(choices) },
       is_counted: rng.below(5) > 0,
     })
   }

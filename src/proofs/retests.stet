@@ -179,3 +179,54 @@ proof fn sound_links_suffice(
     sound_chain_is_kept(sheets, named, nearest, parents, at, sheets.size)
   }
 }
+
+proof fn no_nearest_lot(sheets: [Sheet], named: [Size?], nearest: Nearest, at: Int, steps: Int) {
+  require is_nearest(sheets, named, nearest) and 0 <= at < sheets.size
+  require nearest.with_lot[at] is none
+
+  spec far = ancestor(named, at, steps)
+  claim 0 <= far < sheets.size and nearest.with_lot[far] is none and sheets[far].lot == ""
+
+  if steps > 0 { no_nearest_lot(sheets, named, nearest, at, steps - 1) }
+}
+
+proof fn nearest_shows_blank_chain(sheets: [Sheet], named: [Size?], nearest: Nearest, at: Int) {
+  require is_nearest(sheets, named, nearest) and 0 <= at < sheets.size
+  claim (nearest.with_lot[at] is none) == is_blank_chain(sheets, named, at)
+
+  if nearest.with_lot[at] is none {
+    prove every steps in 0..=named.size {
+      far = ancestor(named, at, steps)
+      0 <= far < sheets.size and sheets[far].lot == ""
+    } by {
+      no_nearest_lot(sheets, named, nearest, at, steps)
+    }
+  }
+}
+
+spec fn has_root(roots: [Size?], at: Int, root: Int) -> Bool {
+  roots.get(at) is some(some(found)) and found == root
+}
+
+// Whether two of the first `count` sheets have this root, and are from different lots.
+spec fn are_mixed(sheets: [Sheet], roots: [Size?], root: Int, count: Int) -> Bool {
+  require count <= sheets.size
+
+  any one in 0..count {
+    any other in 0..count {
+      has_root(roots, one, root)
+        and has_root(roots, other, root)
+        and are_different_lots(sheets[one], sheets[other])
+    }
+  }
+}
+
+proof fn mixed_is_disputed(sheets: [Sheet], named: [Size?], roots: [Size?], root: Int) {
+  require roots.size == sheets.size and named.size == sheets.size
+  require every at in 0..sheets.size { is_original(sheets, named, at, roots[at]) }
+  claim are_mixed(sheets, roots, root, sheets.size) == is_disputed(sheets, named, root)
+
+  prove every at in 0..sheets.size {
+    has_root(roots, at, root) == leads_soundly_to(sheets, named, at, root)
+  }
+}
