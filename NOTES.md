@@ -11,17 +11,11 @@ SPEC.md is a brief, so these are my decisions. The laboratory should confirm the
   if it says that there were some, by a figure above zero in that tray or by a final result that
   couldn't be true without them.
 - **May an analyst's habit settle an ambiguous sheet?** No. Each sheet is judged by its own figures.
-- **Can one sheet mix conventions?** I assume not: one convention covers all its trays and columns.
-  A sheet that does mix them usually fits no reading, but could fit a wrong one by chance. In two
-  trays of 100 with no final result, new counts of 60 and 40 get running totals of 30 and 70 converted
-  as new counts too. Judging each tray alone would prevent that, but leave more sheets ambiguous.
 - **How were percentages rounded?** A tray's percentage is of that tray's seeds, to the nearest last
   digit, with a tie going either way. A final or certified result may be rounded up or down, since
   laboratories adjust those to add up to 100.
 - **How was a divided tray written down?** All its uncounted seeds went to its parts, and each part
   was then written as a tray of its own, with totals that start again from zero.
-- **Should doubts that cancel out between a tray's parts hold a sheet back?** They do. If rounding leaves
-  any part inexact, the sheet is ambiguous, even where the regrouped tray could only be one thing.
 - **Is a certificate evidence for a reading?** No. It may average a test with its retest, or be wrong.
 
 ## Rules that always hold
@@ -35,6 +29,10 @@ SPEC.md is a brief, so these are my decisions. The laboratory should confirm the
 8. An original and all the retests that are linked to it give at most one lot between them.
 
 ## Other rules
+- One convention covers a whole sheet: all its trays and columns. So in two trays of 100 with no final
+  result, new counts of 60 and 40 get running totals of 30 and 70 converted as new counts too.
+- If rounding leaves any part of a tray inexact, the sheet is ambiguous, even where the parts' doubts
+  cancel out and the regrouped tray could only be one thing.
 - A row that names an unknown sheet stops the run, since the sheet that it was meant for could be misread.
 - A certificates.csv that's there but can't be read stops the run, even if it's only a broken link.
 - With no certificates.csv, any name in the input folder that begins with `certificate`, in any mix of
@@ -44,15 +42,15 @@ SPEC.md is a brief, so these are my decisions. The laboratory should confirm the
 - Ids and labels are compared exactly, apart from spaces around them.
 - A figure with more than six decimal places is rounded to six, and as a percentage may then have gone
   up or down. A comma in a figure is refused.
-- A count that's outside those 365 days gets its sheet rejected, with its line of counts.csv, whether
-  it's in a whole tray or a part. A retest's days run from its own sowing.
+- A count that's before the sowing, or more than 365 days after it, gets its sheet rejected with its line
+  of counts.csv, whether it's in a whole tray or a part. A retest's days run from its own sowing.
 - A sheet may have up to a billion seeds.
 - A retest is rejected if the sheet that it names is missing, if any sheet that it leads back to is from
   another lot or was sown later, or if it doesn't lead back to an original. A blank lot matches any.
-- If the other retests of one original give two or more lots between them, whatever their counts, each
+- If the retests that pass that rule give one original two or more lots, whatever their counts, each
   that gives a lot is rejected, and so is each that leads back through one of those. They have no link in
-  tests.csv. The original is untouched, and a retest whose whole chain has blank lots stays linked. One
-  that has a mistake of its own still counts, and that mistake is the reason that's given for it.
+  tests.csv. The original is untouched, and a retest whose whole chain has blank lots stays linked. A
+  retest that has a mistake of its own still counts, and that mistake is the reason that's given for it.
 - In trays.csv, `parts` has labels with spaces between them. One that holds a space or a quote is itself
   quoted, as in CSV.
 - In analysts.csv, names that differ only in case are one analyst's, and a blank name is left out.

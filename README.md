@@ -29,6 +29,9 @@ The tables are comma-separated UTF-8, and sample/ shows each one. Every column b
 once, in any order, and others are ignored. Copy figures as the analyst wrote them, with any `%` sign. A
 dash (-, – or —) is the same as a blank, in every column.
 
+One convention has to cover a whole sheet, with all its trays and columns. **A sheet that mixes conventions
+can be converted wrongly, with exit 0.** It usually fits no reading, but may fit a wrong one by chance.
+
 **sheets.csv** has a row for each sheet. Only `sheet` and `sown_on` have to be filled in.
 - `sheet`, `lot`, `analyst`, and `sown_on` as in 2026-03-02.
 - `healthy_percent`, `abnormal_percent`, `dead_percent` and `ungerminated_percent` are the final result,
