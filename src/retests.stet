@@ -39,9 +39,7 @@ pub fn link(edit sheets: List<Sheet>, positions: Map<Text, Size>) {
   }
 
   is_mixed = find_mixed(sheets, roots)
-  prove every root in 0..sheets.size { is_mixed[root] == is_disputed(sheets, named, root) } by {
-    mixed_is_disputed(sheets, named, roots, root)
-  }
+  prove every root in 0..sheets.size { is_mixed[root] == is_disputed(sheets, named, root) }
 
   prove every at in 0..sheets.size {
     if roots[at] is not none {

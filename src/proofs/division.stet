@@ -192,9 +192,6 @@ proof fn regrouped_adds_no_date(trays: [Tray], pieces: [Tally], root: Int, tally
 
   spec joined = family(trays, root).flat_map(at => pieces[at].observations)
   prove every found in tally.observations { joined.any(one => one.date == found.date) }
-  prove every one in joined {
-    any piece in pieces { piece.observations.has(one) }
-  }
 }
 
 pub proof fn regrouping_adds_no_date(trays: [Tray], pieces: [Tally], tallies: [Tally]) {

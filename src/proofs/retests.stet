@@ -220,13 +220,3 @@ spec fn are_mixed(sheets: [Sheet], roots: [Size?], root: Int, count: Int) -> Boo
     }
   }
 }
-
-proof fn mixed_is_disputed(sheets: [Sheet], named: [Size?], roots: [Size?], root: Int) {
-  require roots.size == sheets.size and named.size == sheets.size
-  require every at in 0..sheets.size { is_original(sheets, named, at, roots[at]) }
-  claim are_mixed(sheets, roots, root, sheets.size) == is_disputed(sheets, named, root)
-
-  prove every at in 0..sheets.size {
-    has_root(roots, at, root) == leads_soundly_to(sheets, named, at, root)
-  }
-}

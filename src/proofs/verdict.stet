@@ -57,12 +57,6 @@ proof fn certain_reading_is_during_test(sheet: Sheet, convention: Convention, ta
   prove every pieces: List<Tally> {
     if is_history(sheet, convention, pieces) { are_observed_during_test(sheet, tallies) }
   } by {
-    prove every at, piece in pieces {
-      every found in piece.observations { is_during_test(found.date, sheet.sown_on) }
-    } by {
-      prove could_be_tray(sheet.trays[at], convention, piece)
-    }
-
     division.regrouping_adds_no_date(sheet.trays, pieces, tallies)
   }
 }
