@@ -1,40 +1,46 @@
 # Notes
 
 ## Open questions
-SPEC.md is a brief, so these are my decisions. The laboratory should confirm them.
-
-- **What do the sheets look like?** No sample was given. I assume that they're transcribed, figures
-  unchanged, into the CSV tables that README.md describes.
-- **What of seeds that are never counted as healthy, abnormal or dead?** They're a fourth category,
-  ungerminated. A reading that leaves some over still fits, so that 30 then 70 in a tray of 100 isn't
-  taken for new counts just because it adds up. But a sheet is converted with seeds left over only
-  if it says that there were some, by a figure above zero in that tray or by a final result that
-  couldn't be true without them.
-- **May an analyst's habit settle an ambiguous sheet?** No. Each sheet is judged by its own figures.
-- **How were percentages rounded?** A tray's percentage is of that tray's seeds, to the nearest last
-  digit, with a tie going either way. A final or certified result may be rounded up or down, since
-  laboratories adjust those to add up to 100.
-- **How was a divided tray written down?** All its uncounted seeds went to its parts, and each part
-  was then written as a tray of its own, with totals that start again from zero.
-- **Is a certificate evidence for a reading?** No. It may average a test with its retest, or be wrong.
+- **Should a misnamed rulings file stop the run, as misnamed certificates do?** For now Rulings.csv is
+  passed over, since without rulings.csv every answer has to be as before. Its sheets stay held back, and
+  the summary has no line on rulings.
 
 ## Rules that always hold
 1. Every converted tray accounts for exactly the seeds sown, in whole, nonnegative counts.
-2. A sheet is converted only when all readings that fit give the same observations.
+2. A sheet is converted only when all readings that fit give the same observations. A reading that an
+   applied ruling excludes doesn't fit.
 3. A retest never overwrites its original.
 4. Certified results are kept as issued.
 5. No sheet goes missing: each is converted, or listed with the reason why it wasn't.
 6. A run never changes an existing file, and its output appears whole or not at all.
 7. No observation is dated before its test's sowing, or more than 365 days after it.
 8. An original and all the retests that are linked to it give at most one lot between them.
+9. A ruling never overrules the figures: a converted sheet's observations are given by some reading that
+   fits its figures, and by every such reading that no applied ruling excludes.
+10. A sheet that's converted without rulings has the same observations with any rulings. Every other
+    converted sheet is listed as settled.
+11. Without rulings.csv, rulings leave no trace in any answer.
 
 ## Other rules
+- The sheets are transcribed, figures unchanged, into the CSV tables that README.md describes.
+- Seeds that are never counted as healthy, abnormal or dead are a fourth category, ungerminated. A reading
+  that leaves some over still fits, so that 30 then 70 in a tray of 100 isn't taken for new counts just
+  because it adds up. But a sheet is converted with seeds left over only if it says that there were some,
+  by a figure above zero in that tray or by a final result that couldn't be true without them, or if an
+  applied ruling calls them ungerminated.
+- An analyst's habit never settles a sheet. Each is judged by its own figures, and by any applied ruling
+  that covers it.
+- A tray's percentage is of that tray's seeds, to the nearest last digit, with a tie going either way. A
+  final or certified result may be rounded up or down, since laboratories adjust those to add up to 100.
+- All of a divided tray's uncounted seeds went to its parts, and each part was then written as a tray of
+  its own, with totals that start again from zero.
+- A certificate is no evidence for a reading. It may average a test with its retest, or be wrong.
 - One convention covers a whole sheet: all its trays and columns. So in two trays of 100 with no final
   result, new counts of 60 and 40 get running totals of 30 and 70 converted as new counts too.
 - If rounding leaves any part of a tray inexact, the sheet is ambiguous, even where the parts' doubts
   cancel out and the regrouped tray could only be one thing.
 - A row that names an unknown sheet stops the run, since the sheet that it was meant for could be misread.
-- A certificates.csv that's there but can't be read stops the run, even if it's only a broken link.
+- A certificates.csv or rulings.csv that's there but can't be read stops the run, even a broken link.
 - With no certificates.csv, any name in the input folder that begins with `certificate`, in any mix of
   cases, stops the run, even a folder's. The message gives the first in byte order. With no such name,
   the run goes on, and its summary has no line on certificates.
@@ -54,3 +60,12 @@ SPEC.md is a brief, so these are my decisions. The laboratory should confirm the
 - In trays.csv, `parts` has labels with spaces between them. One that holds a space or a quote is itself
   quoted, as in CSV.
 - In analysts.csv, names that differ only in case are one analyst's, and a blank name is left out.
+- A ruling for an analyst who has no sheets is unused, and isn't a fault. So is one whose sheets all have
+  rulings of their own.
+- A sheet's own ruling is the only one that covers it, even if it's contradicted or rules nothing. No
+  analyst's ruling covers a sheet whose sowing date is unreadable.
+- A sheet that has a mistake, or fits no reading, counts as covered, but contradicts nothing and stays
+  rejected. One that's ambiguous, or rejected for leftovers, can contradict its ruling.
+- An applied ruling excludes readings even from a sheet that didn't need it, so conventions.csv may list
+  fewer. A reading that doesn't fit the figures keeps its own reason in readings.csv.
+- `ungerminated` also lifts the rejection where a tray's noted 0% could be a few seeds, rounded down.
