@@ -4,6 +4,7 @@ part proofs/verdict
 import ./division
 import ./history { could_be_tray, is_accounted_for, is_history }
 import ./reading { Convention, Reading, is_certain, read_by }
+import ./rulings { Ruling }
 import ./sheet { Sheet, is_during_test }
 import ./tally { Tally, are_alike, have_same_dates }
 
@@ -105,6 +106,31 @@ pub fn judge(sheet: Sheet) -> Verdict {
   prove every convention: Convention { readings[Int(convention)].convention == convention }
 
   Verdict { readings, decision: decide(readings) }
+}
+
+// Whether some reading fits, but none that the ruling allows.
+pub fn Verdict.contradicts(self, ruling: Ruling) -> Bool {
+  conventions = @conventions()
+  not conventions.is_empty() and not conventions.any(convention => ruling.allowed.has(convention))
+}
+
+// Judges a sheet again, with a ruling as further evidence. `unruled` is its verdict without one.
+pub fn judge_under(ruling: Ruling, sheet: Sheet, take unruled: Verdict) -> Verdict {
+  if sheet.mistake is not none { return unruled }
+  readings = unruled.readings.map(reading => read_under(ruling, reading))
+  Verdict { readings, decision: decide(readings) }
+}
+
+fn read_under(ruling: Ruling, reading: Reading) -> Reading {
+  if reading.fits() and not ruling.allowed.has(reading.convention) {
+    return Reading { ..reading, outcome: :misfit("ruling {ruling.id} doesn't allow it") }
+  }
+
+  if ruling.are_leftovers_ungerminated and reading.outcome is :exact(tallies, _) {
+    return Reading { ..reading, outcome: :exact(tallies, none) }
+  }
+
+  reading
 }
 
 fn decide(readings: [Reading]) -> Decision {

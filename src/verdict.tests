@@ -1,7 +1,11 @@
 import ./samples { describe, sample_sheet }
 
 fn decision(trays: Str, counts: Str, final: Str = ",,,") -> Text {
-  match judge(sample_sheet(trays, counts, final)).decision {
+  show(judge(sample_sheet(trays, counts, final)))
+}
+
+fn show(verdict: Verdict) -> Text {
+  match verdict.decision {
     :converted(tallies) => describe(tallies)
     :ambiguous(reason) => "ambiguous: {reason}"
     :rejected(reason) => "rejected: {reason}"
@@ -75,4 +79,62 @@ test "a zero doesn't say that seeds were left over, even if it could be rounded"
 test "a percentage with more than six places still fits the count that it came from" {
   expect decision("1,11,", "1,day 4,45.4545455,,54.5454545") == "1: 5/0/6, 0 left"
   expect decision("1,101,", "1,day 4,49.50495050,,50.49504950") == "1: 50/0/51, 0 left"
+}
+
+const wrote_new = Ruling { id: "R1", allowed: [:new_counts, :new_percentages] }
+const wrote_running = Ruling { id: "R1", allowed: [:running_counts, :running_percentages] }
+const wrote_anything = Ruling { id: "R1", allowed: copy Convention.all }
+
+fn with_leftovers(ruling: Ruling) -> Ruling {
+  Ruling { ..ruling, are_leftovers_ungerminated: true }
+}
+
+fn ruled(ruling: Ruling, trays: Str, counts: Str) -> Verdict {
+  sheet = sample_sheet(trays, counts)
+  judge_under(ruling, sheet, judge(sheet))
+}
+
+test "a sheet is judged on the readings that its ruling leaves" {
+  counts = "1,day 4,30,,; 1,day 7,70,,"
+  expect show(ruled(wrote_new, "1,100,", counts)) == "1: 30/0/0 70/0/0, 0 left"
+  expect show(ruled(wrote_running, "1,100,", counts))
+    == "rejected: tray 1: nothing accounts for 30 of its 100 seeds"
+  expect show(ruled(with_leftovers(wrote_running), "1,100,", counts)) == "1: 30/0/0 40/0/0, 30 left"
+}
+
+test "calling leftovers ungerminated chooses no reading, and lifts no other rejection" {
+  ruling = with_leftovers(wrote_anything)
+  (trays, counts) = each(
+    ("1,100,", "1,day 4,30,,; 1,day 7,70,,"),
+    ("1,200,", "1,day 4,90%,,"),
+    ("1,100,0", "1,day 4,90,,"),
+    ("1,100,", ""),
+  )
+
+  expect show(ruled(ruling, trays, counts)) == decision(trays, counts)
+  expect ruled(ruling, trays, counts).decision is not :converted(_)
+}
+
+test "a ruling can call seeds ungerminated that a tray's 0% rounds away" {
+  expect show(ruled(with_leftovers(wrote_anything), "1,400,0%", "1,day 4,99.5,,"))
+    == "1: 398/0/0, 2 left"
+}
+
+test "only a reading that fits the figures has the ruling as its reason" {
+  readings = ruled(wrote_running, "1,50,", "1,day 4,20,,; 1,day 7,32,,").readings
+  expect readings[0].outcome == :misfit("tray 1: it accounts for 52 seeds of 50")
+  expect readings[2].outcome == :misfit("ruling R1 doesn't allow it")
+}
+
+test "a sheet contradicts a ruling that allows none of the readings that fit, if any do" {
+  // These fit only running totals: exactly, with seeds left over, and inexactly.
+  sheet = each(
+    sample_sheet("1,100,", "1,day 4,60,,; 1,day 7,100,,"),
+    sample_sheet("1,100,", "1,day 4,60,,; 1,day 7,85,,"),
+    sample_sheet("1,200,", "1,day 4,60%,,; 1,day 7,85%,,"),
+  )
+
+  expect judge(sheet).contradicts(wrote_new) and not judge(sheet).contradicts(wrote_running)
+  unfit = sample_sheet("1,100,", each("", "1,day 4,80,,; 1,day 7,70,,"))
+  expect not judge(unfit).contradicts(wrote_new)
 }
