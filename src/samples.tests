@@ -25,6 +25,10 @@ pub fn counts_csv(rows: Str) -> Text { table_of("sheet,tray,date,healthy,abnorma
 
 pub fn certificates_csv(rows: Str) -> Text { table_of("certificate,sheet,{percentages}", rows) }
 
+pub fn rulings_csv(rows: Str) -> Text {
+  table_of("ruling,sheet,analyst,from,to,wrote,leftovers", rows)
+}
+
 fn on_sheet(rows: Str) -> Text {
   if rows.is_empty() { "" } else { "S," + rows.replace("; ", "; S,") }
 }
