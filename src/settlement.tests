@@ -1,0 +1,48 @@
+import ./archive
+import ./rulings { read_rulings }
+import ./samples { counts_csv, rulings_csv, sheets_csv, trays_csv }
+
+// A is ambiguous, B and C fit only running totals, C with seeds left over, and D fits no reading.
+fn some_sheets() -> List<Sheet> {
+  ids = ["A", "B", "C", "D"]
+  archive.read_sheets(
+    sheets_csv(ids.map(id => "{id},,Ann,2026-03-01").join("; ")),
+    trays_csv(ids.map(id => "{id},1,100").join("; ")),
+    counts_csv(
+      "A,1,day 4,30; A,1,day 7,70; B,1,day 4,60; B,1,day 7,100; C,1,day 4,60; C,1,day 7,85; "
+        + "D,1,day 4,80; D,1,day 7,70"
+    ),
+  )
+}
+
+// Returns each ruling's finding, and then the effect on each sheet that's covered.
+fn outcome(rows: Str) -> Text {
+  sheets = some_sheets()
+  rulings = read_rulings(rulings_csv(rows), sheets)
+  findings = check_rulings(rulings, sheets)
+  effects = sheets.filter_map(sheet => {
+    at = try rulings.covering(sheet)
+    ruled = settle(sheet, judge(sheet), rulings.listed[at], findings[at])
+    "{sheet.id} {ruled.effect.name}"
+  })
+
+  "{findings.map(finding => finding.name).join(" ")}: {effects.join(", ")}"
+}
+
+test "a ruling settles only the sheets that it gets converted" {
+  expect outcome("R,,Ann,,,running,ungerminated; S,,Bo")
+    == "applied unused: A settled, B neither, C settled, D neither"
+}
+
+test "a contradicted ruling settles nothing, not even the sheets before" {
+  expect outcome("R,,Ann,,,new,ungerminated")
+    == "contradicted: A neither, B contradicts, C contradicts, D neither"
+}
+
+test "a sheet with its own ruling has nothing to do with its analyst's" {
+  expect outcome("R,,Ann,,,new; S,B; T,C,,,,new")
+    == "applied applied contradicted: A settled, B neither, C contradicts, D neither"
+  expect outcome("R,,Ann,,,running,ungerminated; S,A; T,C,,,,new")
+    == "applied applied contradicted: A neither, B neither, C contradicts, D neither"
+  expect outcome("R,,Ann; S,A; T,B; U,C; V,D").starts_with("unused applied")
+}
