@@ -1,5 +1,5 @@
-// Sums up how each analyst wrote. It's for whoever follows up the ambiguous sheets, and plays no
-// part in converting them.
+// Sums up how each analyst wrote. It's for whoever follows up the ambiguous sheets or writes
+// rulings, and plays no part in converting them.
 import unicode
 import ./column { Style }
 import ./verdict { Verdict }

@@ -9,10 +9,13 @@ import ./archive
 import ./certificates
 import ./report { File, Report }
 import ./rows { BadTable }
+import ./rulings { Rulings, read_rulings }
+import ./sheet { Sheet }
 
 // A run only writes by making a folder, and never asks for that to replace what's there.
 claim never uses files except [
   io.read_text,
+  io.exists,
   io.list_names,
   file_trees.save_tree_with,
   file_trees.TreeWriter.add_file,
@@ -25,7 +28,8 @@ claim before file_trees.save_tree_with(_, options, _) {
 // Converts germination counting sheets into tests, trays and dated observations. Exits with 1 if
 // the output lists something for a person to look at.
 data Options {
-  input: cli.File,   // the folder with sheets.csv, trays.csv, counts.csv and any certificates.csv
+  // the folder with sheets.csv, trays.csv, counts.csv and any certificates.csv or rulings.csv
+  input: cli.File,
   output: cli.File,  // the folder to create
 }
 
@@ -38,6 +42,7 @@ fn convert_folder(folder: Path) -> Report {
     io.read_text("{folder}/counts.csv"),
   )
 
+  rulings = find_rulings(folder, sheets)
   issued = io.read_text("{folder}/certificates.csv") catch io.Error(fault) {
     if fault.reason is not :missing { fail fault }
 
@@ -52,10 +57,16 @@ fn convert_folder(folder: Path) -> Report {
       }
     }
 
-    return report.convert(sheets, none)
+    return report.convert(sheets, none, rulings)
   }
 
-  report.convert(sheets, certificates.read_register(issued))
+  report.convert(sheets, certificates.read_register(issued), rulings)
+}
+
+// A broken link exists, so it stops the run and isn't taken for no rulings.
+fn find_rulings(folder: Path, sheets: [Sheet]) -> Rulings? {
+  path: Path = "{folder}/rulings.csv"
+  if io.exists(path) { read_rulings(io.read_text(path), sheets) } else { none }
 }
 
 // The folder appears whole or not at all, and never replaces anything.

@@ -2,6 +2,8 @@
 import csv
 import ./analysts { Habit, Habits }
 import ./certificates { Register }
+import ./rulings { Rulings }
+import ./settlement { Finding, check_rulings, settle }
 import ./sheet { Sheet }
 import ./tally { Tally, grand_totals }
 import ./verdict { Verdict, judge }
@@ -16,6 +18,8 @@ table Table          | heading: Str {
   readings           | "sheet,convention,fits,reason"
   analysts           | "analyst,wrote,running_sheets,new_sheets,undecided_sheets"
   certificate_checks | "certificate,sheet,finding,reason"
+  ruling_checks      | "ruling,finding,covered,settled"
+  ruled_sheets       | "sheet,ruling,effect"
 }
 
 pub data File { name: Text, contents: Text }
@@ -42,7 +46,10 @@ fn Tables.add(edit self, kind: Table, cells: [Text]) {
 
 fn Tables.rows(self, kind: Table) -> Int { @row_counts[Int(kind)] }
 
-pub fn convert(sheets: [Sheet], register: Register?) -> Report {
+// A ruling's finding, and how many sheets it has covered and settled so far.
+data RulingCheck { finding: Finding, covered: Int = 0, settled: Int = 0 }
+
+pub fn convert(sheets: [Sheet], register: Register?, rulings: Rulings? = none) -> Report {
   proved require every sheet in sheets { sheet.mistake is not none or sheet.is_sound() }
 
   // The certificates go out exactly as they came in.
@@ -51,10 +58,25 @@ pub fn convert(sheets: [Sheet], register: Register?) -> Report {
   }
 
   var tables = Tables(), habits = Habits(), totals = Map<Text, [Int; 4]?>()
+  var checks = List<RulingCheck>()
+  if rulings is some(given) {
+    checks = check_rulings(given, sheets).map(finding => RulingCheck { finding })
+  }
+
   for sheet in sheets {
-    verdict = judge(sheet)
-    tables.add_sheet(sheet, verdict)
+    var verdict = judge(sheet)
+
+    // Rulings are based on the habits, so they mustn't feed back into them.
     habits.add(sheet.analyst, verdict)
+    if rulings is some(given) and given.covering(sheet) is some(at) {
+      ruled = settle(sheet, verdict, given.listed[at], checks[at].finding)
+      tables.add(:ruled_sheets, [sheet.id, given.listed[at].id, ruled.effect.cell])
+      checks[at].covered += 1
+      if ruled.effect is :settled { checks[at].settled += 1 }
+      verdict = ruled.verdict
+    }
+
+    tables.add_sheet(sheet, verdict)
     totals[sheet.id] = if verdict.decision is :converted(tallies) {
       grand_totals(tallies)
     } else {
@@ -76,7 +98,18 @@ pub fn convert(sheets: [Sheet], register: Register?) -> Report {
     if queried > 0 { needs_attention = true }
   }
 
+  if rulings is some(given) {
+    tables.add_ruling_checks(given, checks)
+    settled = checks.sum(check => check.settled).with_noun("sheet", "sheets")
+    queried = checks.count(check => check.finding is not :applied)
+    summary.add(
+      "\n{checks.size.with_noun("ruling", "rulings")} settled {settled}: {queried} to look at"
+    )
+    if queried > 0 { needs_attention = true }
+  }
+
   for kind in Table.all {
+    if rulings is none and kind is :ruling_checks | :ruled_sheets { continue }
     files.push(File { name: "{kind.name}.csv", contents: tables.writers[Int(kind)].take_text() })
   }
 
@@ -102,6 +135,13 @@ fn Tables.add_certificate_checks(
   }
 
   queried
+}
+
+fn Tables.add_ruling_checks(edit self, rulings: Rulings, checks: [RulingCheck]) {
+  for at, check in checks {
+    id = rulings.listed[at].id
+    @add(:ruling_checks, [id, check.finding.name, "{check.covered}", "{check.settled}"])
+  }
 }
 
 fn Tables.add_sheet(edit self, sheet: Sheet, verdict: Verdict) {

@@ -47,6 +47,17 @@ test "$(readlink link)" = nowhere
 expect_exit 2 "$PROGRAM" missing other
 expect_text err 'no such file or folder'
 
+# Rulings that are out of reach aren't taken for none.
+ln -s moved.csv in/rulings.csv
+expect_exit 2 "$PROGRAM" in other
+expect_text err 'rulings.csv": no such file or folder'
+rm in/rulings.csv
+mkdir in/rulings.csv
+expect_exit 2 "$PROGRAM" in other
+expect_text err rulings.csv
+rmdir in/rulings.csv
+test ! -e other
+
 # Misnamed certificates stop the run. A real listing has to give the first name in byte order.
 touch in/certificate.csv in/Certificates.csv in/CERTIFICATES_old.csv
 expect_exit 2 "$PROGRAM" in other
