@@ -3,7 +3,8 @@
 import random { Rng }
 import ./archive
 import ./report
-import ./samples { counts_csv, sheets_csv, trays_csv }
+import ./rulings { read_rulings }
+import ./samples { counts_csv, rulings_csv, sheets_csv, trays_csv }
 
 // The healthy, abnormal and dead seeds that were new on a day of March 2026.
 data Line { day: Int, found: [Int; 3] }
@@ -285,23 +286,65 @@ fn show(histories: [History]) -> Text {
   "{totals.sum()},{commas(totals)}\n{trays}{observations}"
 }
 
-// What became of a sheet, and whether it fits each of the ways.
-data Result { outcome: Text, fits: List<Bool> }
+// What became of a sheet, whether it fits each of the ways, and the effect of any ruling.
+data Result { outcome: Text, fits: List<Bool>, effect: Text = "" }
 
-fn model(page: Page) -> Result {
-  by_way = ways.map(way => explanations(page, way))
+fn model(page: Page) -> Result { weigh(page, ways.map(way => explanations(page, way)), false) }
+
+// `by_way` has the explanations that are believed, for each of the ways.
+fn weigh(page: Page, by_way: [List<List<History>>], may_be_short: Bool) -> Result {
   found = by_way.flat_map(sheets => sheets)
   outcome = if found.is_empty() {
     "no reading fits"
   } else if by_way.any(sheets => sheets.size > 1) or found.any(one => show(one) != show(found[0])) {
     "ambiguous"
-  } else if found.any(one => page.is_short(one)) {
+  } else if not may_be_short and found.any(one => page.is_short(one)) {
     "short"
   } else {
     show(found[0])
   }
 
   Result { outcome, fits: by_way.map(sheets => not sheets.is_empty()) }
+}
+
+// What a ruling can say that the analyst wrote, and the positions of the ways that it allows.
+table Wrote           | allows: List<Int> {
+  new_counts          | [0]
+  running_counts      | [1]
+  new_percentages     | [2]
+  running_percentages | [3]
+  new                 | [0, 2]
+  running             | [1, 3]
+  counts              | [0, 1]
+  percentages         | [2, 3]
+  anything            | [0, 1, 2, 3]
+}
+
+data Ruling { wrote: Wrote, is_ungerminated: Bool }
+
+fn Ruling.row(self) -> Text {
+  wrote = if @wrote is :anything { "" } else { @wrote.name }
+  "R,S,,,,{wrote},{if @is_ungerminated { "ungerminated" } else { "" }}"
+}
+
+fn Result.is_converted(self) -> Bool { @outcome.contains(",") }
+
+fn ruled_model(page: Page, ruling: Ruling) -> Result {
+  var by_way = ways.map(way => explanations(page, way))
+  plain = weigh(page, by_way, false)
+  for at, edit sheets in by_way {
+    if not ruling.wrote.allows.has(at) { sheets.clear() }
+  }
+
+  ruled = weigh(page, by_way, ruling.is_ungerminated)
+  if plain.fits.has(true) and not ruled.fits.has(true) {
+    return Result { ..plain, effect: "contradicts" }
+  }
+
+  Result {
+    ..ruled,
+    effect: if ruled.is_converted() and not plain.is_converted() { "settled" } else { "" },
+  }
 }
 
 fn Number.text(self) -> Text {
@@ -314,7 +357,7 @@ fn cells(numbers: [Number?]) -> Text {
 }
 
 // Takes the page through the program, from the input tables to the output tables.
-fn convert(page: Page) -> Result {
+fn convert(page: Page, ruling: Ruling? = none) -> Result {
   var trays = List<Text>(), counts = List<Text>()
   for tray in page.trays {
     Place { label, parent, seeds, .. } = tray.place
@@ -329,7 +372,8 @@ fn convert(page: Page) -> Result {
   )
 
   var rows = Map<Text, Text>()
-  for file in report.convert(sheets, none).files {
+  rulings = ruling.map(given => read_rulings(rulings_csv(given.row()), sheets))
+  for file in report.convert(sheets, none, rulings).files {
     rows[file.name] = file.contents.cut('\n').1 else ""
   }
 
@@ -346,6 +390,7 @@ fn convert(page: Page) -> Result {
   Result {
     outcome: outcome + rows["trays.csv"] + rows["observations.csv"],
     fits: rows["readings.csv"].lines().map(row => row.split(',').get(2) == "yes"),
+    effect: if ruling is none { "" } else { rows["ruled_sheets.csv"].trim_prefix("S,R,").trim() },
   }
 }
 
@@ -378,7 +423,7 @@ test "agrees with trying every history, even if a figure was miscopied" {
     page = random_page(edit rng)
     expected = model(page)
     expect convert(page) == expected
-    kind = if expected.outcome.contains(",") { "converted" } else { expected.outcome }
+    kind = if expected.is_converted() { "converted" } else { expected.outcome }
     outcomes.increment((kind, page.trays.any(tray => tray.place.moved > 0)))
   }
 
@@ -391,4 +436,30 @@ test "agrees with trying every history, from any seed" (seed: u64) {
   var rng = random.new(seed)
   page = random_page(edit rng)
   expect convert(page) == model(page)
+}
+
+test "agrees with trying every history that a ruling allows" {
+  set_time_limit(120s)
+  var rng = random.new(3), outcomes = Map<(Text, Text), Int>()
+  for _ in 0..3000 {
+    page = random_page(edit rng)
+    ruling = Ruling {
+      wrote: Wrote.all[rng.below(Wrote.all.size)],
+      is_ungerminated: rng.below(2) == 0,
+    }
+
+    expected = ruled_model(page, ruling)
+    expect convert(page, ruling) == expected
+    kind = if expected.is_converted() { "converted" } else { expected.outcome }
+    outcomes.increment((kind, expected.effect))
+  }
+
+  // Each outcome was reached with no effect, three with a contradiction, and one by being settled.
+  expect outcomes.size == 8 and outcomes.all((_, count) => count >= 30)
+}
+
+test "agrees with trying every history, under any ruling" (seed: u64, ruling: Ruling) {
+  var rng = random.new(seed)
+  page = random_page(edit rng)
+  expect convert(page, ruling) == ruled_model(page, ruling)
 }
