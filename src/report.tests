@@ -1,6 +1,9 @@
 import csv
+import random { Rng }
 import ./archive
 import ./certificates { read_register }
+import ./rulings { read_rulings }
+import ./samples { counts_csv, rulings_csv, sheets_csv, trays_csv }
 
 const sample_sheets: [u8] = embed "../sample/sheets.csv"
 const sample_trays: [u8] = embed "../sample/trays.csv"
@@ -121,4 +124,130 @@ test "the labels of a tray's parts can be told apart, even if they have spaces" 
   trays = convert_tables(tables).rows("trays")
   expect trays.filter(row => row[0] == "G-103").map(row => row[2]) == ["\"1 left\" 1b"]
   expect trays[0][2] == ""
+}
+
+// Two healthy figures in a tray of 100, and whether they fit each style.
+table Pair    | first: Int | second: Int | fits_new: Bool | fits_running: Bool {
+  either      | 30         | 70          | true           | true
+  alike       | 0          | 100         | true           | true
+  new         | 60         | 40          | true           | false
+  new_short   | 60         | 25          | true           | false
+  total       | 60         | 100         | false          | true
+  total_short | 60         | 85          | false          | true
+  unfit       | 80         | 70          | false          | false
+}
+
+// Returns the seedlings that were new at the second count, by each style that fits and is allowed.
+fn Pair.meanings(self, wrote: Str) -> List<Int> {
+  var meanings = List<Int>()
+  if @fits_new and wrote != "running" { meanings.push(@second) }
+  if @fits_running and wrote != "new" { _ = meanings.push_unique(@second - @first) }
+  meanings
+}
+
+fn Pair.converted(self, wrote: Str, leftovers: Str) -> Int? {
+  [only] = @meanings(wrote) else return none
+  if leftovers == "ungerminated" or @first + only == 100 { only } else { none }
+}
+
+fn Pair.contradicts(self, wrote: Str) -> Bool {
+  @meanings(wrote).is_empty() and not @meanings("").is_empty()
+}
+
+// Ids are positions. The first two rulings are those of analysts 0 and 1.
+data Laboratory { sheets: List<DrawnSheet> = [], rulings: List<DrawnRuling> = [] }
+data DrawnSheet { pair: Pair, analyst: Int, ruling: Int }
+data DrawnRuling { sheet_and_analyst: Text, wrote: Text, leftovers: Text }
+
+fn draw_ruling(edit rng: Rng, sheet_and_analyst: Str) -> DrawnRuling {
+  DrawnRuling {
+    sheet_and_analyst,
+    wrote: ["", "new", "running"][rng.below(3)],
+    leftovers: ["", "ungerminated"][rng.below(2)],
+  }
+}
+
+fn draw_laboratory(edit rng: Rng) -> Laboratory {
+  var lab = Laboratory { rulings: [draw_ruling(edit rng, ",0"), draw_ruling(edit rng, ",1")] }
+  for id in 0..=rng.below(6) {
+    analyst = rng.below(2)
+    has_own = rng.below(4) == 0
+    ruling = if has_own { lab.rulings.size } else { analyst }
+    if has_own { lab.rulings.push(draw_ruling(edit rng, "{id},")) }
+    lab.sheets.push(DrawnSheet { pair: Pair.all[rng.below(Pair.all.size)], analyst, ruling })
+  }
+
+  lab
+}
+
+// Returns the reports without the rulings, and with them.
+fn Laboratory.reports(self) -> (Report, Report) {
+  var listed = List<Text>(), trays = List<Text>(), counts = List<Text>(), rows = List<Text>()
+  for id, sheet in @sheets {
+    listed.push("{id},,{sheet.analyst},2026-03-01")
+    trays.push("{id},1,100")
+    counts.push("{id},1,day 4,{sheet.pair.first}; {id},1,day 7,{sheet.pair.second}")
+  }
+
+  for id, ruling in @rulings {
+    rows.push("{id},{ruling.sheet_and_analyst},,,{ruling.wrote},{ruling.leftovers}")
+  }
+
+  sheets = archive.read_sheets(
+    sheets_csv(listed.join("; ")),
+    trays_csv(trays.join("; ")),
+    counts_csv(counts.join("; ")),
+  )
+
+  (convert(sheets, none), convert(sheets, none, read_rulings(rulings_csv(rows.join("; ")), sheets)))
+}
+
+fn Laboratory.finding(self, id: Int) -> Text {
+  covered = @sheets.filter(sheet => sheet.ruling == id)
+  if covered.any(sheet => sheet.pair.contradicts(@rulings[id].wrote)) { return "contradicted" }
+  if covered.is_empty() { "unused" } else { "applied" }
+}
+
+fn Laboratory.converted(self, sheet: DrawnSheet) -> Int? {
+  if @finding(sheet.ruling) != "applied" { return sheet.pair.converted("", "") }
+  sheet.pair.converted(@rulings[sheet.ruling].wrote, @rulings[sheet.ruling].leftovers)
+}
+
+fn Laboratory.effect(self, sheet: DrawnSheet) -> Text {
+  if sheet.pair.contradicts(@rulings[sheet.ruling].wrote) { return "contradicts" }
+  if @converted(sheet) is not none and sheet.pair.converted("", "") is none {
+    "settled"
+  } else {
+    ""
+  }
+}
+
+fn Report.lines(self, name: Str) -> List<Text> { @rows(name).map(row => row.join(",")) }
+
+test "rulings on several sheets at once agree with a plain model" (seed: u64) {
+  var rng = random.new(seed)
+  lab = draw_laboratory(edit rng)
+  var observations = List<Text>(), ruled_sheets = List<Text>(), checks = List<Text>()
+  for id, sheet in lab.sheets {
+    ruled_sheets.push("{id},{sheet.ruling},{lab.effect(sheet)}")
+    second = lab.converted(sheet) else continue
+    observations.push("{id},1,2026-03-05,{sheet.pair.first},0,0")
+    observations.push("{id},1,2026-03-08,{second},0,0")
+  }
+
+  for id in 0..lab.rulings.size {
+    covered = lab.sheets.filter(sheet => sheet.ruling == id)
+    settled = covered.count(sheet => lab.effect(sheet) == "settled")
+    checks.push("{id},{lab.finding(id)},{covered.size},{settled}")
+  }
+
+  (plain, ruled) = lab.reports()
+  expect ruled.lines("observations") == observations
+  expect ruled.lines("ruled_sheets") == ruled_sheets and ruled.lines("ruling_checks") == checks
+  expect ruled.needs_attention
+    == (observations.size < 2 * lab.sheets.size or checks.any(row => not row.contains("applied")))
+
+  // Whatever the model says, rulings take nothing away, and leave the habits alone.
+  expect plain.lines("observations").all(row => observations.has(row))
+  expect ruled.lines("analysts") == plain.lines("analysts")
 }
