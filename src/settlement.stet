@@ -1,6 +1,10 @@
 // Decides which rulings can be trusted, and what each does to the sheets that it covers.
+import ./division
+import ./history { is_history }
+import ./reading { Convention }
 import ./rulings { Ruling, Rulings }
 import ./sheet { Sheet }
+import ./tally { Tally }
 import ./verdict { Verdict, judge, judge_under }
 
 pub type Finding = applied | contradicted | unused
@@ -18,6 +22,15 @@ pub data Ruled { verdict: Verdict, effect: Effect }
 pub fn check_rulings(rulings: Rulings, sheets: [Sheet]) -> List<Finding> {
   proved require every sheet in sheets { sheet.mistake is not none or sheet.is_sound() }
 
+  // A ruling is unused if it covers no sheet, and contradicted if any that it covers contradicts
+  // it.
+  claim result.size == rulings.listed.size and every at, finding in result {
+    (finding is :unused) == every sheet in sheets { rulings.covering(sheet) != at }
+      and (finding is :contradicted) == any sheet in sheets {
+        rulings.covering(sheet) == at and judge(sheet).contradicts(rulings.listed[at])
+      }
+  }
+
   var findings = List.filled(rulings.listed.size, Finding.unused)
   for sheet in sheets {
     at = rulings.covering(sheet) else continue
@@ -34,6 +47,50 @@ pub fn check_rulings(rulings: Rulings, sheets: [Sheet]) -> List<Finding> {
 
 // Returns what becomes of a sheet that a ruling covers. `unruled` is its verdict without rulings.
 pub fn settle(sheet: Sheet, take unruled: Verdict, ruling: Ruling, finding: Finding) -> Ruled {
+  proved require sheet.mistake is not none or sheet.is_sound()
+  proved require judge(sheet) returns _ and unruled == judge(sheet)
+  claim never panics
+
+  // A ruling never overrules the figures. Something that could have been written as this sheet
+  // gives its tallies, and so does everything that could, unless an applied ruling excludes it.
+  claim if result.verdict.decision is :converted(tallies) {
+    any convention in Convention.all {
+      any pieces: List<Tally> {
+        is_history(sheet, convention, pieces)
+          and division.is_regrouping(sheet.trays, pieces, tallies)
+      }
+    }
+  }
+
+  claim if result.verdict.decision is :converted(tallies) {
+    every convention: Convention {
+      every pieces: List<Tally> {
+        if is_history(sheet, convention, pieces)
+            and (finding is not :applied or ruling.allowed.has(convention)) {
+          division.is_regrouping(sheet.trays, pieces, tallies)
+        }
+      }
+    }
+  }
+
+  // A sheet that's converted without rulings is converted alike, and any other that's converted is
+  // settled.
+  claim if judge(sheet).decision is :converted(_) {
+    result.verdict.decision == judge(sheet).decision
+  }
+
+  claim (result.effect is :settled)
+    == (result.verdict.decision is :converted(_) and judge(sheet).decision is not :converted(_))
+
+  // Only a ruling that's applied changes anything.
+  claim (result.effect is :contradicts) == judge(sheet).contradicts(ruling)
+  claim result.verdict
+    == if finding is :applied and result.effect is not :contradicts {
+      judge_under(ruling, sheet, judge(sheet))
+    } else {
+      judge(sheet)
+    }
+
   if unruled.contradicts(ruling) { return Ruled { verdict: unruled, effect: :contradicts } }
   if finding is not :applied { return Ruled { verdict: unruled, effect: :neither } }
 

@@ -3,7 +3,7 @@ part proofs/verdict
 
 import ./division
 import ./history { could_be_tray, is_accounted_for, is_history }
-import ./reading { Convention, Reading, is_certain, read_by }
+import ./reading { Convention, Reading, is_certain, is_shortfall, read_by }
 import ./rulings { Ruling }
 import ./sheet { Sheet, is_during_test }
 import ./tally { Tally, are_alike, have_same_dates }
@@ -80,6 +80,7 @@ pub fn judge(sheet: Sheet) -> Verdict {
     }
   }
 
+  claim if sheet.mistake is none { are_true_readings(sheet, result.readings) }
   claim if any chosen in result.readings { is_beyond_doubt(chosen, result.readings) } {
     result.decision is :converted(_)
   }
@@ -110,14 +111,74 @@ pub fn judge(sheet: Sheet) -> Verdict {
 
 // Whether some reading fits, but none that the ruling allows.
 pub fn Verdict.contradicts(self, ruling: Ruling) -> Bool {
+  claim never panics
+  claim result
+    == (any reading in @readings { reading.outcome is not :misfit(_) }
+      and every reading in @readings {
+        reading.outcome is :misfit(_) or not ruling.allowed.has(reading.convention)
+      })
+
   conventions = @conventions()
   not conventions.is_empty() and not conventions.any(convention => ruling.allowed.has(convention))
 }
 
 // Judges a sheet again, with a ruling as further evidence. `unruled` is its verdict without one.
 pub fn judge_under(ruling: Ruling, sheet: Sheet, take unruled: Verdict) -> Verdict {
+  proved require sheet.mistake is not none or sheet.is_sound()
+  proved require judge(sheet) returns _ and unruled == judge(sheet)
+  claim never panics
+
+  // If the analyst did follow a convention that's allowed, a converted sheet's tallies are the true
+  // ones. And there is something that could have happened.
+  claim if result.decision is :converted(_) {
+    sheet.mistake is none and any convention in ruling.allowed {
+      any pieces: List<Tally> { is_history(sheet, convention, pieces) }
+    }
+  }
+
+  claim if result.decision is :converted(tallies) {
+    every convention in ruling.allowed {
+      every pieces: List<Tally> {
+        if is_history(sheet, convention, pieces) {
+          division.is_regrouping(sheet.trays, pieces, tallies)
+            and (ruling.are_leftovers_ungerminated or is_accounted_for(sheet, pieces))
+        }
+      }
+    }
+  }
+
+  claim if result.decision is :converted(tallies) { are_observed_during_test(sheet, tallies) }
+
+  // If the readings that are allowed leave no doubt, it is converted.
+  claim if any chosen in (old unruled).readings {
+    is_beyond_doubt_under(ruling, chosen, (old unruled).readings)
+  } {
+    result.decision is :converted(_)
+  }
+
+  // A ruling that isn't contradicted changes no sheet that was converted without it.
+  claim if (old unruled).decision is :converted(_) and not (old unruled).contradicts(ruling) {
+    result.decision == (old unruled).decision
+  }
+
   if sheet.mistake is not none { return unruled }
   readings = unruled.readings.map(reading => read_under(ruling, reading))
+  prove every one in unruled.readings {
+    every other in unruled.readings { are_comparable(one, other) }
+  } by {
+    readings_are_comparable(sheet, one, other)
+  }
+
+  prove every one in unruled.readings {
+    if one.outcome is :exact(tallies, _) { are_observed_during_test(sheet, tallies) }
+  } by {
+    if one.outcome is :exact(tallies, _) {
+      certain_reading_is_during_test(sheet, one.convention, tallies)
+    }
+  }
+
+  prove every convention: Convention { readings[Int(convention)].convention == convention }
+
   Verdict { readings, decision: decide(readings) }
 }
 
@@ -179,10 +240,33 @@ spec fn is_exactly(reading: Reading, tallies: [Tally]) -> Bool {
   }
 }
 
+// Whether there's a reading for each convention, and each is true of the sheet's histories.
+spec fn are_true_readings(sheet: Sheet, readings: [Reading]) -> Bool {
+  readings.size == Convention.all.size and every at, reading in readings {
+    Int(reading.convention) == at and match reading.outcome {
+      :misfit(_) => every pieces: List<Tally> { not is_history(sheet, reading.convention, pieces) }
+      :inexact(_) => true
+      :exact(tallies, shortfall) => is_certain(sheet, reading.convention, tallies)
+        and is_shortfall(sheet, reading.convention, shortfall)
+    }
+  }
+}
+
 spec fn is_beyond_doubt(chosen: Reading, readings: [Reading]) -> Bool {
   chosen.outcome is :exact(_, none) and every other in readings {
     other.outcome is :misfit(_) or other.outcome == chosen.outcome
   }
+}
+
+spec fn is_beyond_doubt_under(ruling: Ruling, chosen: Reading, readings: [Reading]) -> Bool {
+  ruling.allowed.has(chosen.convention)
+    and chosen.outcome is :exact(tallies, _)
+    and every other in readings {
+      if ruling.allowed.has(other.convention) and other.outcome is not :misfit(_) {
+        is_exactly(other, tallies)
+          and (ruling.are_leftovers_ungerminated or other.outcome is :exact(_, none))
+      }
+    }
 }
 
 // Says where two readings that fit first differ, or why one of them is inexact.
