@@ -6,20 +6,58 @@ import ./reading { Convention }
 import ./rows { BadTable, Row, each_row }
 import ./sheet { Mistake, Sheet }
 
-pub data Ruling { id: Text, allowed: List<Convention>, are_leftovers_ungerminated: Bool = false }
+pub data Ruling {
+  id: Text,
+  scope: Scope,
+  allowed: List<Convention>,
+  are_leftovers_ungerminated: Bool = false,
+}
+
+// An analyst is known by the key of their name.
+pub type Scope = sheet(id: Text) | analyst(key: Text, period: Period)
 
 // The days of sowing that an analyst's ruling covers, as day numbers. Both ends are included.
-data Period { first: Int, last: Int }
+pub data Period { first: Int, last: Int } where first <= last
 
-// An analyst's periods, which never overlap, by their last days.
-type Calendar = SortedMap<Int, Entry>
-data Entry { period: Period, position: Size }
+// The positions of an analyst's rulings, by their last days.
+type Calendar = SortedMap<Int, Size>
 
 // The maps lead to positions in `listed`.
 pub type Rulings {
   pub readonly listed: List<Ruling> = [],
   by_sheet: Map<Text, Size> = Map(),
-  by_analyst: Map<Text, Calendar> = Map(),  // By the key of the name.
+  by_analyst: Map<Text, Calendar> = Map(),
+}
+  // No sheet has two rulings, and nor has an analyst on any day.
+  claim every at, one in @listed {
+    every other_at, other in @listed { at == other_at or not overlap(one.scope, other.scope) }
+  }
+
+  // The maps have every ruling, and nothing else.
+  claim every at, ruling in @listed {
+    match ruling.scope {
+      :sheet(id) => @by_sheet.get(id) == at
+      :analyst(key, period) =>
+        @by_analyst.get(key) is some(calendar) and calendar.get(period.last) == at
+    }
+  }
+  claim every id, at in @by_sheet { at < @listed.size and @listed[at].scope == :sheet(id) }
+  claim every key, calendar in @by_analyst {
+    calendar.is_valid() and every entry in calendar.entries() {
+      entry.value < @listed.size
+        and @listed[entry.value].scope is :analyst(owner, period)
+        and owner == key
+        and period.last == entry.key
+    }
+  }
+
+spec fn overlap(one: Scope, other: Scope) -> Bool {
+  match (one, other) {
+    (:sheet(id), :sheet(other_id)) => id == other_id
+    (:analyst(key, days), :analyst(other_key, other_days)) =>
+      key == other_key and days.first <= other_days.last and other_days.first <= days.last
+    else => false
+  }
 }
 
 // Fails at the first faulty row.
@@ -28,12 +66,12 @@ pub fn read_rulings(text: Str, sheets: [Sheet]) -> Rulings {
   var rulings = Rulings {}, ids = Set<Text>()
   each_row("rulings.csv", text, "ruling,sheet,analyst,from,to,wrote,leftovers", row => {
     {
-      ruling = read_ruling(row)
+      ruling = read_ruling(row, sheet_ids)
       if not ids.add(ruling.id) {
         fail Mistake { message: "ruling {ruling.id} is listed twice" }
       }
 
-      rulings.add(ruling, read_scope(row, sheet_ids))
+      rulings.add(ruling)
     } catch e {
       fail BadTable { message: row.locate(e.message) }
     }
@@ -42,8 +80,9 @@ pub fn read_rulings(text: Str, sheets: [Sheet]) -> Rulings {
   rulings
 }
 
-fn read_ruling(row: Row) -> Ruling {
+fn read_ruling(row: Row, sheet_ids: Set<Text>) -> Ruling {
   id = row.optional_text("ruling") else fail Mistake { message: "the ruling has no id" }
+  scope = read_scope(row, sheet_ids)
   wrote = row.text("wrote")
   allowed = Convention.all.filter(convention => is_meant(convention, wrote.lower_ascii()))
   if allowed.is_empty() {
@@ -57,7 +96,7 @@ fn read_ruling(row: Row) -> Ruling {
     fail Mistake { message: "leftovers isn't blank or ungerminated: '{leftovers}'" }
   }
 
-  Ruling { id, allowed, are_leftovers_ungerminated: not leftovers.is_empty() }
+  Ruling { id, scope, allowed, are_leftovers_ungerminated: not leftovers.is_empty() }
 }
 
 fn is_meant(convention: Convention, word: Str) -> Bool {
@@ -71,8 +110,6 @@ fn is_meant(convention: Convention, word: Str) -> Bool {
   }
 }
 
-type Scope = sheet(id: Text) | analyst(name: Text, period: Period)
-
 fn read_scope(row: Row, sheet_ids: Set<Text>) -> Scope {
   period = read_period(row)
   match (row.optional_text("sheet"), row.optional_text("analyst")) {
@@ -84,7 +121,7 @@ fn read_scope(row: Row, sheet_ids: Set<Text>) -> Scope {
 
       :sheet(id)
     }
-    (none, some(name)) => :analyst(name, period)
+    (none, some(name)) => :analyst(unicode.name_key(name), period)
     else => fail Mistake { message: "a ruling needs a sheet or an analyst, and not both" }
   }
 }
@@ -92,45 +129,70 @@ fn read_scope(row: Row, sheet_ids: Set<Text>) -> Scope {
 const all_days = Period { first: Int.min_value(), last: Int.max_value() }
 
 fn read_period(row: Row) -> Period {
-  var period = all_days
-  if not row.text("from").is_empty() { period.first = row.date("from").day_number() }
-  if not row.text("to").is_empty() { period.last = row.date("to").day_number() }
-  if period.first > period.last { fail Mistake { message: "from is after to" } }
-  period
+  first = if row.text("from").is_empty() { all_days.first } else { row.date("from").day_number() }
+  last = if row.text("to").is_empty() { all_days.last } else { row.date("to").day_number() }
+  if first > last { fail Mistake { message: "from is after to" } }
+  Period { first, last }
 }
 
-fn Rulings.add(edit self, take ruling: Ruling, scope: Scope) {
+// Returns the position of a ruling that has a sheet, or an analyst's day, in this scope.
+fn Rulings.find(self, scope: Scope) -> Size? {
+  claim match result {
+    some(at) => at < @listed.size and overlap(@listed[at].scope, scope)
+    none => every ruling in @listed { not overlap(ruling.scope, scope) }
+  }
+
   match scope {
-    :sheet(id) => {
-      if @by_sheet.get(id) is some(other) {
-        fail Mistake { message: "sheet {id} already has ruling {@listed[other].id}" }
-      }
-
-      @by_sheet[id] = @listed.size
+    :sheet(id) => @by_sheet.get(id)
+    :analyst(key, period) => {
+      // An analyst's periods are apart, so the first that ends late enough is the first to begin.
+      calendar = try @by_analyst.get(key)
+      at = (try calendar.iter().at_least(period.first).next()).value
+      if @listed[at].scope is :analyst(_, next) and next.first <= period.last { at } else { none }
     }
-    :analyst(name, period) => {
-      edit calendar = @by_analyst.get_or_insert(unicode.name_key(name), SortedMap.new())
-      if find_overlap(calendar, period) is some(other) {
-        fail Mistake { message: "{name} already has ruling {@listed[other].id} on one of its days" }
-      }
+  }
+}
 
-      _ = calendar.put(period.last, Entry { period, position: @listed.size })
+fn Rulings.add(edit self, take ruling: Ruling) {
+  claim fails == any earlier in old @listed { overlap(earlier.scope, (old ruling).scope) }
+  claim if succeeds { @listed == old @listed + [old ruling] }
+
+  if @find(ruling.scope) is some(at) {
+    shared = if ruling.scope is :sheet(_) {
+      "this sheet"
+    } else {
+      "this analyst on one of these days"
     }
+
+    fail Mistake { message: "ruling {@listed[at].id} already covers {shared}" }
+  }
+
+  match ruling.scope {
+    :sheet(id) => @by_sheet[id] = @listed.size
+    :analyst(key, period) =>
+      _ = @by_analyst.get_or_insert(key, SortedMap.new()).put(period.last, @listed.size)
   }
 
   @listed.push(ruling)
 }
 
-// Returns the position of a ruling that has a day in this period.
-fn find_overlap(calendar: Calendar, period: Period) -> Size? {
-  next = (try calendar.iter().at_least(period.first).next()).value
-  if next.period.first <= period.last { next.position } else { none }
-}
-
-// Returns the position of the ruling that covers a sheet. Its own comes before its analyst's.
+// Returns the position of the ruling that covers a sheet.
 pub fn Rulings.covering(self, sheet: Sheet) -> Size? {
-  if @by_sheet.get(sheet.id) is some(own) { return own }
+  claim if result is some(at) { at < @listed.size }
+
+  // A sheet's own ruling covers it, and only if it has none does its analyst's for the day of
+  // sowing.
+  claim every at, ruling in @listed {
+    (result == at) == match ruling.scope {
+      :sheet(id) => id == sheet.id
+      :analyst(key, period) => key == unicode.name_key(sheet.analyst)
+        and sheet.sown_on is some(date)
+        and period.first <= date.day_number() <= period.last
+        and every other in @listed { other.scope != :sheet(sheet.id) }
+    }
+  }
+
+  if @find(:sheet(sheet.id)) is some(own) { return own }
   day = (try sheet.sown_on).day_number()
-  calendar = try @by_analyst.get(unicode.name_key(sheet.analyst))
-  find_overlap(calendar, Period { first: day, last: day })
+  @find(:analyst(unicode.name_key(sheet.analyst), Period { first: day, last: day }))
 }

@@ -64,10 +64,10 @@ test "the first faulty row is refused, with its line" {
     ("T,,Bo,2026-03-02,2026-03-01", "from is after to"),
     ("T,B,,0000-01-01", "a sheet's ruling can't have a date"),
     ("T,B,,,9999-12-31", "a sheet's ruling can't have a date"),
-    ("T,A", "sheet A already has ruling R"),
-    ("T,,ANN,2026-03-09", "ANN already has ruling S on one of its days"),
-    ("T,,Ann,,2026-03-05", "Ann already has ruling S on one of its days"),
-    ("T,,Ann", "Ann already has ruling S on one of its days"),
+    ("T,A", "ruling R already covers this sheet"),
+    ("T,,ANN,2026-03-09", "ruling S already covers this analyst on one of these days"),
+    ("T,,Ann,,2026-03-05", "ruling S already covers this analyst on one of these days"),
+    ("T,,Ann", "ruling S already covers this analyst on one of these days"),
   )
 
   expect coverage("R,A; S,,Ann,2026-03-05,2026-03-09; {row}; U,Z") == "rulings.csv line 4: {fault}"

@@ -81,9 +81,9 @@ test "a percentage with more than six places still fits the count that it came f
   expect decision("1,101,", "1,day 4,49.50495050,,50.49504950") == "1: 50/0/51, 0 left"
 }
 
-const wrote_new = Ruling { id: "R1", allowed: [:new_counts, :new_percentages] }
-const wrote_running = Ruling { id: "R1", allowed: [:running_counts, :running_percentages] }
-const wrote_anything = Ruling { id: "R1", allowed: copy Convention.all }
+const wrote_anything = Ruling { id: "R1", scope: :sheet("S"), allowed: copy Convention.all }
+const wrote_new = Ruling { ..wrote_anything, allowed: [:new_counts, :new_percentages] }
+const wrote_running = Ruling { ..wrote_anything, allowed: [:running_counts, :running_percentages] }
 
 fn with_leftovers(ruling: Ruling) -> Ruling {
   Ruling { ..ruling, are_leftovers_ungerminated: true }
