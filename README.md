@@ -5,7 +5,7 @@ Converts a seed laboratory's counting sheets into tests, trays and dated observa
 Each sheet is read in four ways: as `new_counts`, `running_counts`, `new_percentages` and
 `running_percentages`. A reading fits if some whole numbers of seeds could have been written that way,
 and suit the tray sizes and the final result. The sheet is converted only if every reading that fits
-gives the same observations.
+gives the same observations. The laboratory can exclude readings by rulings.
 
     stet build
     tmp/main sample tmp/converted
@@ -17,17 +17,17 @@ That reads the folder sample/, creates tmp/converted, and prints:
 
 | Exit code | Meaning |
 |-|-|
-| 0 | Every sheet was converted, and every certificate agrees. |
-| 1 | The output was written, and lists sheets or certificates to look at. |
-| 2 | The command line or a table couldn't be read, or the certificates are misnamed. Nothing was written. |
+| 0 | Every sheet was converted, every certificate agrees, and every ruling was applied. |
+| 1 | The output was written, and lists sheets, certificates or rulings to look at. |
+| 2 | The command line or a table couldn't be read, a ruling is faulty, or the certificates are misnamed. Nothing was written. |
 | 3 | The output folder couldn't be created, or exists already. |
 
 If the summary can't be printed, the output is whole, but the code is 101, or 141 for a closed pipe.
 
 ## Input
-The tables are comma-separated UTF-8, and sample/ shows each one. Every column below has to be there
-once, in any order, and others are ignored. Copy figures as the analyst wrote them, with any `%` sign. A
-dash (-, – or —) is the same as a blank, in every column.
+The tables are comma-separated UTF-8, and sample/ shows each one but rulings.csv. Every column below has
+to be there once, in any order, and others are ignored. Copy figures as the analyst wrote them, with any
+`%` sign. A dash (-, – or —) is the same as a blank, in every column.
 
 One convention has to cover a whole sheet, with all its trays and columns. **A sheet that mixes conventions
 can be converted wrongly, with exit 0.** It usually fits no reading, but may fit a wrong one by chance.
@@ -54,6 +54,33 @@ Certificates are read only from a file of just that name. If there's none, but a
 with `certificate` in upper or lower case, as Certificates.csv and certificates.csv.csv do, the run stops
 with exit 2. Other names, such as certs.csv, aren't noticed, and beside a certificates.csv none is.
 
+## Rulings
+**rulings.csv** is optional, and says what the laboratory knows beyond the figures. Added to sample/, this
+one settles the ambiguous G-105, and the summary ends with `2 rulings settled 1 sheet: 0 to look at`.
+
+    ruling,sheet,analyst,from,to,wrote,leftovers
+    R1,G-105,,,,new,
+    R2,,Ann,2026-03-01,2026-03-31,running,ungerminated
+
+- `ruling` is an id. A ruling covers one `sheet`, or an `analyst`'s sheets that were sown from `from` to
+  `to`, inclusive. A blank date sets no bound. A sheet with its own ruling is covered by that alone.
+- `wrote` allows one convention, by name, or the two meant by `new`, `running`, `counts` or `percentages`.
+  A blank allows all four. The sheet is judged on the readings that are allowed and fit its figures.
+- `leftovers` is blank or `ungerminated`, which lets a sheet be converted with seeds that nobody counted.
+  It never chooses between readings. These words, and analysts' names, may be in any case.
+
+**A wrong ruling can convert a sheet wrongly, with exit 0. So can a lost line of counts under
+`ungerminated`,** since its seeds are taken for leftovers. ruled_sheets.csv lists each sheet that was
+*settled*: converted, when it wouldn't have been without rulings.
+
+A sheet *contradicts* its ruling if some reading fits its figures, but none that the ruling allows. That
+ruling is then applied to no sheet. It's to be looked at, and so is an *unused* one, which covers no sheet.
+
+The run stops with exit 2 at the first faulty row, and gives its line. The faults are a blank or repeated
+id, an unknown sheet or word, both or neither of sheet and analyst, a bad date, `from` after `to`, a date
+on a sheet's ruling, and a second ruling for one sheet, or for one analyst on any same day. A file with
+another name, such as Rulings.csv, isn't noticed.
+
 ## Output
 | File | A row for each |
 |-|-|
@@ -63,28 +90,41 @@ with exit 2. Other names, such as certs.csv, aren't noticed, and beside a certif
 | conventions.csv | converted sheet, with the conventions that fit. In a tray of 100, counts and percentages both do |
 | ambiguous.csv | sheet that could mean more than one thing, with one place where it could |
 | rejected.csv | sheet that has a mistake, fits no reading or leaves seeds unaccounted for |
-| readings.csv | sheet and convention, with why it doesn't fit |
-| analysts.csv | analyst, with whether their sheets show running totals, new counts or both |
+| readings.csv | sheet and convention, with why it doesn't fit, which may be a ruling |
+| analysts.csv | analyst, with whether their sheets show running totals, new counts or both. Rulings play no part |
 | certificates.csv | certificate: it's an exact copy of the input, if there was one |
 | certificate_checks.csv | certificate, with whether the counts agree with it |
+| ruling_checks.csv | ruling, with whether it's `applied`, `contradicted` or `unused`, and how many sheets it covered and settled |
+| ruled_sheets.csv | sheet that a ruling covers, with `settled`, `contradicts` or a blank |
 
-An ambiguous sheet is usually settled by filling in its final result or a tray's `ungerminated`, and
-running again into a new folder. NOTES.md has the assumptions that the laboratory should confirm.
+The last two are written only if there's a rulings.csv.
+
+An ambiguous sheet can usually be converted by filling in its final result or a tray's `ungerminated`, or
+by a ruling, and running again into a new folder. NOTES.md has the laboratory's other rules.
 
 ## What's proved, and what isn't
 A *history* is what really happened to a sheet's seeds: how many were new in each tray, date and
-category. src/history.stet says when one could have been written as a sheet, under the assumptions in
-NOTES.md. The proofs about converting start from a sheet as it was read from the tables, and end at its
-verdict. They say nothing of a sheet that was miscopied or mixes conventions.
+category. src/history.stet says when one could have been written as a sheet, under the rules in NOTES.md.
+The proofs about converting start from a sheet and its ruling as they were read from the tables, and end at
+its verdict. They say nothing of a sheet that was miscopied or mixes conventions, or of whether a ruling
+is true.
 
 **Proved**
 - If a sheet is converted, some history could have been written as it, and every history that could, by
-  any of the four conventions, gives those very observations.
-- A reading is ruled out only if no history could have been written that way.
+  any convention that no applied ruling excludes, gives those very observations.
+- A reading is said not to fit the figures only if no history could have been written that way.
+- A sheet that's converted without rulings has the same observations under any ruling. A sheet is marked
+  as settled just when it's converted, and wouldn't be without rulings.
+- Each sheet is covered by its own ruling, or else by its analyst's for the day of its sowing, or by none.
+  No sheet has two rulings, and nor has an analyst on any day.
+- A ruling is found to be contradicted just when a sheet that it covers has a reading that fits, but none
+  that it allows, and unused just when it covers no sheet. One that isn't found to be applied changes no
+  verdict. Handing each sheet its ruling's finding is only tested.
 - Every converted tray's counts are whole, aren't negative, and add up to the seeds sown. That's still
   checked as each tray is made, but the check can't fail. Nothing else in judging a sheet can crash the
   run either, short of running out of memory.
-- A converted sheet has seeds left over only if it says that there were some, as NOTES.md describes.
+- A converted sheet has seeds left over only if it says that there were some, as NOTES.md describes, or
+  an applied ruling calls them ungerminated.
 - No observation is dated before its test's sowing, or more than 365 days after it. That a count within
   those days is accepted is only tested.
 - A figure is taken to mean exactly the counts that could have been written as it, given the rounding
@@ -103,15 +143,20 @@ verdict. They say nothing of a sheet that was miscopied or mixes conventions.
 **Only tested**
 - That a sheet isn't held back needlessly: that one listed as ambiguous really has two histories, and
   that a mistake is really one, apart from a retest's link. It's proved only that a sheet is converted if
-  the readings that fit are all exact, agree, and report no seeds unaccounted for.
+  the readings that fit, under any applied ruling, are all exact, agree, and leave no seeds unaccounted for.
+- That a reading which rounding leaves inexact really fits, on which a contradiction can depend.
 - That a part wasn't counted before it was divided off, and the reasons that are given.
 - Reading the tables into sheets, figures and dates included, and laying out the output tables. That
   includes that no sheet goes missing. The guards in that code are checked at run time.
+- Reading rulings.csv, with its words and its other faults, and listing and counting the settled sheets.
+  That rulings leave analysts.csv alone, and that nothing changes without a rulings.csv.
 - Noticing misnamed certificates, comparing certificates, analysts' habits, and that the output appears
   whole or not at all.
 
 Thousands of random sheets go from the input tables to the output tables, and are compared with a model
 that tries every history. They have up to four dates a tray, decimals, `%` signs, miscopied figures, and
-trays that are divided more than once.
+trays that are divided more than once. Thousands more do so under a random ruling, and small archives with
+several rulings are compared with a plain model.
 
-It holds the archive in memory. Half a million sheets of four trays took 11 seconds and 2 GB.
+It holds the archive in memory. Half a million sheets of four trays took 11 seconds and 2 GB, and 14
+seconds when rulings covered them all.
