@@ -159,4 +159,4 @@ trays that are divided more than once. Thousands more do so under a random rulin
 several rulings are compared with a plain model.
 
 It holds the archive in memory. Half a million sheets of four trays took 11 seconds and 2 GB, and 14
-seconds when rulings covered them all.
+to 17 seconds when rulings covered them all.
