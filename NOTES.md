@@ -1,9 +1,11 @@
 # Notes
 
 ## Open questions
-- **Should a misnamed rulings file stop the run, as misnamed certificates do?** For now Rulings.csv is
-  passed over, since without rulings.csv every answer has to be as before. Its sheets stay held back, and
-  the summary has no line on rulings.
+- **Should `unusable` also write off a sheet that's converted without rulings?** The ticket writes off
+  every sheet that the ruling covers, but doesn't lift rule 10, by which such a sheet keeps its
+  observations. For now it stays converted: it counts as covered, its effect is blank, and the ruling is
+  still applied. So a wet month's good sheets are kept, but no ruling can withdraw a damaged sheet whose
+  figures happen to convert. To allow that, rule 10 needs an exception.
 
 ## Rules that always hold
 1. Every converted tray accounts for exactly the seeds sown, in whole, nonnegative counts.
@@ -11,7 +13,8 @@
    applied ruling excludes doesn't fit.
 3. A retest never overwrites its original.
 4. Certified results are kept as issued.
-5. No sheet goes missing: each is converted, or listed with the reason why it wasn't.
+5. No sheet goes missing: each is converted, or listed with the reason why it wasn't. A written-off
+   sheet's reason is its row in ruled_sheets.csv.
 6. A run never changes an existing file, and its output appears whole or not at all.
 7. No observation is dated before its test's sowing, or more than 365 days after it.
 8. An original and all the retests that are linked to it give at most one lot between them.
@@ -20,6 +23,8 @@
 10. A sheet that's converted without rulings has the same observations with any rulings. Every other
     converted sheet is listed as settled.
 11. Without rulings.csv, rulings leave no trace in any answer.
+12. A written-off sheet keeps its row in tests.csv, with its links, and its retests stay linked to it.
+13. Without an `unusable` ruling, writing off leaves no trace in any answer.
 
 ## Other rules
 - The sheets are transcribed, figures unchanged, into the CSV tables that README.md describes.
@@ -44,6 +49,7 @@
 - With no certificates.csv, any name in the input folder that begins with `certificate`, in any mix of
   cases, stops the run, even a folder's. The message gives the first in byte order. With no such name,
   the run goes on, and its summary has no line on certificates.
+- A misnamed rulings file, such as Rulings.csv, is passed over, since that only leaves sheets held back.
 - Only a sheet's first mistake is reported.
 - Ids and labels are compared exactly, apart from spaces around them.
 - A figure with more than six decimal places is rounded to six, and as a percentage may then have gone
@@ -65,7 +71,10 @@
 - A sheet's own ruling is the only one that covers it, even if it's contradicted or rules nothing. No
   analyst's ruling covers a sheet whose sowing date is unreadable.
 - A sheet that has a mistake, or fits no reading, counts as covered, but contradicts nothing and stays
-  rejected. One that's ambiguous, or rejected for leftovers, can contradict its ruling.
+  rejected, unless it's written off. One that's ambiguous, or rejected for leftovers, can contradict its
+  ruling, unless that's `unusable`.
 - An applied ruling excludes readings even from a sheet that didn't need it, so conventions.csv may list
   fewer. A reading that doesn't fit the figures keeps its own reason in readings.csv.
 - `ungerminated` also lifts the rejection where a tray's noted 0% could be a few seeds, rounded down.
+- Writing off a retest neither mends its faulty link nor keeps its lot from counting against the other
+  retests of its original.
