@@ -5,6 +5,7 @@ fn decision(trays: Str, counts: Str, final: Str = ",,,") -> Text {
   match judge(sample_sheet(trays, counts, final)).decision {
     :converted(tallies) => describe(tallies)
     :ambiguous(reason) | :rejected(reason) => reason
+    :written_off => "written off"
   }
 }
 

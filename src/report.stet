@@ -58,7 +58,7 @@ pub fn convert(sheets: [Sheet], register: Register?, rulings: Rulings? = none) -
   }
 
   var tables = Tables(), habits = Habits(), totals = Map<Text, [Int; 4]?>()
-  var checks = List<RulingCheck>()
+  var checks = List<RulingCheck>(), written_off = 0
   if rulings is some(given) {
     checks = check_rulings(given, sheets).map(finding => RulingCheck { finding })
   }
@@ -73,6 +73,7 @@ pub fn convert(sheets: [Sheet], register: Register?, rulings: Rulings? = none) -
       tables.add(:ruled_sheets, [sheet.id, given.listed[at].id, ruled.effect.cell])
       checks[at].covered += 1
       if ruled.effect is :settled { checks[at].settled += 1 }
+      if ruled.effect is :written_off { written_off += 1 }
       verdict = ruled.verdict
     }
 
@@ -86,10 +87,11 @@ pub fn convert(sheets: [Sheet], register: Register?, rulings: Rulings? = none) -
 
   for habit in habits.list() { tables.add_habit(habit) }
 
-  var files = List<File>(), needs_attention = tables.rows(:conventions) < sheets.size
+  var files = List<File>(), needs_attention = tables.rows(:conventions) + written_off < sheets.size
   var summary =
     "{sheets.size.with_noun("sheet", "sheets")}: {tables.rows(:conventions)} converted, "
       + "{tables.rows(:ambiguous)} ambiguous, {tables.rows(:rejected)} rejected"
+  if written_off > 0 { summary.add(", {written_off} written off") }
   if register is some(given) {
     files.push(File { name: "certificates.csv", contents: given.issued })
     queried = tables.add_certificate_checks(given, totals)
@@ -170,6 +172,7 @@ fn Tables.add_sheet(edit self, sheet: Sheet, verdict: Verdict) {
       @add(:rejected, [sheet.id, sheet.analyst, reason])
       @add_test(sheet, "rejected", no_totals)
     }
+    :written_off => @add_test(sheet, "written_off", no_totals)
   }
 }
 

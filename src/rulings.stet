@@ -11,7 +11,8 @@ pub data Ruling {
   scope: Scope,
   allowed: List<Convention>,
   are_leftovers_ungerminated: Bool = false,
-}
+  is_unusable: Bool = false,  // Then it says nothing of conventions, and so allows them all.
+} where not is_unusable or allowed == Convention.all
 
 // An analyst is known by the key of their name.
 pub type Scope = sheet(id: Text) | analyst(key: Text, period: Period)
@@ -84,24 +85,30 @@ fn read_ruling(row: Row, sheet_ids: Set<Text>) -> Ruling {
   id = row.optional_text("ruling") else fail Mistake { message: "the ruling has no id" }
   scope = read_scope(row, sheet_ids)
   wrote = row.text("wrote")
-  allowed = Convention.all.filter(convention => is_meant(convention, wrote.lower_ascii()))
+  word = wrote.lower_ascii()
+  allowed = Convention.all.filter(convention => is_meant(convention, word))
   if allowed.is_empty() {
     fail Mistake {
       message: "wrote isn't a convention, new, running, counts or percentages: '{wrote}'",
     }
   }
 
+  is_unusable = word == "unusable"
   leftovers = row.text("leftovers")
+  if is_unusable and not leftovers.is_empty() {
+    fail Mistake { message: "wrote is unusable, so leftovers has to be blank: '{leftovers}'" }
+  }
+
   if leftovers.lower_ascii() is not "" | "ungerminated" {
     fail Mistake { message: "leftovers isn't blank or ungerminated: '{leftovers}'" }
   }
 
-  Ruling { id, scope, allowed, are_leftovers_ungerminated: not leftovers.is_empty() }
+  Ruling { id, scope, allowed, are_leftovers_ungerminated: not leftovers.is_empty(), is_unusable }
 }
 
 fn is_meant(convention: Convention, word: Str) -> Bool {
   match word {
-    "" => true
+    "" | "unusable" => true
     "new" => convention.style is :new
     "running" => convention.style is :running
     "counts" => not convention.is_percent

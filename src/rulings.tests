@@ -50,6 +50,12 @@ test "leftovers are ungerminated only where a ruling says so" {
     == [false, false, true, true]
 }
 
+test "sheets are unusable only where a ruling says so" {
+  rows = "R,A; S,B,,,,new; T,C,,,,unusable; U,,Ann,,, UnUsable ,-"
+  rulings = read_rulings(rulings_csv(rows), some_sheets())
+  expect rulings.listed.map(ruling => ruling.is_unusable) == [false, false, true, true]
+}
+
 test "the first faulty row is refused, with its line" {
   (row, fault) = each(
     (",B", "the ruling has no id"),
@@ -57,6 +63,8 @@ test "the first faulty row is refused, with its line" {
     ("T,b", "sheet 'b' isn't in sheets.csv"),
     ("T,B,,,,new_", "wrote isn't a convention, new, running, counts or percentages: 'new_'"),
     ("T,B,,,,,dead", "leftovers isn't blank or ungerminated: 'dead'"),
+    ("T,B,,,,unusable,dead", "wrote is unusable, so leftovers has to be blank: 'dead'"),
+    ("T,A,,,,unusable", "ruling R already covers this sheet"),
     ("T,B,Bo", "a ruling needs a sheet or an analyst, and not both"),
     ("T", "a ruling needs a sheet or an analyst, and not both"),
     ("T,,Bo,2026-02-30", "from isn't a date like 2026-03-01: '2026-02-30'"),

@@ -12,6 +12,7 @@ pub type Finding = applied | contradicted | unused
 pub table Effect | cell: Str {
   settled        | "settled"
   contradicts    | "contradicts"
+  written_off    | "written_off"
   neither        | ""
 }
 
@@ -85,16 +86,26 @@ pub fn settle(sheet: Sheet, take unruled: Verdict, ruling: Ruling, finding: Find
   // Only a ruling that's applied changes anything.
   claim (result.effect is :contradicts) == judge(sheet).contradicts(ruling)
   claim result.verdict
-    == if finding is :applied and result.effect is not :contradicts {
-      judge_under(ruling, sheet, judge(sheet))
-    } else {
+    == if finding is not :applied or result.effect is :contradicts {
       judge(sheet)
+    } else if not ruling.is_unusable {
+      judge_under(ruling, sheet, judge(sheet))
+    } else if judge(sheet).decision is :converted(_) {
+      judge(sheet)
+    } else {
+      Verdict { ..judge(sheet), decision: :written_off }
     }
 
   if unruled.contradicts(ruling) { return Ruled { verdict: unruled, effect: :contradicts } }
   if finding is not :applied { return Ruled { verdict: unruled, effect: :neither } }
 
   was_held_back = unruled.decision is not :converted(_)
+  if ruling.is_unusable {
+    // No ruling takes observations away, so a sheet that's converted isn't written off.
+    if not was_held_back { return Ruled { verdict: unruled, effect: :neither } }
+    return Ruled { verdict: Verdict { ..unruled, decision: :written_off }, effect: :written_off }
+  }
+
   verdict = judge_under(ruling, sheet, unruled)
   is_settled = was_held_back and verdict.decision is :converted(_)
   Ruled { verdict, effect: if is_settled { :settled } else { :neither } }

@@ -46,3 +46,13 @@ test "a sheet with its own ruling has nothing to do with its analyst's" {
     == "applied applied contradicted: A neither, B neither, C contradicts, D neither"
   expect outcome("R,,Ann; S,A; T,B; U,C; V,D").starts_with("unused applied")
 }
+
+test "an unusable ruling writes off the sheets that were held back, and isn't contradicted" {
+  expect outcome("R,,Ann,,,unusable; S,,Bo,,,unusable")
+    == "applied unused: A written_off, B neither, C written_off, D written_off"
+}
+
+test "a sheet whose own ruling is contradicted, or rules nothing, isn't written off" {
+  expect outcome("R,,Ann,,,unusable; S,A; T,C,,,,new")
+    == "applied applied contradicted: A neither, B neither, C contradicts, D written_off"
+}

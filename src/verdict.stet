@@ -12,6 +12,7 @@ pub type Decision =
   | converted(tallies: List<Tally>)
   | ambiguous(reason: Text)
   | rejected(reason: Text)
+  | written_off  // Its ruling is the reason.
 
 // A sheet with a mistake has no readings, and any other has one for each convention.
 pub data Verdict { readings: List<Reading>, decision: Decision }

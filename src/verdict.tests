@@ -9,6 +9,7 @@ fn show(verdict: Verdict) -> Text {
     :converted(tallies) => describe(tallies)
     :ambiguous(reason) => "ambiguous: {reason}"
     :rejected(reason) => "rejected: {reason}"
+    :written_off => "written off"
   }
 }
 
