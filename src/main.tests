@@ -506,6 +506,7 @@ test "rulings are reported only if there's a rulings.csv, even one with no rows"
   with_tool(() => {
     summary = "1 sheet: 1 converted, 0 ambiguous, 0 rejected\n"
     write_file("in/rulings-2025.csv", rulings_csv("R1,A,,,,new"))
+    write_file("in/Rulings.csv", rulings_csv("R1,A,,,,new"))
     expect run_command("in plain") == CommandResult { stdout: summary }
     expect read_file("plain/ruling_checks.csv") is none
     expect read_file("plain/ruled_sheets.csv") is none
@@ -513,6 +514,25 @@ test "rulings are reported only if there's a rulings.csv, even one with no rows"
     expect run_with_rulings("")
       == CommandResult { stdout: "{summary}0 rulings settled 0 sheets: 0 to look at\n" }
     expect output("ruling_checks").is_empty() and output("ruled_sheets").is_empty()
+  })
+}
+
+test "a written-off retest keeps a sound link, and its lot still counts" with scenarios {
+  with_tool(() => {
+    write_pairs([
+      ("A,,Ann,2026-03-02", 60, 40),
+      ("B,,Cy,2026-03-16,,,,,A", 30, 70),
+      ("C,,Ann,2026-03-30,,,,,B", 60, 40),
+      ("D,Rye,Cy,2026-03-16,,,,,A", 60, 40),
+      ("E,Wheat,Ann,2026-03-16,,,,,A", 60, 40),
+    ])
+    expect run_with_rulings("R1,,Cy,,,unusable").exit_code == 1
+    expect output("tests")[1..] == [
+      "B,,Cy,2026-03-16,A,A,written_off,,,,,",
+      "C,,Ann,2026-03-30,B,A,converted,100,100,0,0,0",
+      "D,Rye,Cy,2026-03-16,,,written_off,,,,,",
+      "E,Wheat,Ann,2026-03-16,,,rejected,,,,,",
+    ]
   })
 }
 

@@ -318,13 +318,15 @@ table Wrote           | allows: List<Int> {
   counts              | [0, 1]
   percentages         | [2, 3]
   anything            | [0, 1, 2, 3]
+  unusable            | [0, 1, 2, 3]
 }
 
 data Ruling { wrote: Wrote, is_ungerminated: Bool }
 
 fn Ruling.row(self) -> Text {
   wrote = if @wrote is :anything { "" } else { @wrote.name }
-  "R,S,,,,{wrote},{if @is_ungerminated { "ungerminated" } else { "" }}"
+  has_leftovers = @is_ungerminated and @wrote is not :unusable  // Or the row would be faulty.
+  "R,S,,,,{wrote},{if has_leftovers { "ungerminated" } else { "" }}"
 }
 
 fn Result.is_converted(self) -> Bool { @outcome.contains(",") }
@@ -332,6 +334,11 @@ fn Result.is_converted(self) -> Bool { @outcome.contains(",") }
 fn ruled_model(page: Page, ruling: Ruling) -> Result {
   var by_way = ways.map(way => explanations(page, way))
   plain = weigh(page, by_way, false)
+  if ruling.wrote is :unusable {
+    if plain.is_converted() { return plain }
+    return Result { ..plain, outcome: "written off", effect: "written_off" }
+  }
+
   for at, edit sheets in by_way {
     if not ruling.wrote.allows.has(at) { sheets.clear() }
   }
@@ -383,6 +390,8 @@ fn convert(page: Page, ruling: Ruling? = none) -> Result {
     "short"
   } else if not rows["rejected.csv"].is_empty() {
     rows["rejected.csv"].trim_prefix("S,Ann,").trim()
+  } else if rows["tests.csv"] == "S,L,Ann,2026-02-28,,,written_off,,,,,\n" {
+    "written off" + rows["conventions.csv"]
   } else {
     rows["tests.csv"].trim_prefix("S,L,Ann,2026-02-28,,,converted,")
   }
@@ -454,8 +463,9 @@ test "agrees with trying every history that a ruling allows" {
     outcomes.increment((kind, expected.effect))
   }
 
-  // Each outcome was reached with no effect, three with a contradiction, and one by being settled.
-  expect outcomes.size == 8 and outcomes.all((_, count) => count >= 30)
+  // Four outcomes were reached with no effect, three with a contradiction, one by being settled and
+  // one by being written off.
+  expect outcomes.size == 9 and outcomes.all((_, count) => count >= 30)
 }
 
 test "agrees with trying every history, under any ruling" (seed: u64, ruling: Ruling) {

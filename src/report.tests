@@ -160,11 +160,9 @@ data DrawnSheet { pair: Pair, analyst: Int, ruling: Int }
 data DrawnRuling { sheet_and_analyst: Text, wrote: Text, leftovers: Text }
 
 fn draw_ruling(edit rng: Rng, sheet_and_analyst: Str) -> DrawnRuling {
-  DrawnRuling {
-    sheet_and_analyst,
-    wrote: ["", "new", "running"][rng.below(3)],
-    leftovers: ["", "ungerminated"][rng.below(2)],
-  }
+  wrote = ["", "new", "running", "unusable"][rng.below(4)]
+  leftovers = if wrote == "unusable" { "" } else { ["", "ungerminated"][rng.below(2)] }
+  DrawnRuling { sheet_and_analyst, wrote, leftovers }
 }
 
 fn draw_laboratory(edit rng: Rng) -> Laboratory {
@@ -215,6 +213,10 @@ fn Laboratory.converted(self, sheet: DrawnSheet) -> Int? {
 
 fn Laboratory.effect(self, sheet: DrawnSheet) -> Text {
   if sheet.pair.contradicts(@rulings[sheet.ruling].wrote) { return "contradicts" }
+  if @rulings[sheet.ruling].wrote == "unusable" and sheet.pair.converted("", "") is none {
+    return "written_off"
+  }
+
   if @converted(sheet) is not none and sheet.pair.converted("", "") is none {
     "settled"
   } else {
@@ -244,10 +246,48 @@ test "rulings on several sheets at once agree with a plain model" (seed: u64) {
   (plain, ruled) = lab.reports()
   expect ruled.lines("observations") == observations
   expect ruled.lines("ruled_sheets") == ruled_sheets and ruled.lines("ruling_checks") == checks
+  is_any_held_back =
+    lab.sheets.any(sheet => lab.converted(sheet) is none and lab.effect(sheet) != "written_off")
   expect ruled.needs_attention
-    == (observations.size < 2 * lab.sheets.size or checks.any(row => not row.contains("applied")))
+    == (is_any_held_back or checks.any(row => not row.contains("applied")))
 
   // Whatever the model says, rulings take nothing away, and leave the habits alone.
   expect plain.lines("observations").all(row => observations.has(row))
   expect ruled.lines("analysts") == plain.lines("analysts")
+}
+
+// The sample has a retest, a divided tray and certificates. Its damage adds mistakes and bad links.
+test "whatever is mistyped, writing off changes only the held-back sheets' status and reason" (
+  damages: Damages,
+  chosen: u8,
+) {
+  var tables = sample()
+  for damage in damages {
+    retype(edit tables[damage.file % 3], damage.line, damage.cell, damage.slip.text)
+  }
+
+  plain = convert_tables(tables) catch _ { return }
+  sheets = archive.read_sheets(tables[0], tables[1], tables[2])
+  var rows = List<Text>(), written_off = List<Text>(), tests = plain.rows("tests")
+  for at, edit cells in tests {
+    if ((chosen >> at) & 1) == 0 { continue }
+    rows.push("R{at},{cells[0]},,,,unusable")
+    if cells[6] == "converted" { continue }
+    written_off.push(cells[0])
+    cells[6] = "written_off"
+  }
+
+  rulings = read_rulings(rulings_csv(rows.join("; ")), sheets)
+  ruled = convert(sheets, read_register(tables[3]), rulings)
+  expect ruled.rows("tests") == tests
+  expect ruled.rows("ruled_sheets").filter(row => row[2] == "written_off").map(row => row[0])
+    == written_off
+  for file in plain.files {
+    name = file.name.trim_suffix(".csv")
+    if name is "ambiguous" | "rejected" {
+      expect ruled.rows(name) == plain.rows(name).filter(row => not written_off.has(row[0]))
+    } else if name != "tests" {
+      expect ruled.files.has(file)
+    }
+  }
 }
