@@ -32,6 +32,11 @@ pub fn check_rulings(rulings: Rulings, sheets: [Sheet]) -> List<Finding> {
       }
   }
 
+  // An unusable ruling is never contradicted.
+  claim every at, ruling in rulings.listed {
+    if ruling.is_unusable { result[at] is not :contradicted }
+  }
+
   var findings = List.filled(rulings.listed.size, Finding.unused)
   for sheet in sheets {
     at = rulings.covering(sheet) else continue
@@ -82,6 +87,18 @@ pub fn settle(sheet: Sheet, take unruled: Verdict, ruling: Ruling, finding: Find
 
   claim (result.effect is :settled)
     == (result.verdict.decision is :converted(_) and judge(sheet).decision is not :converted(_))
+
+  // A sheet is written off just when it was held back and an applied ruling calls it unusable. It
+  // never loses its status without being given the reason.
+  claim (result.verdict.decision is :written_off)
+    == (ruling.is_unusable and finding is :applied and judge(sheet).decision is not :converted(_))
+
+  claim (result.effect is :written_off) == (result.verdict.decision is :written_off)
+
+  // Calling a sheet unusable neither gets it converted nor changes a reading.
+  claim if ruling.is_unusable {
+    result.effect is :written_off | :neither and result.verdict.readings == judge(sheet).readings
+  }
 
   // Only a ruling that's applied changes anything.
   claim (result.effect is :contradicts) == judge(sheet).contradicts(ruling)

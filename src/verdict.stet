@@ -28,6 +28,9 @@ pub fn judge(sheet: Sheet) -> Verdict {
   // No sheet can stop the run.
   claim never panics
 
+  // Only a ruling writes a sheet off.
+  claim result.decision is not :written_off
+
   // Whatever really happened, and whichever convention the analyst followed, a converted sheet's
   // tallies are the true ones. And there is something that could have happened.
   claim if result.decision is :converted(tallies) {
@@ -128,6 +131,7 @@ pub fn judge_under(ruling: Ruling, sheet: Sheet, take unruled: Verdict) -> Verdi
   proved require sheet.mistake is not none or sheet.is_sound()
   proved require judge(sheet) returns _ and unruled == judge(sheet)
   claim never panics
+  claim result.decision is not :written_off
 
   // If the analyst did follow a convention that's allowed, a converted sheet's tallies are the true
   // ones. And there is something that could have happened.
@@ -201,6 +205,7 @@ fn decide(readings: [Reading]) -> Decision {
   }
 
   claim never panics
+  claim result is not :written_off
 
   // A sheet is converted only when some reading gives its observations, and all that fit agree.
   claim if result is :converted(tallies) {
