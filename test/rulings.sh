@@ -1,6 +1,6 @@
 #!/bin/sh
-# Settles many sheets by as many rulings, each time in a few seconds. Work that grew with the square of
-# their number would take minutes, and be stopped.
+# Settles or writes off many sheets by as many rulings, each time in a few seconds. Work that grew with
+# the square of their number would take minutes, and be stopped.
 set -eu
 n=200000
 
@@ -37,3 +37,12 @@ settle_all() {
 settle_all '"Ann"' 'i ",,,"'
 settle_all i '"," i ",,"'
 settle_all '"Ann"' '",Ann," day "," day'
+
+echo "the same rulings write every sheet off"
+rm -r out
+sed 's/,running,ungerminated$/,unusable,/' in/rulings.csv > rulings.csv
+mv rulings.csv in
+summary=$(ulimit -t 60; "$PROGRAM" in out)
+test "$summary" = "200,000 sheets: 0 converted, 0 ambiguous, 0 rejected, $n written off
+200,000 rulings settled 0 sheets: 0 to look at"
+test "$(awk -F, '$1 == $2 && $3 == "written_off"' out/ruled_sheets.csv | wc -l)" -eq $n
