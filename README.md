@@ -5,7 +5,7 @@ Converts a seed laboratory's counting sheets into tests, trays and dated observa
 Each sheet is read in four ways: as `new_counts`, `running_counts`, `new_percentages` and
 `running_percentages`. A reading fits if some whole numbers of seeds could have been written that way,
 and suit the tray sizes and the final result. The sheet is converted only if every reading that fits
-gives the same observations. The laboratory can exclude readings by rulings.
+gives the same observations. The laboratory can exclude readings, or write sheets off, by rulings.
 
     stet build
     tmp/main sample tmp/converted
@@ -17,7 +17,7 @@ That reads the folder sample/, creates tmp/converted, and prints:
 
 | Exit code | Meaning |
 |-|-|
-| 0 | Every sheet was converted, every certificate agrees, and every ruling was applied. |
+| 0 | Every sheet was converted or written off, every certificate agrees, and every ruling was applied. |
 | 1 | The output was written, and lists sheets, certificates or rulings to look at. |
 | 2 | The command line or a table couldn't be read, a ruling is faulty, or the certificates are misnamed. Nothing was written. |
 | 3 | The output folder couldn't be created, or exists already. |
@@ -66,6 +66,7 @@ one settles the ambiguous G-105, and the summary ends with `2 rulings settled 1 
   `to`, inclusive. A blank date sets no bound. A sheet with its own ruling is covered by that alone.
 - `wrote` allows one convention, by name, or the two meant by `new`, `running`, `counts` or `percentages`.
   A blank allows all four. The sheet is judged on the readings that are allowed and fit its figures.
+  It may also be `unusable`, as below.
 - `leftovers` is blank or `ungerminated`, which lets a sheet be converted with seeds that nobody counted.
   It never chooses between readings. These words, and analysts' names, may be in any case.
 
@@ -78,8 +79,25 @@ ruling is then applied to no sheet. It's to be looked at, and so is an *unused* 
 
 The run stops with exit 2 at the first faulty row, and gives its line. The faults are a blank or repeated
 id, an unknown sheet or word, both or neither of sheet and analyst, a bad date, `from` after `to`, a date
-on a sheet's ruling, and a second ruling for one sheet, or for one analyst on any same day. A file with
-another name, such as Rulings.csv, isn't noticed.
+on a sheet's ruling, `leftovers` beside `unusable`, and a second ruling for one sheet, or for one analyst
+on any same day. A file with another name, such as Rulings.csv, isn't noticed.
+
+### Writing sheets off
+For sheets that can't be rescued, put `unusable` under `wrote`, and leave `leftovers` blank. Each covered
+sheet that would be ambiguous or rejected, even for a mistake, is then *written off*, and no longer makes
+the exit code 1. Adding this row to the two above makes the summary begin with
+`6 sheets: 5 converted, 0 ambiguous, 0 rejected, 1 written off`.
+
+    R3,G-106,,,,unusable,
+
+- Its status in tests.csv is `written_off`, with its links and no totals. Its retests stay linked to it.
+- Its reason is its row in ruled_sheets.csv, so it isn't in ambiguous.csv or rejected.csv. It has no trays,
+  observations or conventions, and its readings are as without rulings.
+- Its certificates are unchecked, and are still to be looked at.
+- It counts as covered, and not as settled. The ruling is never contradicted.
+
+**A sheet that's converted without rulings stays converted, even under `unusable`,** since no ruling takes
+observations away. Its effect in ruled_sheets.csv is blank.
 
 ## Output
 | File | A row for each |
@@ -95,9 +113,9 @@ another name, such as Rulings.csv, isn't noticed.
 | certificates.csv | certificate: it's an exact copy of the input, if there was one |
 | certificate_checks.csv | certificate, with whether the counts agree with it |
 | ruling_checks.csv | ruling, with whether it's `applied`, `contradicted` or `unused`, and how many sheets it covered and settled |
-| ruled_sheets.csv | sheet that a ruling covers, with `settled`, `contradicts` or a blank |
+| ruled_sheets.csv | sheet that a ruling covers, with `settled`, `contradicts`, `written_off` or a blank |
 
-The last two are written only if there's a rulings.csv.
+The last two are written only if there's a rulings.csv. A written-off sheet is neither ambiguous nor rejected.
 
 An ambiguous sheet can usually be converted by filling in its final result or a tray's `ungerminated`, or
 by a ruling, and running again into a new folder. NOTES.md has the laboratory's other rules.
@@ -120,6 +138,8 @@ is true.
 - A ruling is found to be contradicted just when a sheet that it covers has a reading that fits, but none
   that it allows, and unused just when it covers no sheet. One that isn't found to be applied changes no
   verdict. Handing each sheet its ruling's finding is only tested.
+- A sheet is written off, and marked so, just when an applied ruling calls it unusable and it wouldn't be
+  converted without rulings. Such a ruling is never contradicted, settles no sheet and changes no reading.
 - Every converted tray's counts are whole, aren't negative, and add up to the seeds sown. That's still
   checked as each tray is made, but the check can't fail. Nothing else in judging a sheet can crash the
   run either, short of running out of memory.
@@ -150,6 +170,8 @@ is true.
   includes that no sheet goes missing. The guards in that code are checked at run time.
 - Reading rulings.csv, with its words and its other faults, and listing and counting the settled sheets.
   That rulings leave analysts.csv alone, and that nothing changes without a rulings.csv.
+- How a written-off sheet shows in the tables, the summary and the exit code, including that it keeps its
+  row and its links. That nothing changes without an `unusable` ruling.
 - Noticing misnamed certificates, comparing certificates, analysts' habits, and that the output appears
   whole or not at all.
 
