@@ -123,57 +123,62 @@ by a ruling, and running again into a new folder. NOTES.md has the laboratory's 
 ## What's proved, and what isn't
 A *history* is what really happened to a sheet's seeds: how many were new in each tray, date and
 category. src/history.stet says when one could have been written as a sheet, under the rules in NOTES.md.
-The proofs about converting start from a sheet and its ruling as they were read from the tables, and end at
-its verdict. They say nothing of a sheet that was miscopied or mixes conventions, or of whether a ruling
-is true.
 
-**Proved**
-- If a sheet is converted, some history could have been written as it, and every history that could, by
-  any convention that no applied ruling excludes, gives those very observations.
-- A reading is said not to fit the figures only if no history could have been written that way.
-- A sheet that's converted without rulings has the same observations under any ruling. A sheet is marked
-  as settled just when it's converted, and wouldn't be without rulings.
-- Each sheet is covered by its own ruling, or else by its analyst's for the day of its sowing, or by none.
-  No sheet has two rulings, and nor has an analyst on any day.
-- A ruling is found to be contradicted just when a sheet that it covers has a reading that fits, but none
-  that it allows, and unused just when it covers no sheet. One that isn't found to be applied changes no
-  verdict. Handing each sheet its ruling's finding is only tested.
-- A sheet is written off, and marked so, just when an applied ruling calls it unusable and it wouldn't be
-  converted without rulings. Such a ruling is never contradicted, settles no sheet and changes no reading.
-- Every converted tray's counts are whole, aren't negative, and add up to the seeds sown. That's still
-  checked as each tray is made, but the check can't fail. Nothing else in judging a sheet can crash the
-  run either, short of running out of memory.
+The proofs are about the decisions that are made between reading the input tables and writing the output
+tables. The reading and the writing are only tested, so every rule below relies on those tests. No proof
+says that a sheet was copied rightly or keeps to one convention, or that a ruling is true.
+
+**Proved of converting**
+- If a sheet is converted, some history could have been written as it. Every history that could gives
+  those very observations, by any convention that no applied ruling excludes.
+- A reading is found not to fit the figures only if no history could have been written that way.
+- A sheet is converted if the readings that fit, under any applied ruling, all give the same observations,
+  leave no seeds unaccounted for, and aren't found to be in doubt from rounding.
+- Every converted tray's counts are whole, aren't negative, and add up to the seeds sown.
 - A converted sheet has seeds left over only if it says that there were some, as NOTES.md describes, or
   an applied ruling calls them ungerminated.
-- No observation is dated before its test's sowing, or more than 365 days after it. That a count within
-  those days is accepted is only tested.
+- No observation is dated before its test's sowing, or more than 365 days after it.
 - A figure is taken to mean exactly the counts that could have been written as it, given the rounding
   in NOTES.md.
-- A part of a divided tray is regrouped into the tray where its chain of divisions ends, and each of its
-  seeds keeps its date and category. The regrouped tray has each date once, in order.
-- Linking retests removes no sheet, changes no figure, keeps any mistake that a sheet had, and leaves a
-  sheet that isn't a retest untouched. A retest's original is the test where its chain ends, provided
-  that the chain stays within one lot and never leads to a later sowing. If such chains give one
-  original several lots, only those with no lot at all are linked. Any other retest has a mistake. No two
-  sheets have the same id.
+- A part of a divided tray is regrouped into the tray that its seeds were sown in, and each seed keeps its
+  date and category. The regrouped tray has each date once, in order.
+- Judging a sheet can't crash the run, short of running out of memory.
+
+**Proved of rulings**
+- A sheet is covered by its own ruling, or else by its analyst's for the day of its sowing, or by none.
+  No sheet has two rulings, and nor has an analyst on any day. Which spellings of a name are one analyst's
+  is only tested.
+- A ruling is contradicted just when, on a sheet that it covers, some readings are found to fit and it
+  allows none of them. It's unused just when it covers no sheet. In either case it changes no sheet.
+- A sheet that's converted without rulings has the same observations under any ruling. A sheet is settled
+  just when it's converted, and wouldn't be without rulings.
+- A sheet is written off just when an applied ruling calls it unusable and it wouldn't be converted without
+  rulings. Such a ruling is never contradicted, settles no sheet and changes no reading.
+
+**Proved of retests, certificates and files**
+- No two sheets have the same id. Linking retests removes no sheet, changes no figure, keeps any mistake
+  that a sheet had, and leaves a sheet that isn't a retest untouched.
+- A retest is linked to the original that it leads back to, provided that the chain stays within one lot
+  and never leads to a later sowing. If such chains give one original several lots, only those with no lot
+  at all are linked. A retest that isn't linked isn't converted.
 - An original and all the retests that are linked to it give at most one lot between them.
-- The report holds the text of certificates.csv unchanged. Reading and saving the file are only tested.
+- The text that was read from certificates.csv is handed on to be saved unchanged.
 - The program only writes by saving a new folder, and never asks for that to replace anything.
 
 **Only tested**
-- That a sheet isn't held back needlessly: that one listed as ambiguous really has two histories, and
-  that a mistake is really one, apart from a retest's link. It's proved only that a sheet is converted if
-  the readings that fit, under any applied ruling, are all exact, agree, and leave no seeds unaccounted for.
-- That a reading which rounding leaves inexact really fits, on which a contradiction can depend.
-- That a part wasn't counted before it was divided off, and the reasons that are given.
-- Reading the tables into sheets, figures and dates included, and laying out the output tables. That
-  includes that no sheet goes missing. The guards in that code are checked at run time.
-- Reading rulings.csv, with its words and its other faults, and listing and counting the settled sheets.
-  That rulings leave analysts.csv alone, and that nothing changes without a rulings.csv.
-- How a written-off sheet shows in the tables, the summary and the exit code, including that it keeps its
-  row and its links. That nothing changes without an `unusable` ruling.
-- Noticing misnamed certificates, comparing certificates, analysts' habits, and that the output appears
-  whole or not at all.
+- Reading the tables, with their figures, dates and words. That includes finding faulty rulings other than
+  overlapping ones, misnamed certificates, and a part that was counted before it was divided off.
+- Writing the tables, the summary and the exit code. That includes adding up the totals in tests.csv and
+  trays.csv, the reasons that are given, and which readings are shown as fitting under a ruling. It also
+  includes that no sheet goes missing, and that a written-off sheet keeps its row and its links.
+- That a sheet isn't held back needlessly: that one listed as ambiguous really has two histories, and that
+  a mistake is really one, apart from a retest's link. So it's only tested that a count on day 365 is accepted.
+- That a reading which rounding leaves in doubt really fits. A contradiction can depend on that.
+- That each sheet is judged under the ruling that covers it, and with that ruling's finding.
+- That rulings leave analysts.csv alone, and that neither rulings nor writing off changes anything for a
+  laboratory that doesn't use them.
+- Comparing certificates with the counts, working out analysts' habits, and that the output appears whole
+  or not at all.
 
 Thousands of random sheets go from the input tables to the output tables, and are compared with a model
 that tries every history. They have up to four dates a tray, decimals, `%` signs, miscopied figures, and
