@@ -69,3 +69,73 @@ The trays have 100 seeds, and the sheets have no final result.
 6. **Writing off can leave a run at exit 1.** An original with a blank lot has a good retest of Rye, and a
    written-off one of Oat. The good retest is still rejected, and has no link. And an analyst's `unusable`
    ruling with no dates misses a sheet whose sowing date is unreadable, as a wet sheet's may be.
+
+## 2027-01-09, at 47b9170
+A second review of the same code, which looked where the first didn't. One small bug, which holds a good
+sheet back. The first review's bugs and gaps aren't repeated here.
+
+### What was tried
+All on the built program.
+- 20,000 random sheets, mostly with trays of 201 to 500 seeds, where a whole percentage can mean several
+  counts. A separate model, in exact fractions, agreed on every status, reading, observation and total, and
+  on analysts.csv and 20,000 certificates. Those trays weren't divided, and there were no rulings.
+- In those sheets, ids, labels and names with commas, quotes, line breaks and NULs, shuffled columns, and
+  counts across leap days and new years. Another CSV reader got them all back, and certificates.csv was exact.
+- By hand: zeros and dashes in divided trays, rulings beside other rulings and faulty retests, spellings of
+  one name, and line numbers after blank lines and quoted line breaks.
+- rulings.csv and certificates.csv cut short at every byte. No cut gave a wrong observation. A cut at the
+  end of a line isn't noticed.
+- 24 runs killed or interrupted while writing, and one that couldn't write a byte. None left an output
+  folder. A killed run leaves a hidden .partial-tree-of-NAME beside it, which the next run removes.
+- Odd folder names, `..` through a link, rulings.csv as a link, a closed stdout, and the output as input.
+- 300,000 sheets with mistakes, three million counts of one tray, a million certificates, and cells of
+  20 MB. None took more than 3 seconds.
+
+### Bugs
+**1. A divided tray that notes 0 seeds left gets its sheet rejected.**
+
+    sheet,lot,analyst,sown_on,healthy_percent,abnormal_percent,dead_percent,ungerminated_percent,retest_of
+    A,Rye,Ann,2026-03-02,89,5,6,0,
+
+    sheet,tray,seeds,ungerminated,divided_from
+    A,1,100,0,
+    A,1a,50,0,1
+    A,1b,50,0,1
+
+    sheet,tray,date,healthy,abnormal,dead
+    A,1a,day 7,45,2,3
+    A,1b,day 7,44,3,3
+
+- Right answer: converted, as 89 healthy, 5 abnormal and 6 dead, with exit 0, as it is when tray 1's 0 is a
+  blank. README.md says to copy figures as they were written, and that `ungerminated` is what was left at
+  the end. By NOTES.md, all of a divided tray's uncounted seeds went to its parts, so 0 is true. Neither
+  page has a rule against writing it, and every seed is accounted for.
+- What it did: exit 1, with A in rejected.csv because `tray 1 was divided, so only its parts can have seeds
+  left`, though the sheet says that it has none. `0%` does the same, and a ruling doesn't rescue it.
+
+### For the owner to decide
+Each of these was seen, and could hurt a user. Unless it says otherwise, a sheet has one tray of 100 seeds
+and no final result. In the first three, Ann's ruling says `new`, and her sheet A has 30 and then 70. Her
+sheet B can only be running totals, so it would contradict the ruling and keep A ambiguous. In each case it
+doesn't, and A is converted as 30 and then 70.
+1. **A ruling that's only about leftovers hides a contradiction.** B has 60 and then 90. Give it a ruling of
+   its own, with `ungerminated` and a blank `wrote`, and Ann's goes from `contradicted` to `applied`, with
+   exit 0. B is converted as running totals in that same run. NOTES.md has this rule. Should a sheet whose
+   own ruling says nothing of conventions still count against its analyst's?
+2. **A name that's typed another way hides a contradiction.** B has 60 and then 100. The ruling and A have
+   `O'Neil`, and B has `O’Neil`, with a word processor's apostrophe. The exit code is 0, and the only sign
+   is two rows in analysts.csv. A doubled or no-break space in `Ann Lee` does the same. The other way round,
+   Weiß and Weiss are taken for one analyst, so a ruling for one settles the other's sheets, with exit 0.
+3. **A mistake that isn't in the figures hides a contradiction.** B has 60 and then 100, and is a retest of
+   A with its lot typed as `rye` for `Rye`. B is rejected, with exit 1, but the ruling has `0 to look at`.
+   Mending the lot makes A ambiguous again, perhaps after it's been loaded. NOTES.md has this rule.
+4. **analysts.csv can say `new counts` of someone who wrote both.** One sheet has 60 and then 40, and
+   another 60 and then 90. The second fits only running totals, and can contradict a ruling. But it's
+   rejected for its leftovers, so it's counted as undecided: `Ann,new counts,0,1,1`. That stays so when a
+   ruling gets it converted, and conventions.csv lists it as running totals. No page gives this rule.
+5. **A certificate that can't be right can agree.** For 353, 21 and 26 of 400 seeds, a certificate of 89, 6,
+   7 and 0 `agrees`, with exit 0. NOTES.md allows rounding either way so that figures add up to 100, but
+   these add up to 102. One certificate id on two different sheets isn't reported either.
+6. **A mistyped year of sowing isn't noticed if the counts have day numbers.** With `day 4`, sowings on
+   2062-03-02 and 0226-03-02 gave observations in 2062 and 0226, with exit 0. Should a sowing in the
+   future, or before some first year, get its sheet rejected?
