@@ -25,6 +25,7 @@
 11. Without rulings.csv, rulings leave no trace in any answer.
 12. A written-off sheet keeps its row in tests.csv, with its links, and its retests stay linked to it.
 13. Without an `unusable` ruling, writing off leaves no trace in any answer.
+14. Every line of a table that isn't blank is read as a row of its own, or the run stops.
 
 ## Other rules
 - The sheets are transcribed, figures unchanged, into the CSV tables that README.md describes.
@@ -45,6 +46,8 @@
 - If rounding leaves any part of a tray inexact, the sheet is ambiguous, even where the parts' doubts
   cancel out and the regrouped tray could only be one thing.
 - A row that names an unknown sheet stops the run, since the sheet that it was meant for could be misread.
+- A line break in a cell is an LF or a CR. It stops the run even in a heading, or in a row that's
+  otherwise blank.
 - A certificates.csv or rulings.csv that's there but can't be read stops the run, even a broken link.
 - With no certificates.csv, any name in the input folder that begins with `certificate`, in any mix of
   cases, stops the run, even a folder's. The message gives the first in byte order. With no such name,

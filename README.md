@@ -29,6 +29,12 @@ The tables are comma-separated UTF-8, and sample/ shows each one but rulings.csv
 to be there once, in any order, and others are ignored. Copy figures as the analyst wrote them, with any
 `%` sign. A dash (-, – or —) is the same as a blank, in every column.
 
+Each row has to be on one line. A line break inside a cell, in any table and even in a column that's
+ignored, stops the run with exit 2, and the message gives the file and the line where that row begins.
+**Don't use ditto marks.** A lone `"` opens a quoted cell that runs on into the next lines, and so stops
+the run: write the value out. A cell may hold commas and doubled quotes if it's quoted, as in
+`"Rye, ""winter"""`.
+
 One convention has to cover a whole sheet, with all its trays and columns. **A sheet that mixes conventions
 can be converted wrongly, with exit 0.** It usually fits no reading, but may fit a wrong one by chance.
 
@@ -166,8 +172,9 @@ says that a sheet was copied rightly or keeps to one convention, or that a rulin
 - The program only writes by saving a new folder, and never asks for that to replace anything.
 
 **Only tested**
-- Reading the tables, with their figures, dates and words. That includes finding faulty rulings other than
-  overlapping ones, misnamed certificates, and a part that was counted before it was divided off.
+- Reading the tables, with their figures, dates and words. That includes finding line breaks in cells,
+  faulty rulings other than overlapping ones, misnamed certificates, and a part that was counted before it
+  was divided off.
 - Writing the tables, the summary and the exit code. That includes adding up the totals in tests.csv and
   trays.csv, the reasons that are given, and which readings are shown as fitting under a ruling. It also
   includes that no sheet goes missing, and that a written-off sheet keeps its row and its links.

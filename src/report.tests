@@ -102,7 +102,10 @@ data Extra { at: u8, heading: u8, cell: Text }
 // The sample's tables have none of these.
 const extra_headings: List<Text> = ["", "note", "note", " Note", "checked by"]
 
-test "columns that aren't read change nothing, wherever they are" (file: u8, extras: List<Extra>) {
+test "columns that aren't read change nothing, wherever they are, but for a line break" (
+  file: u8,
+  extras: List<Extra>,
+) {
   var tables = sample(), rows = csv.rows(tables[file % 4], ',')
   for extra in extras.first_items(6) {
     heading = extra_headings[Int(extra.heading) % extra_headings.size]
@@ -115,7 +118,11 @@ test "columns that aren't read change nothing, wherever they are" (file: u8, ext
   var writer = csv.Writer.for_programs(',')
   for cells in rows { writer.write_row(cells) }
   tables[file % 4] = writer.take_text()
-  expect outcome(tables) == outcome(sample())
+  if extras.first_items(6).any(extra => extra.cell.has('\n') or extra.cell.has('\r')) {
+    expect outcome(tables).contains(".csv line 2: a cell has a line break in it")
+  } else {
+    expect outcome(tables) == outcome(sample())
+  }
 }
 
 test "the labels of a tray's parts can be told apart, even if they have spaces" {

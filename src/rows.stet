@@ -17,7 +17,7 @@ pub fn each_row(file: Str, text: Str, columns: Str, handle: fn(Row) fails BadTab
   {
     // A named reader would refuse a heading that's repeated, even in a column that's ignored.
     var row = Row { file, reader: csv.reader(text, ',') }
-    headings: List<Text> = if row.reader.next() {
+    headings: List<Text> = if row.advance() {
       row.reader.row.map(name => unicode.trim(name).lower_ascii())
     } else {
       []
@@ -31,7 +31,7 @@ pub fn each_row(file: Str, text: Str, columns: Str, handle: fn(Row) fails BadTab
       }
     }
 
-    while row.reader.next() {
+    while row.advance() {
       if row.reader.row.all(cell => contents(cell).is_empty()) { continue }
       if row.reader.row.size != headings.size {
         fail csv.ParseError { line: row.reader.line, kind: :wrong_cell_count }
@@ -42,6 +42,28 @@ pub fn each_row(file: Str, text: Str, columns: Str, handle: fn(Row) fails BadTab
   } catch csv.ParseError(e) {
     fail BadTable { message: "{file}: {e}" }
   }
+}
+
+// Reads the next row, or returns false at the end. CSV lets a quoted cell run over several lines,
+// but then two ditto marks would make one row part of another, so a row has to keep to its line.
+fn Row.advance(edit self) -> Bool {
+  has_row = @reader.next() catch e {
+    // Only a cell with a line break can lead to a fault on a later line.
+    if e.line > @reader.line { fail @line_break_fault() }
+    fail e
+  }
+
+  if has_row and @reader.row.any(cell => cell.find_in(line_ends) is not none) {
+    fail @line_break_fault()
+  }
+
+  has_row
+}
+
+const line_ends = ascii_set("\r\n")
+
+fn Row.line_break_fault(self) -> BadTable {
+  BadTable { message: @locate("a cell has a line break in it, perhaps from a ditto mark (\")") }
 }
 
 // Returns what's in a cell. A dash is the same as a blank.
