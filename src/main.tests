@@ -416,6 +416,42 @@ test "a ruling that one sheet contradicts is applied to none" with scenarios {
   })
 }
 
+test "a name that's typed another way still contradicts its analyst's ruling" with scenarios {
+  with_tool(() => {
+    names = [
+      ("Yıldız", "YILDIZ"),
+      ("ipek", "İpek"),
+      ("O'Neil", "O’Neil"),
+      ("Ann Lee", "Ann \u{a0}Lee"),
+      ("Bo", "Boe"),
+    ]
+
+    var sheets = List<(Text, Int, Int)>(), rulings = List<Text>()
+    for at, (name, retyped) in names {
+      sheets.push(("A{at + 1},Rye,{name},2026-03-02", 30, 70))
+      sheets.push(("B{at + 1},Rye,{retyped},2026-03-02", 60, 100))
+      rulings.push("R{at + 1},,{name},,,new")
+    }
+
+    write_pairs(sheets.map(sheet => (sheet.0[..], sheet.1, sheet.2)))
+    expect run_with_rulings(rulings.join("; ")) == CommandResult {
+      exit_code: 1,
+      stdout: "10 sheets: 6 converted, 4 ambiguous, 0 rejected\n"
+        + "5 rulings settled 1 sheet: 4 to look at\n",
+    }
+
+    expect output("ruling_checks") == [
+      "R1,contradicted,2,0",
+      "R2,contradicted,2,0",
+      "R3,contradicted,2,0",
+      "R4,contradicted,2,0",
+      "R5,applied,1,1",
+    ]
+    expect output("analysts").map(row => row.cut(',').0)
+      == ["Yıldız", "ipek", "O'Neil", "Ann Lee", "Bo", "Boe"]
+  })
+}
+
 test "a ruling that rules nothing takes a sheet out of its analyst's" with scenarios {
   with_tool(() => {
     write_pairs([("A,Rye,Ann,2026-03-02", 30, 70), ("B,Rye,Ann,2026-03-02", 60, 100)])
@@ -483,6 +519,7 @@ test "a faulty ruling stops the run, with its line" with scenarios {
     result = run_with_rulings(
       each(
         "R1,,Ann,,2026-03-09,new; R2,,ANN,2026-03-09,,running",
+        "R1,,O'Neil,,,new; R2,,O’NEIL,2026-03-01,,running",
         "R1,A,,,,new; R2,B,,,,cumulative",
       )
     )
