@@ -161,9 +161,44 @@ fn Pair.contradicts(self, wrote: Str) -> Bool {
   @meanings(wrote).is_empty() and not @meanings("").is_empty()
 }
 
+// The ways to type one piece of a name. No two rows are the same piece.
+const pieces: List<List<Text>> = [
+  ["i", "I", "ı", "İ", "i\u{307}", "I\u{307}"],
+  ["í", "Í", "ı\u{301}", "İ\u{301}"],
+  ["į", "Į", "ı\u{328}", "İ\u{328}"],
+  ["z", "Z"],
+  ["ż", "Ż", "z\u{307}"],
+  ["ß", "ss", "SS"],
+  ["'", "’"],
+  ["‘"],
+  [" ", "   ", "\u{a0}", " \u{a0}", "\t", "\u{202f}", "\u{3000}"],
+  [""],
+]
+
+// A name has the positions of its pieces.
+type Name = [Int; 2]
+
+// Returns two analysts' names, which differ in one piece.
+fn draw_names(edit rng: Rng) -> [Name; 2] {
+  one = [rng.below(pieces.size), rng.below(pieces.size)]
+  var other = one
+  edit piece = other[rng.below(2)]
+  piece = (piece + 1 + rng.below(pieces.size - 1)) % pieces.size
+  [one, other]
+}
+
+fn type_name(edit rng: Rng, name: Name) -> Text {
+  var typed = "N"
+  for at in name {
+    typed.add(pieces[at][rng.below(pieces[at].size)] + ["n", "N"][rng.below(2)])
+  }
+
+  typed
+}
+
 // Ids are positions. The first two rulings are those of analysts 0 and 1.
 data Laboratory { sheets: List<DrawnSheet> = [], rulings: List<DrawnRuling> = [] }
-data DrawnSheet { pair: Pair, analyst: Int, ruling: Int }
+data DrawnSheet { pair: Pair, analyst: Int, name: Text, ruling: Int }
 data DrawnRuling { sheet_and_analyst: Text, wrote: Text, leftovers: Text }
 
 fn draw_ruling(edit rng: Rng, sheet_and_analyst: Str) -> DrawnRuling {
@@ -172,14 +207,22 @@ fn draw_ruling(edit rng: Rng, sheet_and_analyst: Str) -> DrawnRuling {
   DrawnRuling { sheet_and_analyst, wrote, leftovers }
 }
 
+// Each name is typed afresh wherever it's used, which the model takes no notice of.
 fn draw_laboratory(edit rng: Rng) -> Laboratory {
-  var lab = Laboratory { rulings: [draw_ruling(edit rng, ",0"), draw_ruling(edit rng, ",1")] }
+  names = draw_names(edit rng)
+  var lab = Laboratory {}
+  for name in names {
+    typed = type_name(edit rng, name)
+    lab.rulings.push(draw_ruling(edit rng, ",{typed}"))
+  }
+
   for id in 0..=rng.below(6) {
     analyst = rng.below(2)
     has_own = rng.below(4) == 0
     ruling = if has_own { lab.rulings.size } else { analyst }
     if has_own { lab.rulings.push(draw_ruling(edit rng, "{id},")) }
-    lab.sheets.push(DrawnSheet { pair: Pair.all[rng.below(Pair.all.size)], analyst, ruling })
+    name = type_name(edit rng, names[analyst])
+    lab.sheets.push(DrawnSheet { pair: Pair.all[rng.below(Pair.all.size)], analyst, name, ruling })
   }
 
   lab
@@ -189,7 +232,7 @@ fn draw_laboratory(edit rng: Rng) -> Laboratory {
 fn Laboratory.reports(self) -> (Report, Report) {
   var listed = List<Text>(), trays = List<Text>(), counts = List<Text>(), rows = List<Text>()
   for id, sheet in @sheets {
-    listed.push("{id},,{sheet.analyst},2026-03-01")
+    listed.push("{id},,{sheet.name},2026-03-01")
     trays.push("{id},1,100")
     counts.push("{id},1,day 4,{sheet.pair.first}; {id},1,day 7,{sheet.pair.second}")
   }
@@ -261,6 +304,28 @@ test "rulings on several sheets at once agree with a plain model" (seed: u64) {
   // Whatever the model says, rulings take nothing away, and leave the habits alone.
   expect plain.lines("observations").all(row => observations.has(row))
   expect ruled.lines("analysts") == plain.lines("analysts")
+}
+
+test "however names are typed, each analyst has one row in analysts.csv" (seed: u64) {
+  var rng = random.new(seed)
+  lab = draw_laboratory(edit rng)
+  var seen = Set<Int>(), names = List<Text>()
+  for sheet in lab.sheets {
+    if seen.add(sheet.analyst) { names.push(sheet.name) }
+  }
+
+  expect lab.reports().0.rows("analysts").map(row => row[0]) == names
+}
+
+test "however names are typed, two rulings overlap just when they're for one analyst" {
+  var rng = random.new(1)
+  for _ in 0..2000 {
+    names = draw_names(edit rng)
+    second = rng.below(2)
+    rows = "R,,{type_name(edit rng, names[0])}; S,,{type_name(edit rng, names[second])}"
+    accepted = read_rulings(rulings_csv(rows), []).listed.size catch _ { 0 }
+    expect accepted == if second == 0 { 0 } else { 2 }
+  }
 }
 
 // The sample has a retest, a divided tray and certificates. Its damage adds mistakes and bad links.
