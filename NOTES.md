@@ -26,6 +26,8 @@
 12. A written-off sheet keeps its row in tests.csv, with its links, and its retests stay linked to it.
 13. Without an `unusable` ruling, writing off leaves no trace in any answer.
 14. Every line of a table that isn't blank is read as a row of its own, or the run stops.
+15. Retyping an analyst's name changes no sheet's status or observations, and no ruling's finding, if it
+    differs only in case, in `'` for `’`, in the spaces in a gap, or among i, I, ı and İ.
 
 ## Other rules
 - The sheets are transcribed, figures unchanged, into the CSV tables that README.md describes.
@@ -68,7 +70,9 @@
   retest that has a mistake of its own still counts, and that mistake is the reason that's given for it.
 - In trays.csv, `parts` has labels with spaces between them. One that holds a space or a quote is itself
   quoted, as in CSV.
-- In analysts.csv, names that differ only in case are one analyst's, and a blank name is left out.
+- In analysts.csv, an analyst has the spelling of their first sheet, and a blank name is left out. The
+  other tables keep each sheet's own spelling.
+- In a name, any of Unicode's white space is a space, even a tab, and ß is the same as ss.
 - A ruling for an analyst who has no sheets is unused, and isn't a fault. So is one whose sheets all have
   rulings of their own.
 - A sheet's own ruling is the only one that covers it, even if it's contradicted or rules nothing. No

@@ -74,7 +74,13 @@ one settles the ambiguous G-105, and the summary ends with `2 rulings settled 1 
   A blank allows all four. The sheet is judged on the readings that are allowed and fit its figures.
   It may also be `unusable`, as below.
 - `leftovers` is blank or `ungerminated`, which lets a sheet be converted with seeds that nobody counted.
-  It never chooses between readings. These words, and analysts' names, may be in any case.
+  It never chooses between readings. These words may be in any case.
+
+Names are one analyst's if they differ only in case, in `'` for `’`, or in the kind or number of spaces in
+a gap. The letters i, I, ı and İ count as one, and an accent may be joined to its letter or typed after it.
+That holds for the sheets that a ruling covers, for rulings that overlap, and in analysts.csv.
+**Any other spelling is another analyst,** as with Bo and Boe, or Zoë and Zoe. The ruling then doesn't
+cover that sheet, which can't contradict it, so look for two rows in analysts.csv that are one person.
 
 **A wrong ruling can convert a sheet wrongly, with exit 0. So can a lost line of counts under
 `ungerminated`,** since its seeds are taken for leftovers. ruled_sheets.csv lists each sheet that was

@@ -1,7 +1,7 @@
 // Sums up how each analyst wrote. It's for whoever follows up the ambiguous sheets or writes
 // rulings, and plays no part in converting them.
-import unicode
 import ./column { Style }
+import ./names { analyst_key }
 import ./verdict { Verdict }
 
 // How many of an analyst's sheets show each style, and how many show neither for certain.
@@ -20,10 +20,10 @@ pub type Habits { by_name: Map<Text, Habit> = Map() }
 
 pub fn Habits.new() -> Habits { Habits {} }
 
-// Names that differ only in case are one analyst's.
+// An analyst is listed by the first spelling of their name.
 pub fn Habits.add(edit self, analyst: Str, verdict: Verdict) {
   if analyst.is_empty() { return }
-  edit habit = @by_name.get_or_insert(unicode.name_key(analyst), Habit { analyst })
+  edit habit = @by_name.get_or_insert(analyst_key(analyst), Habit { analyst })
   match certain_style(verdict) {
     some(:running) => habit.running += 1
     some(:new) => habit.new += 1

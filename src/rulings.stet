@@ -1,7 +1,7 @@
 // Reads what the laboratory knows of sheets beyond their figures, and finds the ruling for each.
 import sorted { SortedMap }
 import time { Date }
-import unicode
+import ./names { analyst_key }
 import ./reading { Convention }
 import ./rows { BadTable, Row, each_row }
 import ./sheet { Mistake, Sheet }
@@ -128,7 +128,7 @@ fn read_scope(row: Row, sheet_ids: Set<Text>) -> Scope {
 
       :sheet(id)
     }
-    (none, some(name)) => :analyst(unicode.name_key(name), period)
+    (none, some(name)) => :analyst(analyst_key(name), period)
     else => fail Mistake { message: "a ruling needs a sheet or an analyst, and not both" }
   }
 }
@@ -192,7 +192,7 @@ pub fn Rulings.covering(self, sheet: Sheet) -> Size? {
   claim every at, ruling in @listed {
     (result == at) == match ruling.scope {
       :sheet(id) => id == sheet.id
-      :analyst(key, period) => key == unicode.name_key(sheet.analyst)
+      :analyst(key, period) => key == analyst_key(sheet.analyst)
         and sheet.sown_on is some(date)
         and period.first <= date.day_number() <= period.last
         and every other in @listed { other.scope != :sheet(sheet.id) }
@@ -201,5 +201,5 @@ pub fn Rulings.covering(self, sheet: Sheet) -> Size? {
 
   if @find(:sheet(sheet.id)) is some(own) { return own }
   day = (try sheet.sown_on).day_number()
-  @find(:analyst(unicode.name_key(sheet.analyst), Period { first: day, last: day }))
+  @find(:analyst(analyst_key(sheet.analyst), Period { first: day, last: day }))
 }
