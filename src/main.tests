@@ -694,6 +694,25 @@ test "a sheet that's converted without rulings isn't written off" with scenarios
   })
 }
 
+test "a sheet's own unusable ruling is to be looked at if the sheet is converted" with scenarios {
+  with_tool(() => {
+    write_sheets(["A,Rye,Ann,2026-03-02", "B,Rye,Cy,2026-03-02", "C,Rye,Cy,2026-03-02"])
+    write_file(
+      "in/counts.csv",
+      counts_csv("A,1,day 10,100; B,1,day 4,60; B,1,day 7,40; C,1,day 4,30; C,1,day 7,70"),
+    )
+    expect run_with_rulings("R1,A,,,,unusable; R2,,Cy,,,unusable") == CommandResult {
+      exit_code: 1,
+      stdout: "3 sheets: 2 converted, 0 ambiguous, 0 rejected, 1 written off\n"
+        + "2 rulings settled 0 sheets: 1 to look at\n",
+    }
+
+    expect output("ruling_checks") == ["R1,ineffective,1,0", "R2,applied,2,0"]
+    expect output("ruled_sheets") == ["A,R1,", "B,R2,", "C,R2,written_off"]
+    expect output("observations")[0] == "A,1,2026-03-12,100,0,0"
+  })
+}
+
 // Gives counts.csv running totals of 60, 80, 90 and 100, with this note beside the 80 and the 90.
 fn write_noted_counts(note: Str) {
   write_file(
