@@ -37,6 +37,15 @@ pub fn check_rulings(rulings: Rulings, sheets: [Sheet]) -> List<Finding> {
     if ruling.is_unusable { result[at] is not :contradicted }
   }
 
+  // A sheet that has its own unusable ruling is written off, or that ruling is to be looked at.
+  claim every sheet in sheets {
+    every at, ruling in rulings.listed {
+      if ruling.is_unusable and ruling.scope == :sheet(sheet.id) and result[at] is :applied {
+        settle(sheet, judge(sheet), ruling, result[at]).verdict.decision is :written_off
+      }
+    }
+  }
+
   var findings = List.filled(rulings.listed.size, Finding.unused)
   for sheet in sheets {
     at = rulings.covering(sheet) else continue
