@@ -1,12 +1,5 @@
 # Notes
 
-## Open questions
-- **Should `unusable` also write off a sheet that's converted without rulings?** The ticket writes off
-  every sheet that the ruling covers, but doesn't lift rule 10, by which such a sheet keeps its
-  observations. For now it stays converted: it counts as covered, its effect is blank, and the ruling is
-  still applied. So a wet month's good sheets are kept, but no ruling can withdraw a damaged sheet whose
-  figures happen to convert. To allow that, rule 10 needs an exception.
-
 ## Rules that always hold
 1. Every converted tray accounts for exactly the seeds sown, in whole, nonnegative counts.
 2. A sheet is converted only when all readings that fit give the same observations. A reading that an
@@ -20,14 +13,15 @@
 8. An original and all the retests that are linked to it give at most one lot between them.
 9. A ruling never overrules the figures: a converted sheet's observations are given by some reading that
    fits its figures, and by every such reading that no applied ruling excludes.
-10. A sheet that's converted without rulings has the same observations with any rulings. Every other
-    converted sheet is listed as settled.
+10. A sheet that's converted without rulings has the same observations with any rulings, even its own
+    `unusable` one. Every other converted sheet is listed as settled.
 11. Without rulings.csv, rulings leave no trace in any answer.
 12. A written-off sheet keeps its row in tests.csv, with its links, and its retests stay linked to it.
 13. Without an `unusable` ruling, writing off leaves no trace in any answer.
 14. Every line of a table that isn't blank is read as a row of its own, or the run stops.
 15. Retyping an analyst's name changes no sheet's status or observations, and no ruling's finding, if it
     differs only in case, in `'` for `’`, in the spaces in a gap, or among i, I, ı and İ.
+16. A sheet that has its own `unusable` ruling is written off, or that ruling is to be looked at.
 
 ## Other rules
 - The sheets are transcribed, figures unchanged, into the CSV tables that README.md describes.

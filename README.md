@@ -109,7 +109,12 @@ the exit code 1. Adding this row to the two above makes the summary begin with
 - It counts as covered, and not as settled. The ruling is never contradicted.
 
 **A sheet that's converted without rulings stays converted, even under `unusable`,** since no ruling takes
-observations away. Its effect in ruled_sheets.csv is blank.
+observations away. Its effect in ruled_sheets.csv is blank. If the ruling is the sheet's own, it's
+*ineffective*, which is one to look at and makes the exit code 1. An analyst's ruling is still applied, and
+says nothing of the sheets that stay converted.
+
+To withdraw such a sheet, give it its own `unusable` ruling, take all of its rows out of counts.csv, and run
+again into a new folder. It's then written off. Leave its row in sheets.csv, so that its retests stay linked.
 
 ## Output
 | File | A row for each |
@@ -124,7 +129,7 @@ observations away. Its effect in ruled_sheets.csv is blank.
 | analysts.csv | analyst, with whether their sheets show running totals, new counts or both. Rulings play no part |
 | certificates.csv | certificate: it's an exact copy of the input, if there was one |
 | certificate_checks.csv | certificate, with whether the counts agree with it |
-| ruling_checks.csv | ruling, with whether it's `applied`, `contradicted` or `unused`, and how many sheets it covered and settled |
+| ruling_checks.csv | ruling, with whether it's `applied`, `contradicted`, `unused` or `ineffective`, and how many sheets it covered and settled |
 | ruled_sheets.csv | sheet that a ruling covers, with `settled`, `contradicts`, `written_off` or a blank |
 
 The last two are written only if there's a rulings.csv. A written-off sheet is neither ambiguous nor rejected.
@@ -166,6 +171,9 @@ says that a sheet was copied rightly or keeps to one convention, or that a rulin
   just when it's converted, and wouldn't be without rulings.
 - A sheet is written off just when an applied ruling calls it unusable and it wouldn't be converted without
   rulings. Such a ruling is never contradicted, settles no sheet and changes no reading.
+- A sheet that has its own `unusable` ruling is written off, or else that ruling isn't found to be applied.
+  A ruling is ineffective just when it's a sheet's own, and calls it unusable though it's converted. That
+  this is counted as one to look at, and gives exit 1, is only tested.
 
 **Proved of retests, certificates and files**
 - No two sheets have the same id. Linking retests removes no sheet, changes no figure, keeps any mistake

@@ -684,13 +684,16 @@ test "an unusable ruling with leftovers stops the run, with its line" with scena
 
 test "a sheet that's converted without rulings isn't written off" with scenarios {
   with_tool(() => {
-    expect run_with_rulings(each("R1,A,,,,unusable", "R1,,Ann,,,unusable")) == CommandResult {
+    (row, finding, queried) =
+      each(("R1,A,,,,unusable", "ineffective", 1), ("R1,,Ann,,,unusable", "applied", 0))
+    expect run_with_rulings(row) == CommandResult {
+      exit_code: queried,
       stdout: "1 sheet: 1 converted, 0 ambiguous, 0 rejected\n"
-        + "1 ruling settled 0 sheets: 0 to look at\n",
+        + "1 ruling settled 0 sheets: {queried} to look at\n",
     }
 
     expect output("observations") == ["A,1,2026-03-05,21,0,1", "A,1,2026-03-08,23,3,2"]
-    expect output("ruled_sheets") == ["A,R1,"] and output("ruling_checks") == ["R1,applied,1,0"]
+    expect output("ruled_sheets") == ["A,R1,"] and output("ruling_checks") == ["R1,{finding},1,0"]
   })
 }
 
@@ -710,6 +713,22 @@ test "a sheet's own unusable ruling is to be looked at if the sheet is converted
     expect output("ruling_checks") == ["R1,ineffective,1,0", "R2,applied,2,0"]
     expect output("ruled_sheets") == ["A,R1,", "B,R2,", "C,R2,written_off"]
     expect output("observations")[0] == "A,1,2026-03-12,100,0,0"
+  })
+}
+
+test "a sheet is withdrawn by taking out its counts, and keeps its retest" with scenarios {
+  with_tool(() => {
+    write_sheets(["A,Rye,Ann,2026-03-02", "B,Rye,Ann,2026-03-23,,,,,A"])
+    write_file("in/counts.csv", counts_csv("B,1,day 7,90,4,6"))
+    expect run_with_rulings("R1,A,,,,unusable") == CommandResult {
+      stdout: "2 sheets: 1 converted, 0 ambiguous, 0 rejected, 1 written off\n"
+        + "1 ruling settled 0 sheets: 0 to look at\n",
+    }
+
+    expect output("tests") == [
+      "A,Rye,Ann,2026-03-02,,,written_off,,,,,",
+      "B,Rye,Ann,2026-03-23,A,A,converted,100,90,4,6,0",
+    ]
   })
 }
 

@@ -253,6 +253,11 @@ fn Laboratory.reports(self) -> (Report, Report) {
 fn Laboratory.finding(self, id: Int) -> Text {
   covered = @sheets.filter(sheet => sheet.ruling == id)
   if covered.any(sheet => sheet.pair.contradicts(@rulings[id].wrote)) { return "contradicted" }
+  is_own = id >= 2
+  if is_own and @rulings[id].wrote == "unusable" and covered[0].pair.converted("", "") is not none {
+    return "ineffective"
+  }
+
   if covered.is_empty() { "unused" } else { "applied" }
 }
 

@@ -7,7 +7,7 @@ import ./sheet { Sheet }
 import ./tally { Tally }
 import ./verdict { Verdict, judge, judge_under }
 
-pub type Finding = applied | contradicted | unused
+pub type Finding = applied | contradicted | unused | ineffective
 
 pub table Effect | cell: Str {
   settled        | "settled"
@@ -37,6 +37,16 @@ pub fn check_rulings(rulings: Rulings, sheets: [Sheet]) -> List<Finding> {
     if ruling.is_unusable { result[at] is not :contradicted }
   }
 
+  // A ruling is ineffective just when it's a sheet's own, and calls a converted sheet unusable.
+  claim every at, ruling in rulings.listed {
+    (result[at] is :ineffective) == any sheet in sheets {
+      rulings.covering(sheet) == at
+        and ruling.is_unusable
+        and ruling.scope is :sheet(_)
+        and judge(sheet).decision is :converted(_)
+    }
+  }
+
   // A sheet that has its own unusable ruling is written off, or that ruling is to be looked at.
   claim every sheet in sheets {
     every at, ruling in rulings.listed {
@@ -47,11 +57,37 @@ pub fn check_rulings(rulings: Rulings, sheets: [Sheet]) -> List<Finding> {
   }
 
   var findings = List.filled(rulings.listed.size, Finding.unused)
-  for sheet in sheets {
+  for done, sheet in sheets {
+    invariant findings.size == rulings.listed.size
+    invariant every at, finding in findings {
+      (finding is :unused) == every seen in 0..done { rulings.covering(sheets[seen]) != at }
+    }
+
+    invariant every at, finding in findings {
+      (finding is :contradicted) == any seen in 0..done {
+        rulings.covering(sheets[seen]) == at and judge(sheets[seen]).contradicts(rulings.listed[at])
+      }
+    }
+
+    invariant every at, ruling in rulings.listed {
+      (findings[at] is :ineffective) == any seen in 0..done {
+        rulings.covering(sheets[seen]) == at
+          and ruling.is_unusable
+          and ruling.scope is :sheet(_)
+          and judge(sheets[seen]).decision is :converted(_)
+      }
+    }
+
     at = rulings.covering(sheet) else continue
-    if findings[at] is :contradicted { continue }
-    findings[at] = if judge(sheet).contradicts(rulings.listed[at]) {
+    if findings[at] is :contradicted | :ineffective { continue }
+    ruling = rulings.listed[at]
+    verdict = judge(sheet)
+    findings[at] = if verdict.contradicts(ruling) {
       :contradicted
+    } else if ruling.is_unusable
+        and ruling.scope is :sheet(_)
+        and verdict.decision is :converted(_) {
+      :ineffective
     } else {
       :applied
     }
