@@ -89,7 +89,7 @@ fn read_ruling(row: Row, sheet_ids: Set<Text>) -> Ruling {
   allowed = Convention.all.filter(convention => is_meant(convention, word))
   if allowed.is_empty() {
     fail Mistake {
-      message: "wrote isn't a convention, new, running, counts or percentages: '{wrote}'",
+      message: "wrote isn't a convention, new, running, counts, percentages or unusable: '{wrote}'",
     }
   }
 

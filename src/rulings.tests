@@ -61,7 +61,10 @@ test "the first faulty row is refused, with its line" {
     (",B", "the ruling has no id"),
     ("R,B", "ruling R is listed twice"),
     ("T,b", "sheet 'b' isn't in sheets.csv"),
-    ("T,B,,,,new_", "wrote isn't a convention, new, running, counts or percentages: 'new_'"),
+    (
+      "T,B,,,,new_",
+      "wrote isn't a convention, new, running, counts, percentages or unusable: 'new_'",
+    ),
     ("T,B,,,,,dead", "leftovers isn't blank or ungerminated: 'dead'"),
     ("T,B,,,,unusable,dead", "wrote is unusable, so leftovers has to be blank: 'dead'"),
     ("T,A,,,,unusable", "ruling R already covers this sheet"),
