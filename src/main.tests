@@ -106,6 +106,26 @@ test "day 366 is too late, even in a part, and a retest's days are its own" with
   })
 }
 
+test "a divided tray may note that it has no seeds left, but not that it has some" with scenarios {
+  with_tool(() => {
+    var sheets = List<Text>(), trays = List<Text>(), counts = List<Text>()
+    for (id, left) in [("A", "0"), ("B", "0%"), ("C", "3")] {
+      sheets.push("{id},Rye,Ann,2026-03-02,89,5,6,0")
+      trays.push("{id},1,100,{left}; {id},1a,50,0,1; {id},1b,50,0,1")
+      counts.push("{id},1a,day 7,45,2,3; {id},1b,day 7,44,3,3")
+    }
+
+    write_file("in/sheets.csv", sheets_csv(sheets.join("; ")))
+    write_file("in/trays.csv", trays_csv(trays.join("; ")))
+    write_file("in/counts.csv", counts_csv(counts.join("; ")))
+    expect run_command("in out")
+      == CommandResult { exit_code: 1, stdout: "3 sheets: 2 converted, 0 ambiguous, 1 rejected\n" }
+    expect output("trays") == ["A,1,1a 1b,100,89,5,6,0", "B,1,1a 1b,100,89,5,6,0"]
+    expect output("rejected")
+      == ["C,Ann,\"tray 1 was divided, so only its parts can have seeds left\""]
+  })
+}
+
 test "a retest is a test of its own, and its original's rows are unchanged" with scenarios {
   with_tool(() => {
     write_file("in/sheets.csv", sheets_csv("R,L1,Bo,2026-04-01,96,,,,A; A,L1,Ann,2026-03-01,88"))
