@@ -125,8 +125,13 @@ fn write_down(edit rng: Rng, histories: [History]) -> Page {
       tray.lines.push(WrittenLine { day: line.day, cells })
     }
 
-    if history.place.moved == 0 and rng.below(2) == 0 {
-      tray.left = way.write(edit rng, hand, history.totals()[3], seeds)
+    if rng.below(2) == 0 {
+      // A divided tray's zero is the same as a blank, so it may have a sign whatever the way.
+      tray.left = if history.place.moved > 0 {
+        hand.zero(edit rng)
+      } else {
+        way.write(edit rng, hand, history.totals()[3], seeds)
+      }
     }
 
     page.trays.push(tray)
