@@ -52,7 +52,7 @@
 - Only a sheet's first mistake is reported.
 - Ids and labels are compared exactly, apart from spaces around them.
 - A figure with more than six decimal places is rounded to six, and as a percentage may then have gone
-  up or down. A comma in a figure is refused.
+  up or down. One that rounds to zero is a zero, even on a divided tray. A comma in a figure is refused.
 - A count that's before the sowing, or more than 365 days after it, gets its sheet rejected with its line
   of counts.csv, whether it's in a whole tray or a part. A retest's days run from its own sowing.
 - A sheet may have up to a billion seeds.

@@ -48,6 +48,8 @@ can be converted wrongly, with exit 0.** It usually fits no reading, but may fit
 **trays.csv** has a row for each tray, and for each part of a divided one.
 - `sheet`, `tray`, and `seeds`, which is how many were put in it.
 - `ungerminated` is what was left at the end, if it was noted. It's a percentage if the counts are.
+  On a tray or part that was divided, a zero such as `0`, `0.0` or `0%` is the same as a blank, and a figure
+  above zero gets the sheet rejected.
 - `divided_from` is the tray that a part came from. That tray needs a row too, but needn't have counts.
 
 **counts.csv** has a row for each time that a tray was counted.

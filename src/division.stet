@@ -8,7 +8,8 @@ import ./lineage
 import ./sheet { Mistake, Tray, are_traced, family, seeds_sown_in }
 import ./tally { Observation, Tally, are_alike, have_same_dates }
 
-// Fills in each tray's `root` and `moved`. The trays' counts have to be in order of date.
+// Fills in each tray's `root` and `moved`, and blanks a divided tray's zero under `ungerminated`.
+// The trays' counts have to be in order of date.
 pub fn trace_divisions(edit trays: List<Tray>) {
   proved require every tray in trays { tray.moved == 0 }
   claim trays.size == old trays.size and every at, tray in trays { is_kept((old trays)[at], tray) }
@@ -44,6 +45,11 @@ pub fn trace_divisions(edit trays: List<Tray>) {
     trays[parent].moved = moved
   }
 
+  // The zero goes without saying, and a 0% that was kept would pass for evidence of percentages.
+  for edit tray in trays {
+    if tray.is_divided() and tray.ungerminated?.digits == 0 { tray.ungerminated = none }
+  }
+
   proof sheet_keeps_what_was_sown(trays, old trays, parents)
   prove every root in 0..trays.size {
     if trays[root].divided_from is none {
@@ -71,7 +77,12 @@ pub fn trace_divisions(edit trays: List<Tray>) {
 }
 
 spec fn is_kept(before: Tray, after: Tray) -> Bool {
-  after == Tray { ..before, root: after.root, moved: after.moved }
+  kept = Tray { ..before, root: after.root, moved: after.moved }
+  after == kept
+    or (after.moved > 0
+      and before.ungerminated is some(figure)
+      and figure.digits == 0
+      and after == Tray { ..kept, ungerminated: none })
 }
 
 // Has the position of the tray that each one names in `divided_from`.

@@ -26,6 +26,14 @@ test "a part can be divided again" {
   expect decision(trays, counts) == "1: 2/0/0 0/0/1 6/1/0, 0 left; 2: 5/0/0, 0 left"
 }
 
+test "a zero on a tray or part that was divided is the same as a blank" {
+  zero = each("0", "0.0", "0%", "00.00 %")
+
+  // These counts can't be percentages.
+  expect decision("1,7,{zero}; a,7,{zero},1; x,3,,a; y,4,,a", "x,day 3,3,,; y,day 3,3,1,")
+    == "1: 6/1/0, 0 left"
+}
+
 test "the parts have to hold all the seeds that were left" {
   expect decision("1,10,; a,7,,1", "1,day 1,2,,; a,day 2,7,,", ",,,10") == "no reading fits"
 }
@@ -36,7 +44,7 @@ test "a division that can't have happened is a mistake" {
   expect decision(each("a,5,,a", "a,5,,b; b,5,,a"), counts)
     == "tray a comes from a circle of divisions"
   expect decision("1,4,; a,5,,1", counts) == "the parts of tray 1 have more seeds than it had"
-  expect decision("1,6,1; a,5,,1", counts)
+  expect decision("1,6,{each("1", "0.1", "0.000001%")}; a,5,,1", counts)
     == "tray 1 was divided, so only its parts can have seeds left"
   expect decision(each("1,6,; a,5,,1", "1,6,; m,5,,1; a,5,,m"), "1,day 3,1,,; {counts}")
     == "tray a was counted before it was divided off"
