@@ -362,6 +362,23 @@ fn run_with_rulings(rows: Str) -> CommandResult {
   run_command("in out")
 }
 
+test "a sheet that's rejected only for its leftovers still shows a habit" with scenarios {
+  with_tool(() => {
+    write_pairs([
+      ("A,Rye,Ann,2026-03-02", 60, 40),
+      ("B,Rye,Ann,2026-03-02", 60, 90),
+      ("C,Rye,Bo,2026-03-02", 90, 0),
+      ("D,Rye,Bo,2026-03-02", 90, 60),
+      ("E,Rye,Bo,2026-03-02,,,,,Z", 60, 100),
+    ])
+    counts = read_file("in/counts.csv") else panic("the table was written")
+    write_file("in/counts.csv", counts.replace("C,1,day 7,0,,\n", ""))
+    expect run_command("in out")
+      == CommandResult { exit_code: 1, stdout: "5 sheets: 1 converted, 0 ambiguous, 4 rejected\n" }
+    expect output("analysts") == ["Ann,both,1,1,0", "Bo,unknown,0,0,3"]
+  })
+}
+
 test "four rulings on the same figures give four outcomes" with scenarios {
   with_tool(() => {
     rows = ["A", "B", "C", "D"].map(id => "{id},Rye,Ann,2026-03-02")
