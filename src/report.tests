@@ -311,15 +311,23 @@ test "rulings on several sheets at once agree with a plain model" (seed: u64) {
   expect ruled.lines("analysts") == plain.lines("analysts")
 }
 
-test "however names are typed, each analyst has one row in analysts.csv" (seed: u64) {
+// A sheet shows a style just when it would contradict a ruling that says the other.
+test "however names are typed, each analyst has one row, with the styles that their sheets show" (
+  seed: u64,
+) {
   var rng = random.new(seed)
   lab = draw_laboratory(edit rng)
-  var seen = Set<Int>(), names = List<Text>()
-  for sheet in lab.sheets {
-    if seen.add(sheet.analyst) { names.push(sheet.name) }
+  var seen = Set<Int>(), rows = List<Text>()
+  for first in lab.sheets {
+    if not seen.add(first.analyst) { continue }
+    own = lab.sheets.filter(sheet => sheet.analyst == first.analyst)
+    running = own.count(sheet => sheet.pair.contradicts("new"))
+    new = own.count(sheet => sheet.pair.contradicts("running"))
+    wrote = ["unknown", "running totals", "new counts", "both"][running.sign() + 2 * new.sign()]
+    rows.push("{first.name},{wrote},{running},{new},{own.size - running - new}")
   }
 
-  expect lab.reports().0.rows("analysts").map(row => row[0]) == names
+  expect lab.reports().0.lines("analysts") == rows
 }
 
 test "however names are typed, two rulings overlap just when they're for one analyst" {
