@@ -136,6 +136,10 @@ again into a new folder. It's then written off. Leave its row in sheets.csv, so 
 
 The last two are written only if there's a rulings.csv. A written-off sheet is neither ambiguous nor rejected.
 
+In analysts.csv, a sheet counts as running totals or new counts if all the readings that fit it are of that
+kind, even if it's ambiguous, or rejected only for unaccounted seeds. Any other is undecided, as is one that
+has a mistake or fits no reading.
+
 An ambiguous sheet can usually be converted by filling in its final result or a tray's `ungerminated`, or
 by a ruling, and running again into a new folder. NOTES.md has the laboratory's other rules.
 

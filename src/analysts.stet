@@ -33,9 +33,9 @@ pub fn Habits.add(edit self, analyst: Str, verdict: Verdict) {
 
 pub fn Habits.list(self) -> List<Habit> { @by_name.values() }
 
-// An ambiguous sheet can still show its style, if only its unit or its rounding is in doubt.
+// A sheet shows a style if all the readings that fit have it, even if the sheet is held back. One
+// with a mistake has no readings.
 fn certain_style(verdict: Verdict) -> Style? {
-  if verdict.decision is :rejected(_) { return none }
   conventions = verdict.conventions()
   style = (try conventions.first()).style
   if conventions.all(convention => convention.style == style) { style } else { none }
