@@ -364,9 +364,13 @@ fn settle(tray: Tray, convention: Convention, worksheet: Worksheet, totals: Spli
   piece = Tally { label: tray.label, sown: totals.seeds, observations, ungerminated: left }
   prove every category in 0..3 { piece.column(category) == found[category] }
 
-  // The piece fits the tray, and any other that fits has the same columns.
+  // The seeds that are left suit the tray.
   prove could_be_left(tray, convention, left)
+
+  // So the whole piece fits it.
   prove could_be_tray(tray, convention, piece)
+
+  // Any other that fits has the same columns.
   prove every other: Tally {
     if could_be_tray(tray, convention, other) and totals.allows(totals_of(other)) { other == piece }
   } by {

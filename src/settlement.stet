@@ -58,7 +58,6 @@ pub fn check_rulings(rulings: Rulings, sheets: [Sheet]) -> List<Finding> {
 
   var findings = List.filled(rulings.listed.size, Finding.unused)
   for done, sheet in sheets {
-    invariant findings.size == rulings.listed.size
     invariant every at, finding in findings {
       (finding is :unused) == every seen in 0..done { rulings.covering(sheets[seen]) != at }
     }
