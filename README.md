@@ -22,7 +22,8 @@ That reads the folder sample/, creates tmp/converted, and prints:
 | 2 | The command line or a table couldn't be read, a ruling is faulty, or the certificates are misnamed. Nothing was written. |
 | 3 | The output folder couldn't be created, or exists already. |
 
-If the summary can't be printed, the output is whole, but the code is 101, or 141 for a closed pipe.
+If the summary can't be printed, the output is whole, but the code is 101 in place of 0, or 141 for a
+closed pipe.
 
 ## Input
 The tables are comma-separated UTF-8, and sample/ shows each one but rulings.csv. Every column below has
@@ -210,7 +211,7 @@ says that a sheet was copied rightly or keeps to one convention, or that a rulin
 Thousands of random sheets go from the input tables to the output tables, and are compared with a model
 that tries every history. They have up to four dates a tray, decimals, `%` signs, miscopied figures, and
 trays that are divided more than once. Thousands more do so under a random ruling, and small archives with
-several rulings are compared with a plain model.
+several rulings, whose analysts' names are retyped at random, are compared with a plain model.
 
 It holds the archive in memory. Half a million sheets of four trays took 11 seconds and 2 GB, and 14
 to 17 seconds when rulings covered them all.
