@@ -40,7 +40,8 @@ One convention has to cover a whole sheet, with all its trays and columns. **A s
 can be converted wrongly, with exit 0.** It usually fits no reading, but may fit a wrong one by chance.
 
 **sheets.csv** has a row for each sheet. Only `sheet` and `sown_on` have to be filled in.
-- `sheet`, `lot`, `analyst`, and `sown_on` as in 2026-03-02.
+- `sheet`, `lot`, `analyst`, and `sown_on` as in 2026-03-02. **A sowing's year isn't checked.** If 2062 is
+  typed for 2026 and the counts have day numbers, the observations are dated in 2062, with exit 0.
 - `healthy_percent`, `abnormal_percent`, `dead_percent` and `ungerminated_percent` are the final result,
   over all of the sheet's trays.
 - `retest_of` is the sheet that this one repeats. If one original's retests are from different lots,
@@ -62,6 +63,10 @@ can be converted wrongly, with exit 0.** It usually fits no reading, but may fit
 Certificates are read only from a file of just that name. If there's none, but a name in the folder begins
 with `certificate` in upper or lower case, as Certificates.csv and certificates.csv.csv do, the run stops
 with exit 2. Other names, such as certs.csv, aren't noticed, and beside a certificates.csv none is.
+
+**A certificate is compared figure by figure, so one that adds up to 102 can agree.** For 353, 21 and 26 of
+400 seeds, a certificate of 89, 6, 7 and 0 agrees, since each figure is the true one, rounded up. Nor is it
+noticed if two certificates have the same id.
 
 ## Rulings
 **rulings.csv** is optional, and says what the laboratory knows beyond the figures. Added to sample/, this
