@@ -1,10 +1,9 @@
 // Grows random trays, writes them down as an analyst would, and compares the conversion with what
 // really happened, and with a model that tries every history. The model calls none of the program.
 import random { Rng }
-import ./archive
 import ./report
 import ./rulings { read_rulings }
-import ./samples { counts_csv, rulings_csv, sheets_csv, trays_csv }
+import ./samples { Entry, read_entries, rulings_csv }
 
 // The healthy, abnormal and dead seeds that were new on a day of March 2026.
 data Line { day: Int, found: [Int; 3] }
@@ -373,15 +372,17 @@ fn convert(page: Page, ruling: Ruling? = none) -> Result {
   var trays = List<Text>(), counts = List<Text>()
   for tray in page.trays {
     Place { label, parent, seeds, .. } = tray.place
-    trays.push("S,{label},{seeds},{cells([tray.left])},{parent.map(from => "{from}") else ""}")
-    for line in tray.lines { counts.push("S,{label},day {line.day},{cells(line.cells)}") }
+    trays.push("{label},{seeds},{cells([tray.left])},{parent.map(from => "{from}") else ""}")
+    for line in tray.lines { counts.push("{label},day {line.day},{cells(line.cells)}") }
   }
 
-  sheets = archive.read_sheets(
-    sheets_csv("S,L,Ann,2026-02-28,{cells(page.final)}"),
-    trays_csv(trays.join("; ")),
-    counts_csv(counts.reversed().join("; ")),
-  )
+  sheets = read_entries([
+    Entry {
+      row: "S,L,Ann,2026-02-28,{cells(page.final)}",
+      trays: trays.join("; "),
+      counts: counts.reversed().join("; "),
+    },
+  ])
 
   var rows = Map<Text, Text>()
   rulings = ruling.map(given => read_rulings(rulings_csv(given.row()), sheets))

@@ -3,7 +3,7 @@ import random { Rng }
 import ./archive
 import ./certificates { read_register }
 import ./rulings { read_rulings }
-import ./samples { counts_csv, rulings_csv, sheets_csv, trays_csv }
+import ./samples { Entry, pair, read_entries, rulings_csv }
 
 const sample_sheets: [u8] = embed "../sample/sheets.csv"
 const sample_trays: [u8] = embed "../sample/trays.csv"
@@ -230,23 +230,16 @@ fn draw_laboratory(edit rng: Rng) -> Laboratory {
 
 // Returns the reports without the rulings, and with them.
 fn Laboratory.reports(self) -> (Report, Report) {
-  var listed = List<Text>(), trays = List<Text>(), counts = List<Text>(), rows = List<Text>()
+  var entries = List<Entry>(), rows = List<Text>()
   for id, sheet in @sheets {
-    listed.push("{id},,{sheet.name},2026-03-01")
-    trays.push("{id},1,100")
-    counts.push("{id},1,day 4,{sheet.pair.first}; {id},1,day 7,{sheet.pair.second}")
+    entries.push(pair("{id},,{sheet.name},2026-03-01", sheet.pair.first, sheet.pair.second))
   }
 
   for id, ruling in @rulings {
     rows.push("{id},{ruling.sheet_and_analyst},,,{ruling.wrote},{ruling.leftovers}")
   }
 
-  sheets = archive.read_sheets(
-    sheets_csv(listed.join("; ")),
-    trays_csv(trays.join("; ")),
-    counts_csv(counts.join("; ")),
-  )
-
+  sheets = read_entries(entries)
   (convert(sheets, none), convert(sheets, none, read_rulings(rulings_csv(rows.join("; ")), sheets)))
 }
 

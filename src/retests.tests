@@ -1,17 +1,11 @@
 import random { Rng }
-import ./archive
-import ./samples { counts_csv, sheets_csv, trays_csv }
+import ./samples { Entry, read_entries }
 
 // Each row has a sheet's id, lot, day of sowing and the sheet that it repeats. Returns each sheet's
 // mistake, or else its original.
 fn links(rows: [(Str, Str, Int, Str)]) -> List<Text> {
-  sheets = archive.read_sheets(
-    sheets_csv(rows.map(((id, lot, day, of)) => "{id},{lot},,2026-03-0{day},,,,,{of}").join("; ")),
-    trays_csv(rows.map(row => "{row.0},1,5").join("; ")),
-    counts_csv(rows.map(row => "{row.0},1,day 4,5").join("; ")),
-  )
-
-  sheets.map(sheet => sheet.mistake else sheet.original else "")
+  entries = rows.map(((id, lot, day, of)) => Entry { row: "{id},{lot},,2026-03-0{day},,,,,{of}" })
+  read_entries(entries).map(sheet => sheet.mistake else sheet.original else "")
 }
 
 test "a retest of a retest leads back to the original, in whatever order they're listed" {
@@ -110,18 +104,13 @@ fn model_link(drawn: [Drawn], at: Int) -> Link {
 }
 
 fn read_drawn(drawn: [Drawn]) -> List<Sheet> {
-  var sheets = List<Text>(), trays = List<Text>(), counts = List<Text>()
+  var entries = List<Entry>()
   for id, sheet in drawn {
-    sheets.push("{id},{sheet.lot},,2026-03-0{sheet.day},,,,,{sheet.of.map(of => "{of}") else ""}")
-    trays.push("{id},1,5")
-    if sheet.is_counted { counts.push("{id},1,day 4,5") }
+    row = "{id},{sheet.lot},,2026-03-0{sheet.day},,,,,{sheet.of.map(of => "{of}") else ""}"
+    entries.push(if sheet.is_counted { Entry { row } } else { Entry { row, counts: "" } })
   }
 
-  archive.read_sheets(
-    sheets_csv(sheets.join("; ")),
-    trays_csv(trays.join("; ")),
-    counts_csv(counts.join("; ")),
-  )
+  read_entries(entries)
 }
 
 test "links agree with a plain model, whatever the lots, dates, counts and order" {

@@ -1,18 +1,14 @@
-import ./archive
 import ./rulings { read_rulings }
-import ./samples { counts_csv, rulings_csv, sheets_csv, trays_csv }
+import ./samples { pair, read_entries, rulings_csv }
 
 // A is ambiguous, B and C fit only running totals, C with seeds left over, and D fits no reading.
 fn some_sheets() -> List<Sheet> {
-  ids = ["A", "B", "C", "D"]
-  archive.read_sheets(
-    sheets_csv(ids.map(id => "{id},,Ann,2026-03-01").join("; ")),
-    trays_csv(ids.map(id => "{id},1,100").join("; ")),
-    counts_csv(
-      "A,1,day 4,30; A,1,day 7,70; B,1,day 4,60; B,1,day 7,100; C,1,day 4,60; C,1,day 7,85; "
-        + "D,1,day 4,80; D,1,day 7,70"
-    ),
-  )
+  read_entries([
+    pair("A,,Ann,2026-03-01", 30, 70),
+    pair("B,,Ann,2026-03-01", 60, 100),
+    pair("C,,Ann,2026-03-01", 60, 85),
+    pair("D,,Ann,2026-03-01", 80, 70),
+  ])
 }
 
 // Returns each ruling's finding, and then the effect on each sheet that's covered.
