@@ -1,6 +1,8 @@
 // These tests run the real main on a simulated machine.
 import server/scenarios { CommandResult, check_all_or_nothing, read_file, run_command, write_file }
-import ./samples { certificates_csv, counts_csv, rulings_csv, sheets_csv, trays_csv }
+import ./samples {
+  Entry, certificates_csv, counts_csv, pair, rulings_csv, sheets_csv, tables_of, trays_csv,
+}
 
 // The folder "in" starts with one sheet, which can be converted.
 fn with_tool(scene: fn()) {
@@ -14,6 +16,19 @@ fn with_tool(scene: fn()) {
     ],
     scene,
   )
+}
+
+// Replaces sheets.csv, trays.csv and counts.csv.
+fn write_sheets(entries: [Entry]) {
+  (sheets, trays, counts) = tables_of(entries)
+  write_file("in/sheets.csv", sheets)
+  write_file("in/trays.csv", trays)
+  write_file("in/counts.csv", counts)
+}
+
+fn run_with_rulings(rows: Str) -> CommandResult {
+  write_file("in/rulings.csv", rulings_csv(rows))
+  run_command("in out")
 }
 
 // Returns an output table's rows, without the heading.
@@ -38,9 +53,10 @@ test "a sheet becomes a test, its trays and their observations" with scenarios {
 
 test "sheets that aren't converted are listed, and give no observations" with scenarios {
   with_tool(() => {
-    write_file("in/sheets.csv", sheets_csv("B,L1,Bo,2026-03-01,,,,; C,L2,Cy,,,,,"))
-    write_file("in/trays.csv", trays_csv("B,1,9,"))
-    write_file("in/counts.csv", counts_csv("B,1,day 4,2,,; B,1,day 7,7,,"))
+    write_sheets([
+      pair("B,L1,Bo,2026-03-01", 2, 7, seeds: 9),
+      Entry { row: "C,L2,Cy", trays: "", counts: "" },
+    ])
     expect run_command("in out")
       == CommandResult { exit_code: 1, stdout: "2 sheets: 0 converted, 1 ambiguous, 1 rejected\n" }
     expect output("tests") == ["B,L1,Bo,2026-03-01,,,ambiguous,,,,,", "C,L2,Cy,,,,rejected,,,,,"]
@@ -53,9 +69,9 @@ test "sheets that aren't converted are listed, and give no observations" with sc
 
 test "a count with a mistyped year gets its sheet rejected" with scenarios {
   with_tool(() => {
-    write_file("in/sheets.csv", sheets_csv("A,Rye,Ann,2026-03-02"))
-    write_file("in/trays.csv", trays_csv("A,1,100"))
-    write_file("in/counts.csv", counts_csv("A,1,2062-03-06,30; A,1,2026-03-09,70"))
+    write_sheets([
+      Entry { row: "A,Rye,Ann,2026-03-02", counts: "1,2062-03-06,30; 1,2026-03-09,70" },
+    ])
     expect run_command("in out")
       == CommandResult { exit_code: 1, stdout: "1 sheet: 0 converted, 0 ambiguous, 1 rejected\n" }
     expect output("rejected")
@@ -66,9 +82,10 @@ test "a count with a mistyped year gets its sheet rejected" with scenarios {
 
 test "a tray may be counted 365 days after its sowing, with a leap day among them" with scenarios {
   with_tool(() => {
-    write_file("in/sheets.csv", sheets_csv("A,Yew,Ann,2027-03-02; B,Yew,Ann,2027-03-02"))
-    write_file("in/trays.csv", trays_csv("A,1,100; B,1,100"))
-    write_file("in/counts.csv", counts_csv("A,1,day 365,90,4,6; B,1,2028-03-01,90,4,6"))
+    write_sheets([
+      Entry { row: "A,Yew,Ann,2027-03-02", counts: "1,day 365,90,4,6" },
+      Entry { row: "B,Yew,Ann,2027-03-02", counts: "1,2028-03-01,90,4,6" },
+    ])
     expect run_command("in out")
       == CommandResult { stdout: "2 sheets: 2 converted, 0 ambiguous, 0 rejected\n" }
     expect output("observations") == ["A,1,2028-03-01,90,4,6", "B,1,2028-03-01,90,4,6"]
@@ -77,24 +94,16 @@ test "a tray may be counted 365 days after its sowing, with a leap day among the
 
 test "day 366 is too late, even in a part, and a retest's days are its own" with scenarios {
   with_tool(() => {
-    write_file(
-      "in/sheets.csv",
-      sheets_csv(
-        "A,Yew,Ann,2027-03-02; B,Yew,Ann,2027-03-02; C,Yew,Ann,2027-03-02; "
-          + "D,Yew,Ann,2027-04-01,,,,,A"
-      ),
-    )
-    write_file(
-      "in/trays.csv",
-      trays_csv("A,1,100; B,1,100; C,1,100; C,1a,50,,1; C,1b,50,,1; D,1,100"),
-    )
-    write_file(
-      "in/counts.csv",
-      counts_csv(
-        "A,1,day 366,90,4,6; B,1,2028-03-02,90,4,6; C,1a,day 7,45,2,3; C,1b,day 366,45,2,3; "
-          + "D,1,day 365,90,4,6"
-      ),
-    )
+    write_sheets([
+      Entry { row: "A,Yew,Ann,2027-03-02", counts: "1,day 366,90,4,6" },
+      Entry { row: "B,Yew,Ann,2027-03-02", counts: "1,2028-03-02,90,4,6" },
+      Entry {
+        row: "C,Yew,Ann,2027-03-02",
+        trays: "1,100; 1a,50,,1; 1b,50,,1",
+        counts: "1a,day 7,45,2,3; 1b,day 366,45,2,3",
+      },
+      Entry { row: "D,Yew,Ann,2027-04-01,,,,,A", counts: "1,day 365,90,4,6" },
+    ])
     expect run_command("in out")
       == CommandResult { exit_code: 1, stdout: "4 sheets: 1 converted, 0 ambiguous, 3 rejected\n" }
     expect output("tests")[3] == "D,Yew,Ann,2027-04-01,A,A,converted,100,90,4,6,0"
@@ -108,16 +117,12 @@ test "day 366 is too late, even in a part, and a retest's days are its own" with
 
 test "a divided tray may note that it has no seeds left, but not that it has some" with scenarios {
   with_tool(() => {
-    var sheets = List<Text>(), trays = List<Text>(), counts = List<Text>()
-    for (id, left) in [("A", "0"), ("B", "0%"), ("C", "3")] {
-      sheets.push("{id},Rye,Ann,2026-03-02,89,5,6,0")
-      trays.push("{id},1,100,{left}; {id},1a,50,0,1; {id},1b,50,0,1")
-      counts.push("{id},1a,day 7,45,2,3; {id},1b,day 7,44,3,3")
-    }
+    write_sheets([("A", "0"), ("B", "0%"), ("C", "3")].map(((id, left)) => Entry {
+      row: "{id},Rye,Ann,2026-03-02,89,5,6,0",
+      trays: "1,100,{left}; 1a,50,0,1; 1b,50,0,1",
+      counts: "1a,day 7,45,2,3; 1b,day 7,44,3,3",
+    }))
 
-    write_file("in/sheets.csv", sheets_csv(sheets.join("; ")))
-    write_file("in/trays.csv", trays_csv(trays.join("; ")))
-    write_file("in/counts.csv", counts_csv(counts.join("; ")))
     expect run_command("in out")
       == CommandResult { exit_code: 1, stdout: "3 sheets: 2 converted, 0 ambiguous, 1 rejected\n" }
     expect output("trays") == ["A,1,1a 1b,100,89,5,6,0", "B,1,1a 1b,100,89,5,6,0"]
@@ -157,22 +162,14 @@ test "a retest is linked to an original that can't be converted, but not to a mi
   })
 }
 
-// Writes these rows of sheets.csv, and gives each sheet a tray that can be converted.
-fn write_sheets(rows: [Str]) {
-  ids = rows.map(row => row.cut(',').0)
-  write_file("in/sheets.csv", sheets_csv(rows.join("; ")))
-  write_file("in/trays.csv", trays_csv(ids.map(id => "{id},1,100").join("; ")))
-  write_file("in/counts.csv", counts_csv(ids.map(id => "{id},1,day 7,90,4,6").join("; ")))
-}
-
 test "rye and wheat don't share an original whose lot is blank" with scenarios {
   with_tool(() => {
     write_sheets([
-      "A,,Ann,2026-03-02",
-      "B,Rye,Ann,2026-03-16,,,,,A",
-      "C,Wheat,Ann,2026-03-16,,,,,A",
-      "D,,Ann,2026-03-30,,,,,B",
-      "E,,Ann,2026-03-16,,,,,A",
+      Entry { row: "A,,Ann,2026-03-02" },
+      Entry { row: "B,Rye,Ann,2026-03-16,,,,,A" },
+      Entry { row: "C,Wheat,Ann,2026-03-16,,,,,A" },
+      Entry { row: "D,,Ann,2026-03-30,,,,,B" },
+      Entry { row: "E,,Ann,2026-03-16,,,,,A" },
     ])
     expect run_command("in out")
       == CommandResult { exit_code: 1, stdout: "5 sheets: 2 converted, 0 ambiguous, 3 rejected\n" }
@@ -194,11 +191,11 @@ test "rye and wheat don't share an original whose lot is blank" with scenarios {
 test "a retest whose link is already faulty doesn't count against the others" with scenarios {
   with_tool(() => {
     write_sheets([
-      "A,,Ann,2026-03-02",
-      "B,Rye,Ann,2026-03-16,,,,,A",
-      "C,Rye,Ann,2026-03-16,,,,,A",
-      "D,Wheat,Ann,2026-03-30,,,,,B",
-      "E,Wheat,Ann,2026-02-16,,,,,A",
+      Entry { row: "A,,Ann,2026-03-02" },
+      Entry { row: "B,Rye,Ann,2026-03-16,,,,,A" },
+      Entry { row: "C,Rye,Ann,2026-03-16,,,,,A" },
+      Entry { row: "D,Wheat,Ann,2026-03-30,,,,,B" },
+      Entry { row: "E,Wheat,Ann,2026-02-16,,,,,A" },
     ])
     expect run_command("in out")
       == CommandResult { exit_code: 1, stdout: "5 sheets: 3 converted, 0 ambiguous, 2 rejected\n" }
@@ -214,26 +211,15 @@ test "each analyst's habit is reported, but doesn't settle an ambiguous sheet" w
   with_tool(() => {
     // In a tray of 9, 5 then 9 are running totals, 5 then 4 are new counts, and 2 then 7 may be
     // either.
-    written = [
-      ("Ann", 5, 9),
-      ("ANN", 2, 7),
-      ("Bo", 5, 4),
-      ("Cy", 5, 4),
-      ("Cy", 5, 9),
-      ("Di", 0, 9),
-      ("", 5, 9),
-    ]
-
-    var sheets = List<Text>(), trays = List<Text>(), counts = List<Text>()
-    for id, (analyst, first, second) in written {
-      sheets.push("{id},L,{analyst},2026-03-01")
-      trays.push("{id},1,9")
-      counts.push("{id},1,day 4,{first}; {id},1,day 7,{second}")
-    }
-
-    write_file("in/sheets.csv", sheets_csv(sheets.join("; ")))
-    write_file("in/trays.csv", trays_csv(trays.join("; ")))
-    write_file("in/counts.csv", counts_csv(counts.join("; ")))
+    write_sheets([
+      pair("A,L,Ann,2026-03-01", 5, 9, seeds: 9),
+      pair("B,L,ANN,2026-03-01", 2, 7, seeds: 9),
+      pair("C,L,Bo,2026-03-01", 5, 4, seeds: 9),
+      pair("D,L,Cy,2026-03-01", 5, 4, seeds: 9),
+      pair("E,L,Cy,2026-03-01", 5, 9, seeds: 9),
+      pair("F,L,Di,2026-03-01", 0, 9, seeds: 9),
+      pair("G,L,,2026-03-01", 5, 9, seeds: 9),
+    ])
     expect run_command("in out").stdout == "7 sheets: 6 converted, 1 ambiguous, 0 rejected\n"
     expect output("analysts")
       == ["Ann,running totals,1,0,1", "Bo,new counts,0,1,0", "Cy,both,1,1,0", "Di,unknown,0,0,1"]
@@ -343,36 +329,15 @@ test "whatever the folder holds, certificates are kept or the run stops" (names:
   })
 }
 
-// Writes these rows of sheets.csv, and gives each sheet a tray of 100 with two healthy figures.
-fn write_pairs(sheets: [(Str, Int, Int)]) {
-  var trays = List<Text>(), counts = List<Text>()
-  for (row, first, second) in sheets {
-    id = row.cut(',').0
-    trays.push("{id},1,100")
-    counts.push("{id},1,day 4,{first}; {id},1,day 7,{second}")
-  }
-
-  write_file("in/sheets.csv", sheets_csv(sheets.map(sheet => sheet.0).join("; ")))
-  write_file("in/trays.csv", trays_csv(trays.join("; ")))
-  write_file("in/counts.csv", counts_csv(counts.join("; ")))
-}
-
-fn run_with_rulings(rows: Str) -> CommandResult {
-  write_file("in/rulings.csv", rulings_csv(rows))
-  run_command("in out")
-}
-
 test "a sheet that's rejected only for its leftovers still shows a habit" with scenarios {
   with_tool(() => {
-    write_pairs([
-      ("A,Rye,Ann,2026-03-02", 60, 40),
-      ("B,Rye,Ann,2026-03-02", 60, 90),
-      ("C,Rye,Bo,2026-03-02", 90, 0),
-      ("D,Rye,Bo,2026-03-02", 90, 60),
-      ("E,Rye,Bo,2026-03-02,,,,,Z", 60, 100),
+    write_sheets([
+      pair("A,Rye,Ann,2026-03-02", 60, 40),
+      pair("B,Rye,Ann,2026-03-02", 60, 90),
+      Entry { row: "C,Rye,Bo,2026-03-02", counts: "1,day 4,90" },
+      pair("D,Rye,Bo,2026-03-02", 90, 60),
+      pair("E,Rye,Bo,2026-03-02,,,,,Z", 60, 100),
     ])
-    counts = read_file("in/counts.csv") else panic("the table was written")
-    write_file("in/counts.csv", counts.replace("C,1,day 7,0,,\n", ""))
     expect run_command("in out")
       == CommandResult { exit_code: 1, stdout: "5 sheets: 1 converted, 0 ambiguous, 4 rejected\n" }
     expect output("analysts") == ["Ann,both,1,1,0", "Bo,unknown,0,0,3"]
@@ -381,8 +346,7 @@ test "a sheet that's rejected only for its leftovers still shows a habit" with s
 
 test "four rulings on the same figures give four outcomes" with scenarios {
   with_tool(() => {
-    rows = ["A", "B", "C", "D"].map(id => "{id},Rye,Ann,2026-03-02")
-    write_pairs(rows.map(row => (row[..], 30, 70)))
+    write_sheets(["A", "B", "C", "D"].map(id => pair("{id},Rye,Ann,2026-03-02", 30, 70)))
     result = run_with_rulings(
       "R1,A,,,,new; R2,B,,,,running_counts,ungerminated; R3,C,,,,running; R4,D,,,,,ungerminated"
     )
@@ -415,12 +379,12 @@ test "four rulings on the same figures give four outcomes" with scenarios {
 
 test "an analyst's ruling covers both of its dates, and leaves the habits alone" with scenarios {
   with_tool(() => {
-    write_pairs([
-      ("A,Rye,Ann,2026-03-01", 30, 70),
-      ("B,Rye,ANN,2026-03-02", 30, 70),
-      ("C,Rye,Ann,2026-03-09", 30, 70),
-      ("D,Rye,Ann,2026-03-10", 30, 70),
-      ("E,Rye,Bo,2026-03-05", 30, 70),
+    write_sheets([
+      pair("A,Rye,Ann,2026-03-01", 30, 70),
+      pair("B,Rye,ANN,2026-03-02", 30, 70),
+      pair("C,Rye,Ann,2026-03-09", 30, 70),
+      pair("D,Rye,Ann,2026-03-10", 30, 70),
+      pair("E,Rye,Bo,2026-03-05", 30, 70),
     ])
     expect run_with_rulings("R1,,ann,2026-03-02,2026-03-09,New") == CommandResult {
       exit_code: 1,
@@ -436,10 +400,10 @@ test "an analyst's ruling covers both of its dates, and leaves the habits alone"
 
 test "a ruling that one sheet contradicts is applied to none" with scenarios {
   with_tool(() => {
-    write_pairs([
-      ("A,Rye,Ann,2026-03-02", 30, 70),
-      ("B,Rye,Ann,2026-03-02", 60, 100),
-      ("C,Rye,Ann,2026-03-02", 60, 25),
+    write_sheets([
+      pair("A,Rye,Ann,2026-03-02", 30, 70),
+      pair("B,Rye,Ann,2026-03-02", 60, 100),
+      pair("C,Rye,Ann,2026-03-02", 60, 25),
     ])
     expect run_with_rulings("R1,,Ann,,,new,ungerminated") == CommandResult {
       exit_code: 1,
@@ -463,14 +427,14 @@ test "a name that's typed another way still contradicts its analyst's ruling" wi
       ("Bo", "Boe"),
     ]
 
-    var sheets = List<(Text, Int, Int)>(), rulings = List<Text>()
+    var sheets = List<Entry>(), rulings = List<Text>()
     for at, (name, retyped) in names {
-      sheets.push(("A{at + 1},Rye,{name},2026-03-02", 30, 70))
-      sheets.push(("B{at + 1},Rye,{retyped},2026-03-02", 60, 100))
+      sheets.push(pair("A{at + 1},Rye,{name},2026-03-02", 30, 70))
+      sheets.push(pair("B{at + 1},Rye,{retyped},2026-03-02", 60, 100))
       rulings.push("R{at + 1},,{name},,,new")
     }
 
-    write_pairs(sheets.map(sheet => (sheet.0[..], sheet.1, sheet.2)))
+    write_sheets(sheets)
     expect run_with_rulings(rulings.join("; ")) == CommandResult {
       exit_code: 1,
       stdout: "10 sheets: 6 converted, 4 ambiguous, 0 rejected\n"
@@ -491,7 +455,7 @@ test "a name that's typed another way still contradicts its analyst's ruling" wi
 
 test "a ruling that rules nothing takes a sheet out of its analyst's" with scenarios {
   with_tool(() => {
-    write_pairs([("A,Rye,Ann,2026-03-02", 30, 70), ("B,Rye,Ann,2026-03-02", 60, 100)])
+    write_sheets([pair("A,Rye,Ann,2026-03-02", 30, 70), pair("B,Rye,Ann,2026-03-02", 60, 100)])
     write_file("in/certificates.csv", certificates_csv("C1,A,100"))
     expect run_with_rulings("R1,,Ann,,,new; R2,B") == CommandResult {
       stdout: "2 sheets: 2 converted, 0 ambiguous, 0 rejected\n"
@@ -505,21 +469,13 @@ test "a ruling that rules nothing takes a sheet out of its analyst's" with scena
 
 test "a ruling mends no mistake, misfit or rounding" with scenarios {
   with_tool(() => {
-    write_file(
-      "in/sheets.csv",
-      sheets_csv(
-        "A,Rye,Ann,2026-03-02; B,Rye,Ann,2026-03-02,95; C,Rye,Ann,2026-03-02; "
-          + "D,Rye,Ann,2026-03-02; E,Rye,Ann,2026-03-02,,,,,Z"
-      ),
-    )
-    write_file("in/trays.csv", trays_csv("A,1,100; B,1,100; C,1,100; D,1,200; E,1,100"))
-    write_file(
-      "in/counts.csv",
-      counts_csv(
-        "A,1,day 4,60; A,1,day 7,85; B,1,day 4,70; B,1,day 7,85; C,1,day 4,60; C,1,2027-03-03,25; "
-          + "D,1,day 4,40%; D,1,day 7,90%; E,1,day 4,60; E,1,day 7,25"
-      ),
-    )
+    write_sheets([
+      pair("A,Rye,Ann,2026-03-02", 60, 85),
+      pair("B,Rye,Ann,2026-03-02,95", 70, 85),
+      Entry { row: "C,Rye,Ann,2026-03-02", counts: "1,day 4,60; 1,2027-03-03,25" },
+      Entry { row: "D,Rye,Ann,2026-03-02", trays: "1,200", counts: "1,day 4,40%; 1,day 7,90%" },
+      pair("E,Rye,Ann,2026-03-02,,,,,Z", 60, 25),
+    ])
     expect run_with_rulings("R1,,Ann,,,running,ungerminated") == CommandResult {
       exit_code: 1,
       stdout: "5 sheets: 1 converted, 1 ambiguous, 3 rejected\n"
@@ -534,8 +490,7 @@ test "a ruling mends no mistake, misfit or rounding" with scenarios {
 
 test "an unused ruling is to be looked at, even if every sheet is converted" with scenarios {
   with_tool(() => {
-    write_file("in/sheets.csv", sheets_csv("A,Rye,Ann,2026-03-02"))
-    write_file("in/counts.csv", counts_csv("A,1,2026-03-06,40"))
+    write_sheets([Entry { row: "A,Rye,Ann,2026-03-02", trays: "1,50", counts: "1,2026-03-06,40" }])
     write_file("in/certificates.csv", certificates_csv("C1,A,40"))
     rows = "R1,,Ann,,2026-03-02,percentages,ungerminated; R2,,Ann,2026-03-03,,counts"
     expect run_with_rulings(rows) == CommandResult {
@@ -552,7 +507,7 @@ test "an unused ruling is to be looked at, even if every sheet is converted" wit
 
 test "a faulty ruling stops the run, with its line" with scenarios {
   with_tool(() => {
-    write_pairs([("A,Rye,Ann,2026-03-02", 30, 70), ("B,Rye,Ann,2026-03-02", 30, 70)])
+    write_sheets([pair("A,Rye,Ann,2026-03-02", 30, 70), pair("B,Rye,Ann,2026-03-02", 30, 70)])
     result = run_with_rulings(
       each(
         "R1,,Ann,,2026-03-09,new; R2,,ANN,2026-03-09,,running",
@@ -593,12 +548,12 @@ test "rulings are reported only if there's a rulings.csv, even one with no rows"
 
 test "a written-off retest keeps a sound link, and its lot still counts" with scenarios {
   with_tool(() => {
-    write_pairs([
-      ("A,,Ann,2026-03-02", 60, 40),
-      ("B,,Cy,2026-03-16,,,,,A", 30, 70),
-      ("C,,Ann,2026-03-30,,,,,B", 60, 40),
-      ("D,Rye,Cy,2026-03-16,,,,,A", 60, 40),
-      ("E,Wheat,Ann,2026-03-16,,,,,A", 60, 40),
+    write_sheets([
+      pair("A,,Ann,2026-03-02", 60, 40),
+      pair("B,,Cy,2026-03-16,,,,,A", 30, 70),
+      pair("C,,Ann,2026-03-30,,,,,B", 60, 40),
+      pair("D,Rye,Cy,2026-03-16,,,,,A", 60, 40),
+      pair("E,Wheat,Ann,2026-03-16,,,,,A", 60, 40),
     ])
     expect run_with_rulings("R1,,Cy,,,unusable").exit_code == 1
     expect output("tests")[1..] == [
@@ -612,7 +567,7 @@ test "a written-off retest keeps a sound link, and its lot still counts" with sc
 
 test "a written-off sheet has a test and its readings, and isn't to be looked at" with scenarios {
   with_tool(() => {
-    write_pairs([("A,Rye,Ann,2026-03-02", 60, 40), ("B,Rye,Ann,2026-03-02,95", 70, 85)])
+    write_sheets([pair("A,Rye,Ann,2026-03-02", 60, 40), pair("B,Rye,Ann,2026-03-02,95", 70, 85)])
     expect run_command("in plain").exit_code == 1
     expect run_with_rulings("R1,B,,,,unusable") == CommandResult {
       stdout: "2 sheets: 1 converted, 0 ambiguous, 0 rejected, 1 written off\n"
@@ -631,15 +586,13 @@ test "a written-off sheet has a test and its readings, and isn't to be looked at
 
 test "an analyst's month is written off, whatever held each sheet back" with scenarios {
   with_tool(() => {
-    write_pairs([
-      ("A,Rye,Ann,2026-03-02", 60, 40),
-      ("B,Rye,Cy,2026-03-01", 30, 70),
-      ("C,Rye,cy,2026-03-16", 60, 10),
-      ("D,Rye,Cy,2026-03-31", 60, 0),
-      ("E,Rye,Cy,2026-04-01,95", 70, 85),
+    write_sheets([
+      pair("A,Rye,Ann,2026-03-02", 60, 40),
+      pair("B,Rye,Cy,2026-03-01", 30, 70),
+      pair("C,Rye,cy,2026-03-16", 60, 10),
+      Entry { row: "D,Rye,Cy,2026-03-31", counts: "1,day 4,60; 1,day 7,torn" },
+      pair("E,Rye,Cy,2026-04-01,95", 70, 85),
     ])
-    counts = read_file("in/counts.csv") else panic("the table was written")
-    write_file("in/counts.csv", counts.replace("D,1,day 7,0", "D,1,day 7,torn"))
     expect run_with_rulings("R1,,Cy,2026-03-01,2026-03-31,Unusable,-") == CommandResult {
       exit_code: 1,
       stdout: "5 sheets: 1 converted, 0 ambiguous, 1 rejected, 3 written off\n"
@@ -656,7 +609,7 @@ test "an analyst's month is written off, whatever held each sheet back" with sce
 
 test "a sheet's own ruling rescues it from its analyst's write-off" with scenarios {
   with_tool(() => {
-    write_pairs([("A,Rye,Cy,2026-03-02", 30, 70), ("B,Rye,Cy,2026-03-02", 30, 70)])
+    write_sheets([pair("A,Rye,Cy,2026-03-02", 30, 70), pair("B,Rye,Cy,2026-03-02", 30, 70)])
     expect run_with_rulings("R1,,Cy,,,unusable; R2,A,,,,new") == CommandResult {
       stdout: "2 sheets: 1 converted, 0 ambiguous, 0 rejected, 1 written off\n"
         + "2 rulings settled 1 sheet: 0 to look at\n",
@@ -669,7 +622,7 @@ test "a sheet's own ruling rescues it from its analyst's write-off" with scenari
 
 test "a sheet that's written off doesn't contradict its analyst's ruling" with scenarios {
   with_tool(() => {
-    write_pairs([("A,Rye,Ann,2026-03-02", 30, 70), ("B,Rye,Ann,2026-03-02", 60, 10)])
+    write_sheets([pair("A,Rye,Ann,2026-03-02", 30, 70), pair("B,Rye,Ann,2026-03-02", 60, 10)])
     expect run_with_rulings("R1,,Ann,,,running,ungerminated; R2,B,,,,unusable") == CommandResult {
       stdout: "2 sheets: 1 converted, 0 ambiguous, 0 rejected, 1 written off\n"
         + "2 rulings settled 1 sheet: 0 to look at\n",
@@ -682,7 +635,10 @@ test "a sheet that's written off doesn't contradict its analyst's ruling" with s
 
 test "a written-off sheet keeps its retest, and its certificate is unchecked" with scenarios {
   with_tool(() => {
-    write_pairs([("A,Rye,Ann,2026-03-02,95", 70, 85), ("B,Rye,Ann,2026-03-23,,,,,A", 60, 40)])
+    write_sheets([
+      pair("A,Rye,Ann,2026-03-02,95", 70, 85),
+      pair("B,Rye,Ann,2026-03-23,,,,,A", 60, 40),
+    ])
     write_file("in/certificates.csv", certificates_csv("C1,A,95"))
     expect run_with_rulings("R1,A,,,,unusable") == CommandResult {
       exit_code: 1,
@@ -698,7 +654,7 @@ test "a written-off sheet keeps its retest, and its certificate is unchecked" wi
 
 test "an unusable ruling that covers no sheet is to be looked at" with scenarios {
   with_tool(() => {
-    write_pairs([("A,Rye,Ann,2026-03-02", 60, 40)])
+    write_sheets([pair("A,Rye,Ann,2026-03-02", 60, 40)])
     expect run_with_rulings("R1,,Cy,,,unusable") == CommandResult {
       exit_code: 1,
       stdout: "1 sheet: 1 converted, 0 ambiguous, 0 rejected\n"
@@ -711,7 +667,7 @@ test "an unusable ruling that covers no sheet is to be looked at" with scenarios
 
 test "an unusable ruling with leftovers stops the run, with its line" with scenarios {
   with_tool(() => {
-    write_pairs([("A,Rye,Ann,2026-03-02,95", 70, 85), ("B,Rye,Ann,2026-03-02", 60, 10)])
+    write_sheets([pair("A,Rye,Ann,2026-03-02,95", 70, 85), pair("B,Rye,Ann,2026-03-02", 60, 10)])
     result = run_with_rulings("R1,A,,,,unusable; R2,B,,,,unusable,ungerminated")
     expect result.exit_code == 2 and result.stdout == ""
     expect result.stderr.starts_with("germinate: rulings.csv line 3: ")
@@ -736,11 +692,11 @@ test "a sheet that's converted without rulings isn't written off" with scenarios
 
 test "a sheet's own unusable ruling is to be looked at if the sheet is converted" with scenarios {
   with_tool(() => {
-    write_sheets(["A,Rye,Ann,2026-03-02", "B,Rye,Cy,2026-03-02", "C,Rye,Cy,2026-03-02"])
-    write_file(
-      "in/counts.csv",
-      counts_csv("A,1,day 10,100; B,1,day 4,60; B,1,day 7,40; C,1,day 4,30; C,1,day 7,70"),
-    )
+    write_sheets([
+      Entry { row: "A,Rye,Ann,2026-03-02", counts: "1,day 10,100" },
+      pair("B,Rye,Cy,2026-03-02", 60, 40),
+      pair("C,Rye,Cy,2026-03-02", 30, 70),
+    ])
     expect run_with_rulings("R1,A,,,,unusable; R2,,Cy,,,unusable") == CommandResult {
       exit_code: 1,
       stdout: "3 sheets: 2 converted, 0 ambiguous, 0 rejected, 1 written off\n"
@@ -755,8 +711,10 @@ test "a sheet's own unusable ruling is to be looked at if the sheet is converted
 
 test "a sheet is withdrawn by taking out its counts, and keeps its retest" with scenarios {
   with_tool(() => {
-    write_sheets(["A,Rye,Ann,2026-03-02", "B,Rye,Ann,2026-03-23,,,,,A"])
-    write_file("in/counts.csv", counts_csv("B,1,day 7,90,4,6"))
+    write_sheets([
+      Entry { row: "A,Rye,Ann,2026-03-02", counts: "" },
+      Entry { row: "B,Rye,Ann,2026-03-23,,,,,A" },
+    ])
     expect run_with_rulings("R1,A,,,,unusable") == CommandResult {
       stdout: "2 sheets: 1 converted, 0 ambiguous, 0 rejected, 1 written off\n"
         + "1 ruling settled 0 sheets: 0 to look at\n",
@@ -782,7 +740,7 @@ const line_break_fault = "a cell has a line break in it, perhaps from a ditto ma
 
 test "ditto marks that would hide a count stop the run" with scenarios {
   with_tool(() => {
-    write_sheets(["A,Rye,Ann,2026-03-02"])
+    write_sheets([Entry { row: "A,Rye,Ann,2026-03-02" }])
     write_noted_counts("\"")
     expect run_command("in out") == CommandResult {
       exit_code: 2,
@@ -795,7 +753,7 @@ test "ditto marks that would hide a count stop the run" with scenarios {
 
 test "ditto marks that would hide a certificate stop the run" with scenarios {
   with_tool(() => {
-    write_pairs([("A,Rye,Ann,2026-03-02", 60, 40)])
+    write_sheets([pair("A,Rye,Ann,2026-03-02", 60, 40)])
     write_file(
       "in/certificates.csv",
       certificates_csv("").lines()[0]
