@@ -1,13 +1,4 @@
-import ./samples { describe, sample_sheet }
-import ./verdict { judge }
-
-fn decision(trays: Str, counts: Str, final: Str = ",,,") -> Text {
-  match judge(sample_sheet(trays, counts, final)).decision {
-    :converted(tallies) => describe(tallies)
-    :ambiguous(reason) | :rejected(reason) => reason
-    :written_off => "written off"
-  }
-}
+import ./verdict { decision }
 
 test "parts that were sown separately are regrouped, and percentages are of each part" {
   counts = "a,day 4,40,,; a,day 7,96,4,; b,day 4,60,,; b,day 8,88,,8"
@@ -35,20 +26,23 @@ test "a zero on a tray or part that was divided is the same as a blank" {
 }
 
 test "the parts have to hold all the seeds that were left" {
-  expect decision("1,10,; a,7,,1", "1,day 1,2,,; a,day 2,7,,", ",,,10") == "no reading fits"
+  expect decision("1,10,; a,7,,1", "1,day 1,2,,; a,day 2,7,,", ",,,10")
+    == "rejected: no reading fits"
 }
 
 test "a division that can't have happened is a mistake" {
   counts = "a,day 2,5,,"
-  expect decision("a,5,,1", counts) == "tray a is divided from 1, which isn't in trays.csv"
+  expect decision("a,5,,1", counts)
+    == "rejected: tray a is divided from 1, which isn't in trays.csv"
   expect decision(each("a,5,,a", "a,5,,b; b,5,,a"), counts)
-    == "tray a comes from a circle of divisions"
-  expect decision("1,4,; a,5,,1", counts) == "the parts of tray 1 have more seeds than it had"
+    == "rejected: tray a comes from a circle of divisions"
+  expect decision("1,4,; a,5,,1", counts)
+    == "rejected: the parts of tray 1 have more seeds than it had"
   expect decision("1,6,{each("1", "0.1", "0.000001%")}; a,5,,1", counts)
-    == "tray 1 was divided, so only its parts can have seeds left"
+    == "rejected: tray 1 was divided, so only its parts can have seeds left"
   expect decision(each("1,6,; a,5,,1", "1,6,; m,5,,1; a,5,,m"), "1,day 3,1,,; {counts}")
-    == "tray a was counted before it was divided off"
+    == "rejected: tray a was counted before it was divided off"
   expect decision("1,7,; m,6,,1; a,5,,m", "1,day 1,1,,; m,day 3,1,,; {counts}")
-    == "tray a was counted before it was divided off"
-  expect decision("1,9,; a,5,,1; b,4,,1", counts) == "tray b has no counts"
+    == "rejected: tray a was counted before it was divided off"
+  expect decision("1,9,; a,5,,1; b,4,,1", counts) == "rejected: tray b has no counts"
 }

@@ -1,6 +1,7 @@
 import ./samples { describe, sample_sheet }
 
-fn decision(trays: Str, counts: Str, final: Str = ",,,") -> Text {
+// Returns a sheet's tallies if it's converted, or else its status and the reason.
+pub fn decision(trays: Str, counts: Str, final: Str = ",,,") -> Text {
   show(judge(sample_sheet(trays, counts, final)))
 }
 
