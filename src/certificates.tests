@@ -4,11 +4,16 @@ fn compared(row: Str) -> (Finding, Text) {
   var totals = Map<Text, [Int; 4]?>()
   totals["A"] = [361, 18, 18, 3]
   totals["B"] = none
+  totals["C"] = [353, 21, 26, 0]
   read_register(certificates_csv(row)).certificates[0].compare(totals)
 }
 
 test "a certificate agrees if each figure is the true one, rounded up or down" {
   expect compared(each("1,A,90,5,4,1", "1,A,90.25%", "1,A,,4,5,0")) == (:agrees, "")
+}
+
+test "figures are compared one by one, so they may add up to 102" {
+  expect compared("1,C,89,6,7,0") == (:agrees, "")
 }
 
 test "any other figure differs" {

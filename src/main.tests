@@ -91,6 +91,17 @@ test "a folder that exists is never replaced" with scenarios {
   })
 }
 
+test "nothing is added to a folder that exists" with scenarios {
+  with_tool(() => {
+    write_file("out/tests.csv", "kept\n")
+    result = run_command("in out")
+    expect result.exit_code == 3 and result.stdout == "" and result.stderr.contains("exists")
+    expect read_file("out/tests.csv") == "kept\n"
+    paths = scenarios.main_host().edit_disk(disk => disk.files.keys())
+    expect paths.filter(path => not path.starts_with("in/")) == ["out/tests.csv"]
+  })
+}
+
 test "whatever fails, the output is whole or absent" with scenarios {
   with_tool(() => check_all_or_nothing("in out"))
 }

@@ -1,7 +1,7 @@
 // Whole runs that test keeping and checking certificates, and finding their file.
 import server/scenarios { CommandResult, read_file, run_command, write_file }
-import ../main { output, with_tool }
-import ../samples { certificates_csv }
+import ../main { output, with_tool, write_sheets }
+import ../samples { Entry, certificates_csv }
 
 table Stem | text: Str      | is_noticed: Bool {
   plural   | "certificates" | true
@@ -42,6 +42,24 @@ test "certificates are kept byte for byte, even if the counts disagree" with sce
       "C3,Z,unchecked,the sheet isn't in sheets.csv",
     ]
     expect output("trays") == ["A,1,,50,44,3,3,0"]
+  })
+}
+
+test "any certificate that isn't found to agree is to be looked at" with scenarios {
+  with_tool(() => {
+    write_sheets([Entry { row: "A,Rye,Ann,2026-03-02" }])
+    rows = certificates_csv("C1,A,90,4,6,0; C2,A,91,3,6,0; C3,Z,90; C4,A,>90")
+    issued = "\u{feff}" + rows.replace("\n", "\r\n")
+    write_file("in/certificates.csv", issued)
+    expect run_command("in out") == CommandResult {
+      exit_code: 1,
+      stdout: "1 sheet: 1 converted, 0 ambiguous, 0 rejected\n"
+        + "4 certificates kept as issued: 3 to look at\n",
+    }
+
+    expect read_file("out/certificates.csv") == issued
+    expect output("certificate_checks").map(row => row.split(',').list()[2])
+      == ["agrees", "differs", "unchecked", "unchecked"]
   })
 }
 

@@ -1,6 +1,6 @@
 // Whole runs that test retests, and their links in tests.csv.
 import server/scenarios { CommandResult, run_command, write_file }
-import ../main { output, with_tool, write_sheets }
+import ../main { output, run_with_rulings, with_tool, write_sheets }
 import ../samples { Entry, counts_csv, sheets_csv, trays_csv }
 
 test "a retest is a test of its own, and its original's rows are unchanged" with scenarios {
@@ -76,5 +76,25 @@ test "a retest whose link is already faulty doesn't count against the others" wi
       "B,Rye,Ann,2026-03-16,A,A,converted,100,90,4,6,0",
       "C,Rye,Ann,2026-03-16,A,A,converted,100,90,4,6,0",
     ]
+  })
+}
+
+test "retests in a circle have no links, and leave the other sheets alone" with scenarios {
+  with_tool(() => {
+    write_sheets([
+      Entry { row: "A,Rye,Ann,2026-03-02,,,,,B" },
+      Entry { row: "B,Rye,Ann,2026-03-02,,,,,A" },
+      Entry { row: "C,Rye,Ann,2062-03-02" },
+    ])
+    expect run_with_rulings("") == CommandResult {
+      exit_code: 1,
+      stdout: "3 sheets: 1 converted, 0 ambiguous, 2 rejected\n"
+        + "0 rulings settled 0 sheets: 0 to look at\n",
+    }
+
+    expect output("tests")[..2]
+      == ["A,Rye,Ann,2026-03-02,,,rejected,,,,,", "B,Rye,Ann,2026-03-02,,,rejected,,,,,"]
+    expect output("observations") == ["C,1,2062-03-09,90,4,6"]
+    expect output("ruling_checks").is_empty() and output("ruled_sheets").is_empty()
   })
 }

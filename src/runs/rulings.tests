@@ -145,6 +145,18 @@ test "a faulty ruling stops the run, with its line" with scenarios {
   })
 }
 
+test "a faulty ruling is reported ahead of misnamed certificates" with scenarios {
+  with_tool(() => {
+    write_file("in/Certificates.csv", certificates_csv("C1,A,90"))
+    expect run_with_rulings("R1,Z,,,,new") == CommandResult {
+      exit_code: 2,
+      stderr: "germinate: rulings.csv line 2: sheet 'Z' isn't in sheets.csv\n",
+    }
+
+    expect read_file("out/tests.csv") is none
+  })
+}
+
 test "rulings that can't be read stop the run" with scenarios {
   with_tool(() => {
     write_file("in/rulings.csv", each([u8(0xff)], [u8('x')]))

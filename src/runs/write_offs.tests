@@ -77,6 +77,24 @@ test "a sheet's own ruling rescues it from its analyst's write-off" with scenari
   })
 }
 
+test "an analyst's write-off misses sheets that have their own rulings, or no date" with scenarios {
+  with_tool(() => {
+    write_sheets([
+      pair("A,Rye,Cy,2026-03-02", 60, 85),
+      pair("B,Rye,Cy,2026-03-02", 30, 70),
+      pair("C,Rye,Cy,2026-03-02", 30, 70),
+      pair("D,Rye,Cy,March", 30, 70),
+    ])
+    expect run_with_rulings("R1,,Cy,,,unusable; R2,A,,,,new; R3,B") == CommandResult {
+      exit_code: 1,
+      stdout: "4 sheets: 0 converted, 1 ambiguous, 2 rejected, 1 written off\n"
+        + "3 rulings settled 0 sheets: 1 to look at\n",
+    }
+
+    expect output("ruled_sheets") == ["A,R2,contradicts", "B,R3,", "C,R1,written_off"]
+  })
+}
+
 test "a sheet that's written off doesn't contradict its analyst's ruling" with scenarios {
   with_tool(() => {
     write_sheets([pair("A,Rye,Ann,2026-03-02", 30, 70), pair("B,Rye,Ann,2026-03-02", 60, 10)])
