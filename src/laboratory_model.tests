@@ -169,7 +169,7 @@ test "rulings on several sheets at once agree with a plain model" (seed: u64) {
   expect ruled.lines("ruled_sheets") == ruled_sheets and ruled.lines("ruling_checks") == checks
   is_any_held_back =
     lab.sheets.any(sheet => lab.converted(sheet) is none and lab.effect(sheet) != "written_off")
-  expect ruled.needs_attention
+  expect ruled.summary.needs_attention()
     == (is_any_held_back or checks.any(row => not row.contains("applied")))
 
   // Whatever the model says, rulings take nothing away, and leave the habits alone.

@@ -94,6 +94,6 @@ fn main() -> u8 {
     return report_error(3, "can't create {options.output.text()}: {e}")
   }
 
-  Console.print(converted.summary)
-  if converted.needs_attention { 1 } else { 0 }
+  Console.print(converted.summary.describe())
+  if converted.summary.needs_attention() { 1 } else { 0 }
 }

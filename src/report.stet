@@ -5,6 +5,7 @@ import ./certificates { Register }
 import ./rulings { Rulings }
 import ./settlement { Finding, check_rulings, settle }
 import ./sheet { Sheet }
+import ./summary { CertificateCounts, RulingCounts, Summary }
 import ./tally { Tally, grand_totals }
 import ./verdict { Verdict, judge }
 
@@ -24,10 +25,10 @@ table Table          | heading: Str {
 
 pub data File { name: Text, contents: Text }
 
-pub data Report { files: List<File>, summary: Text, needs_attention: Bool }
+pub data Report { files: List<File>, summary: Summary }
 
-// The tables so far, and how many rows each has.
-type Tables { writers: List<csv.Writer>, row_counts: List<Int> }
+// The tables so far.
+type Tables { writers: List<csv.Writer> }
 
 fn Tables.new() -> Tables {
   writers = Table.all.map(kind => {
@@ -36,15 +37,10 @@ fn Tables.new() -> Tables {
     writer
   })
 
-  Tables { writers, row_counts: List.filled(Table.all.size, 0) }
+  Tables { writers }
 }
 
-fn Tables.add(edit self, kind: Table, cells: [Text]) {
-  @writers[Int(kind)].write_row(cells)
-  @row_counts[Int(kind)] += 1
-}
-
-fn Tables.rows(self, kind: Table) -> Int { @row_counts[Int(kind)] }
+fn Tables.add(edit self, kind: Table, cells: [Text]) { @writers[Int(kind)].write_row(cells) }
 
 // A ruling's finding, and how many sheets it has covered and settled so far.
 data RulingCheck { finding: Finding, covered: Int = 0, settled: Int = 0 }
@@ -58,7 +54,7 @@ pub fn convert(sheets: [Sheet], register: Register?, rulings: Rulings? = none) -
   }
 
   var tables = Tables(), habits = Habits(), totals = Map<Text, [Int; 4]?>()
-  var checks = List<RulingCheck>(), written_off = 0
+  var checks = List<RulingCheck>(), summary = Summary {}
   if rulings is some(given) {
     checks = check_rulings(given, sheets).map(finding => RulingCheck { finding })
   }
@@ -73,11 +69,11 @@ pub fn convert(sheets: [Sheet], register: Register?, rulings: Rulings? = none) -
       tables.add(:ruled_sheets, [sheet.id, given.listed[at].id, ruled.effect.cell])
       checks[at].covered += 1
       if ruled.effect is :settled { checks[at].settled += 1 }
-      if ruled.effect is :written_off { written_off += 1 }
       verdict = ruled.verdict
     }
 
     tables.add_sheet(sheet, verdict)
+    summary.sheets.add(verdict.decision)
     totals[sheet.id] = if verdict.decision is :converted(tallies) {
       grand_totals(tallies)
     } else {
@@ -87,27 +83,20 @@ pub fn convert(sheets: [Sheet], register: Register?, rulings: Rulings? = none) -
 
   for habit in habits.list() { tables.add_habit(habit) }
 
-  var files = List<File>(), needs_attention = tables.rows(:conventions) + written_off < sheets.size
-  var summary =
-    "{sheets.size.with_noun("sheet", "sheets")}: {tables.rows(:conventions)} converted, "
-      + "{tables.rows(:ambiguous)} ambiguous, {tables.rows(:rejected)} rejected"
-  if written_off > 0 { summary.add(", {written_off} written off") }
+  var files = List<File>()
   if register is some(given) {
     files.push(File { name: "certificates.csv", contents: given.issued })
-    queried = tables.add_certificate_checks(given, totals)
-    kept = given.certificates.size.with_noun("certificate", "certificates")
-    summary.add("\n{kept} kept as issued: {queried} to look at")
-    if queried > 0 { needs_attention = true }
+    to_look_at = tables.add_certificate_checks(given, totals)
+    summary.certificates = CertificateCounts { kept: given.certificates.size, to_look_at }
   }
 
   if rulings is some(given) {
     tables.add_ruling_checks(given, checks)
-    settled = checks.sum(check => check.settled).with_noun("sheet", "sheets")
-    queried = checks.count(check => check.finding is not :applied)
-    summary.add(
-      "\n{checks.size.with_noun("ruling", "rulings")} settled {settled}: {queried} to look at"
-    )
-    if queried > 0 { needs_attention = true }
+    summary.rulings = RulingCounts {
+      listed: checks.size,
+      sheets_settled: checks.sum(check => check.settled),
+      to_look_at: checks.count(check => check.finding is not :applied),
+    }
   }
 
   for kind in Table.all {
@@ -115,7 +104,7 @@ pub fn convert(sheets: [Sheet], register: Register?, rulings: Rulings? = none) -
     files.push(File { name: "{kind.name}.csv", contents: tables.writers[Int(kind)].take_text() })
   }
 
-  Report { files, summary, needs_attention }
+  Report { files, summary }
 }
 
 fn Tables.add_habit(edit self, habit: Habit) {

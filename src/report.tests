@@ -29,7 +29,7 @@ fn sum_of(cells: [Text]) -> Int {
 }
 
 test "the sample gives what README.md says" {
-  expect convert_tables(sample()).summary
+  expect convert_tables(sample()).summary.describe()
     == "6 sheets: 4 converted, 1 ambiguous, 1 rejected\n2 certificates kept as issued: 1 to look at"
 }
 
