@@ -2,7 +2,7 @@
 // compares the conversion with a plain model of rulings and names. The model calls none of the
 // program. model.tests has the one for a single sheet's figures.
 import random { Rng }
-import ./report { Report, convert, rows_of }
+import ./conversion { Output, convert, rows_of }
 import ./rulings { read_rulings }
 import ./samples { Entry, pair, read_entries, rulings_csv }
 
@@ -101,8 +101,8 @@ fn draw_laboratory(edit rng: Rng) -> Laboratory {
   lab
 }
 
-// Returns the reports without the rulings, and with them.
-fn Laboratory.reports(self) -> (Report, Report) {
+// Returns the outputs without the rulings, and with them.
+fn Laboratory.outputs(self) -> (Output, Output) {
   var entries = List<Entry>(), rows = List<Text>()
   for id, sheet in @sheets {
     entries.push(pair("{id},,{sheet.name},2026-03-01", sheet.pair.first, sheet.pair.second))
@@ -145,7 +145,7 @@ fn Laboratory.effect(self, sheet: DrawnSheet) -> Text {
   }
 }
 
-fn Report.lines(self, name: Str) -> List<Text> { rows_of(self, name).map(row => row.join(",")) }
+fn Output.lines(self, name: Str) -> List<Text> { rows_of(self, name).map(row => row.join(",")) }
 
 test "rulings on several sheets at once agree with a plain model" (seed: u64) {
   var rng = random.new(seed)
@@ -164,7 +164,7 @@ test "rulings on several sheets at once agree with a plain model" (seed: u64) {
     checks.push("{id},{lab.finding(id)},{covered.size},{settled}")
   }
 
-  (plain, ruled) = lab.reports()
+  (plain, ruled) = lab.outputs()
   expect ruled.lines("observations") == observations
   expect ruled.lines("ruled_sheets") == ruled_sheets and ruled.lines("ruling_checks") == checks
   is_any_held_back =
@@ -193,7 +193,7 @@ test "however names are typed, each analyst has one row, with the styles that th
     rows.push("{first.name},{wrote},{running},{new},{own.size - running - new}")
   }
 
-  expect lab.reports().0.lines("analysts") == rows
+  expect lab.outputs().0.lines("analysts") == rows
 }
 
 test "however names are typed, two rulings overlap just when they're for one analyst" {

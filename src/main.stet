@@ -7,7 +7,8 @@ import io
 import system
 import ./archive
 import ./certificates
-import ./report { File, Report }
+import ./conversion { Output, convert }
+import ./report { File }
 import ./rows { BadTable }
 import ./rulings { Rulings, read_rulings }
 import ./sheet { Sheet }
@@ -35,7 +36,7 @@ data Options {
 
 Options is cli.Cli { input as "INPUT", output as "OUTPUT" }
 
-fn convert_folder(folder: Path) -> Report {
+fn convert_folder(folder: Path) -> Output {
   sheets = archive.read_sheets(
     io.read_text("{folder}/sheets.csv"),
     io.read_text("{folder}/trays.csv"),
@@ -57,10 +58,10 @@ fn convert_folder(folder: Path) -> Report {
       }
     }
 
-    return report.convert(sheets, none, rulings)
+    return convert(sheets, none, rulings)
   }
 
-  report.convert(sheets, certificates.read_register(issued), rulings)
+  convert(sheets, certificates.read_register(issued), rulings)
 }
 
 // A broken link exists, so it stops the run and isn't taken for no rulings.

@@ -1,7 +1,7 @@
 // Grows random trays, writes them down as an analyst would, and compares the conversion with what
 // really happened, and with a model that tries every history. The model calls none of the program.
 import random { Rng }
-import ./report
+import ./conversion
 import ./rulings { read_rulings }
 import ./samples { Entry, read_entries, rulings_csv }
 
@@ -386,7 +386,7 @@ fn convert(page: Page, ruling: Ruling? = none) -> Result {
 
   var rows = Map<Text, Text>()
   rulings = ruling.map(given => read_rulings(rulings_csv(given.row()), sheets))
-  for file in report.convert(sheets, none, rulings).files {
+  for file in conversion.convert(sheets, none, rulings).files {
     rows[file.name] = file.contents.cut('\n').1 else ""
   }
 

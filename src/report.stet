@@ -1,13 +1,12 @@
 // Lays out the verdicts as the output tables.
 import csv
-import ./analysts { Habit, Habits }
-import ./certificates { Register }
-import ./rulings { Rulings }
-import ./settlement { Finding, check_rulings, settle }
+import ./analysts { Habit }
+import ./certificates { Certificate, Finding }
+import ./rulings { Ruling, Rulings }
+import ./settlement { Effect, RulingCheck }
 import ./sheet { Sheet }
-import ./summary { CertificateCounts, RulingCounts, Summary }
 import ./tally { Tally, grand_totals }
-import ./verdict { Verdict, judge }
+import ./verdict { Verdict }
 
 table Table          | heading: Str {
   tests              | "test,lot,analyst,sown_on,retest_of,original,status,sown,healthy,abnormal,dead,ungerminated"
@@ -25,12 +24,10 @@ table Table          | heading: Str {
 
 pub data File { name: Text, contents: Text }
 
-pub data Report { files: List<File>, summary: Summary }
+// The tables so far. The two on rulings are left out unless `add_ruling_checks` has been called.
+pub type Tables { writers: List<csv.Writer>, has_rulings: Bool = false }
 
-// The tables so far.
-type Tables { writers: List<csv.Writer> }
-
-fn Tables.new() -> Tables {
+pub fn Tables.new() -> Tables {
   writers = Table.all.map(kind => {
     var writer = csv.Writer.for_programs(',', line_ending: :lf)
     writer.write_row(kind.heading.split(',').map(name => copy name))
@@ -42,100 +39,43 @@ fn Tables.new() -> Tables {
 
 fn Tables.add(edit self, kind: Table, cells: [Text]) { @writers[Int(kind)].write_row(cells) }
 
-// A ruling's finding, and how many sheets it has covered and settled so far.
-data RulingCheck { finding: Finding, covered: Int = 0, settled: Int = 0 }
-
-pub fn convert(sheets: [Sheet], register: Register?, rulings: Rulings? = none) -> Report {
-  proved require every sheet in sheets { sheet.mistake is not none or sheet.is_sound() }
-
-  // The certificates go out exactly as they came in.
-  claim if register is some(given) {
-    result.files.has(File { name: "certificates.csv", contents: given.issued })
-  }
-
-  var tables = Tables(), habits = Habits(), totals = Map<Text, [Int; 4]?>()
-  var checks = List<RulingCheck>(), summary = Summary {}
-  if rulings is some(given) {
-    checks = check_rulings(given, sheets).map(finding => RulingCheck { finding })
-  }
-
-  for sheet in sheets {
-    var verdict = judge(sheet)
-
-    // Rulings are based on the habits, so they mustn't feed back into them.
-    habits.add(sheet.analyst, verdict)
-    if rulings is some(given) and given.covering(sheet) is some(at) {
-      ruled = settle(sheet, verdict, given.listed[at], checks[at].finding)
-      tables.add(:ruled_sheets, [sheet.id, given.listed[at].id, ruled.effect.cell])
-      checks[at].covered += 1
-      if ruled.effect is :settled { checks[at].settled += 1 }
-      verdict = ruled.verdict
-    }
-
-    tables.add_sheet(sheet, verdict)
-    summary.sheets.add(verdict.decision)
-    totals[sheet.id] = if verdict.decision is :converted(tallies) {
-      grand_totals(tallies)
-    } else {
-      none
-    }
-  }
-
-  for habit in habits.list() { tables.add_habit(habit) }
-
+pub fn Tables.take_files(edit self) -> List<File> {
   var files = List<File>()
-  if register is some(given) {
-    files.push(File { name: "certificates.csv", contents: given.issued })
-    to_look_at = tables.add_certificate_checks(given, totals)
-    summary.certificates = CertificateCounts { kept: given.certificates.size, to_look_at }
-  }
-
-  if rulings is some(given) {
-    tables.add_ruling_checks(given, checks)
-    summary.rulings = RulingCounts {
-      listed: checks.size,
-      sheets_settled: checks.sum(check => check.settled),
-      to_look_at: checks.count(check => check.finding is not :applied),
-    }
-  }
-
   for kind in Table.all {
-    if rulings is none and kind is :ruling_checks | :ruled_sheets { continue }
-    files.push(File { name: "{kind.name}.csv", contents: tables.writers[Int(kind)].take_text() })
+    if kind is :ruling_checks | :ruled_sheets and not @has_rulings { continue }
+    files.push(File { name: "{kind.name}.csv", contents: @writers[Int(kind)].take_text() })
   }
 
-  Report { files, summary }
+  files
 }
 
-fn Tables.add_habit(edit self, habit: Habit) {
+pub fn Tables.add_habit(edit self, habit: Habit) {
   wrote = habit.describe()
   @add(:analysts, [habit.analyst, wrote, "{habit.running}", "{habit.new}", "{habit.undecided}"])
 }
 
-// Returns how many certificates weren't found to agree.
-fn Tables.add_certificate_checks(
+pub fn Tables.add_certificate_check(
   edit self,
-  register: Register,
-  totals: Map<Text, [Int; 4]?>,
-) -> Int {
-  var queried = 0
-  for certificate in register.certificates {
-    (finding, reason) = certificate.compare(totals)
-    @add(:certificate_checks, [certificate.id, certificate.sheet, finding.name, reason])
-    if finding is not :agrees { queried += 1 }
-  }
-
-  queried
+  certificate: Certificate,
+  finding: Finding,
+  reason: Str,
+) {
+  @add(:certificate_checks, [certificate.id, certificate.sheet, finding.name, reason])
 }
 
-fn Tables.add_ruling_checks(edit self, rulings: Rulings, checks: [RulingCheck]) {
+pub fn Tables.add_ruled_sheet(edit self, sheet: Sheet, ruling: Ruling, effect: Effect) {
+  @add(:ruled_sheets, [sheet.id, ruling.id, effect.cell])
+}
+
+pub fn Tables.add_ruling_checks(edit self, rulings: Rulings, checks: [RulingCheck]) {
+  @has_rulings = true
   for at, check in checks {
     id = rulings.listed[at].id
     @add(:ruling_checks, [id, check.finding.name, "{check.covered}", "{check.settled}"])
   }
 }
 
-fn Tables.add_sheet(edit self, sheet: Sheet, verdict: Verdict) {
+pub fn Tables.add_sheet(edit self, sheet: Sheet, verdict: Verdict) {
   for reading in verdict.readings {
     (fits, reason) = match reading.outcome {
       :misfit(why) => ("no", why)

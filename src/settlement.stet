@@ -18,6 +18,14 @@ pub table Effect | cell: Str {
 
 pub data Ruled { verdict: Verdict, effect: Effect }
 
+// A ruling's finding, and how many sheets it has covered and settled so far.
+pub data RulingCheck { finding: Finding, covered: Int = 0, settled: Int = 0 }
+
+pub fn RulingCheck.add(edit self, effect: Effect) {
+  @covered += 1
+  if effect is :settled { @settled += 1 }
+}
+
 // Returns a finding for each ruling. The last sheet can discredit the first one's ruling, so this
 // has to see them all before any is settled.
 pub fn check_rulings(rulings: Rulings, sheets: [Sheet]) -> List<Finding> {

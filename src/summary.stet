@@ -1,4 +1,6 @@
 // Counts what a run found, puts that in words, and says whether a person has to look at any of it.
+import ./certificates { Finding }
+import ./settlement { RulingCheck }
 import ./verdict { Decision }
 
 // The certificates and rulings are none if their table wasn't in the input.
@@ -15,7 +17,7 @@ pub data SheetCounts {
   written_off: Int = 0,
 }
 
-pub data CertificateCounts { kept: Int, to_look_at: Int }
+pub data CertificateCounts { kept: Int = 0, to_look_at: Int = 0 }
 
 pub data RulingCounts { listed: Int, sheets_settled: Int, to_look_at: Int }
 
@@ -25,6 +27,19 @@ pub fn SheetCounts.add(edit self, decision: Decision) {
     :ambiguous(_) => @ambiguous += 1
     :rejected(_) => @rejected += 1
     :written_off => @written_off += 1
+  }
+}
+
+pub fn CertificateCounts.add(edit self, finding: Finding) {
+  @kept += 1
+  if finding is not :agrees { @to_look_at += 1 }
+}
+
+pub fn RulingCounts.of(checks: [RulingCheck]) -> RulingCounts {
+  RulingCounts {
+    listed: checks.size,
+    sheets_settled: checks.sum(check => check.settled),
+    to_look_at: checks.count(check => check.finding is not :applied),
   }
 }
 

@@ -13,14 +13,14 @@ fn sample() -> List<Text> {
   [sample_sheets, sample_trays, sample_counts, sample_certificates].map(bytes => bytes.utf8_lossy())
 }
 
-fn convert_tables(tables: [Text]) -> Report {
+fn convert_tables(tables: [Text]) -> Output {
   convert(archive.read_sheets(tables[0], tables[1], tables[2]), read_register(tables[3]))
 }
 
 // Returns a table's rows, without the heading.
-pub fn rows_of(report: Report, name: Str) -> List<List<Text>> {
+pub fn rows_of(output: Output, name: Str) -> List<List<Text>> {
   file =
-    report.files.first_where(file => file.name == "{name}.csv") else panic("the table was written")
+    output.files.first_where(file => file.name == "{name}.csv") else panic("the table was written")
   copy csv.rows(file.contents, ',')[1..]
 }
 
@@ -63,23 +63,23 @@ test "whatever is mistyped, no sheet or seed goes missing" (damages: Damages) {
     retype(edit tables[damage.file % 4], damage.line, damage.cell, damage.slip.text)
   }
 
-  report = convert_tables(tables) catch _ { return }
+  output = convert_tables(tables) catch _ { return }
   listed =
-    rows_of(report, "conventions") + rows_of(report, "ambiguous") + rows_of(report, "rejected")
+    rows_of(output, "conventions") + rows_of(output, "ambiguous") + rows_of(output, "rejected")
   ids = csv.rows(tables[0], ',')[1..].map(row => row[0])
   expect listed.map(row => row[0]).sorted() == ids.sorted()
-  expect rows_of(report, "tests").map(row => row[0]) == ids
+  expect rows_of(output, "tests").map(row => row[0]) == ids
 
-  for tray in rows_of(report, "trays") {
-    observations = rows_of(report, "observations").filter(row => row[..2] == tray[..2])
+  for tray in rows_of(output, "trays") {
+    observations = rows_of(output, "observations").filter(row => row[..2] == tray[..2])
     expect observations.sum(row => sum_of(row[3..])) + sum_of(tray[7..]) == sum_of(tray[3..4])
   }
 }
 
 // Returns all that a run would say, apart from its copy of the certificates.
 fn outcome(tables: [Text]) -> Text {
-  report = convert_tables(tables) catch e { return e.message }
-  report.files.filter(file => file.name != "certificates.csv").map(file => file.contents).join("")
+  output = convert_tables(tables) catch e { return e.message }
+  output.files.filter(file => file.name != "certificates.csv").map(file => file.contents).join("")
 }
 
 test "in every cell of every table, a dash means what a blank does" {
