@@ -27,11 +27,11 @@ pub fn read_register(text: Str) -> Register {
   Register { issued: text, certificates }
 }
 
-pub type Finding = agrees | differs | unchecked
+pub type Agreement = agrees | differs | unchecked
 
 // `totals` has each sheet's seeds in each category, or none if it wasn't converted. Returns what
 // was found, and why if it isn't agreement.
-pub fn Certificate.compare(self, totals: Map<Text, [Int; 4]?>) -> (Finding, Text) {
+pub fn Certificate.compare(self, totals: Map<Text, [Int; 4]?>) -> (Agreement, Text) {
   listed = totals.get(@sheet) else return (:unchecked, "the sheet isn't in sheets.csv")
   counted = listed else return (:unchecked, "the sheet wasn't converted")
   percentages = match @certified {

@@ -1,6 +1,6 @@
 import ./samples { certificates_csv }
 
-fn compared(row: Str) -> (Finding, Text) {
+fn compared(row: Str) -> (Agreement, Text) {
   var totals = Map<Text, [Int; 4]?>()
   totals["A"] = [361, 18, 18, 3]
   totals["B"] = none

@@ -92,9 +92,9 @@ fn Conversion.add_verdict(edit self, sheet: Sheet, verdict: Verdict) {
 fn Conversion.check_certificates(edit self, register: Register) {
   var counts = CertificateCounts {}
   for certificate in register.certificates {
-    (finding, reason) = certificate.compare(@totals)
-    @tables.add_certificate_check(certificate, finding, reason)
-    counts.add(finding)
+    (agreement, reason) = certificate.compare(@totals)
+    @tables.add_certificate_check(certificate, agreement, reason)
+    counts.add(agreement)
   }
 
   @summary.certificates = counts

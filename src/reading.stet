@@ -115,23 +115,23 @@ fn solve(sheet: Sheet, convention: Convention) -> Outcome {
 
   var pieces = List<Tally>()
   for at, tray in sheet.trays {
-    invariant pieces.size == at and are_settled(sheet, convention, narrowed, pieces)
+    invariant pieces.size == at and are_deduced(sheet, convention, narrowed, pieces)
 
     prove any row: Totals { splits[at].allows(row) and narrowed[at].allows(row) }
-    pieces.push(settle(tray, convention, worksheets[at], narrowed[at]))
+    pieces.push(deduce_piece(tray, convention, worksheets[at], narrowed[at]))
   }
 
   prove every rows: List<Totals> {
     if balance.is_solution(narrowed, final, rows) { is_history(sheet, convention, pieces) }
   } by {
-    settled_is_history(sheet, convention, narrowed, final, pieces, rows)
+    deduced_is_history(sheet, convention, narrowed, final, pieces, rows)
   }
 
   prove is_history(sheet, convention, pieces)
   prove every other: List<Tally> {
     if is_history(sheet, convention, other) { other == pieces }
   } by {
-    settled_is_only(sheet, convention, narrowed, pieces, other)
+    deduced_is_only(sheet, convention, narrowed, pieces, other)
   }
 
   prove division.are_pieces(sheet.trays, pieces)
@@ -323,13 +323,13 @@ fn imbalance(trays: [Split], final: Split) -> Text {
 }
 
 // Works out each date's counts, once the tray's totals are as narrow as they can be.
-fn settle(tray: Tray, convention: Convention, worksheet: Worksheet, totals: Split) -> Tally {
+fn deduce_piece(tray: Tray, convention: Convention, worksheet: Worksheet, totals: Split) -> Tally {
   proved require is_worksheet(tray, convention, worksheet)
   proved require any row: Totals { worksheet.split.allows(row) and totals.allows(row) }
   claim never panics
   claim if fails { fails Setback.inexact(_) }
   claim if succeeds {
-    is_only_piece(tray, convention, totals, result) and is_settled_by(totals, result)
+    is_only_piece(tray, convention, totals, result) and is_deduced_from(totals, result)
   }
 
   var found = List<List<Int>>()
@@ -346,7 +346,7 @@ fn settle(tray: Tray, convention: Convention, worksheet: Worksheet, totals: Spli
       fail Setback.inexact("tray {tray.label}: rounding allows {total.describe()} {name}")
     }
 
-    found.push(settle_column(tray, convention, category, cells, total.least))
+    found.push(deduce_column(tray, convention, category, cells, total.least))
   }
 
   prove every category in 0..3 {
@@ -386,7 +386,7 @@ fn settle(tray: Tray, convention: Convention, worksheet: Worksheet, totals: Spli
 }
 
 // Returns the seeds of one category that were new on each date, given how many there were in all.
-fn settle_column(
+fn deduce_column(
   tray: Tray,
   convention: Convention,
   category: Int,

@@ -1,7 +1,7 @@
 // Lays out the verdicts as the output tables.
 import csv
 import ./analysts { Habit }
-import ./certificates { Certificate, Finding }
+import ./certificates { Certificate, Agreement }
 import ./rulings { Ruling, Rulings }
 import ./settlement { Effect, RulingCheck }
 import ./sheet { Sheet }
@@ -57,10 +57,10 @@ pub fn Tables.add_habit(edit self, habit: Habit) {
 pub fn Tables.add_certificate_check(
   edit self,
   certificate: Certificate,
-  finding: Finding,
+  agreement: Agreement,
   reason: Str,
 ) {
-  @add(:certificate_checks, [certificate.id, certificate.sheet, finding.name, reason])
+  @add(:certificate_checks, [certificate.id, certificate.sheet, agreement.name, reason])
 }
 
 pub fn Tables.add_ruled_sheet(edit self, sheet: Sheet, ruling: Ruling, effect: Effect) {

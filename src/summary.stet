@@ -1,5 +1,5 @@
 // Counts what a run found, puts that in words, and says whether a person has to look at any of it.
-import ./certificates { Finding }
+import ./certificates { Agreement }
 import ./settlement { RulingCheck }
 import ./verdict { Decision }
 
@@ -30,9 +30,9 @@ pub fn SheetCounts.add(edit self, decision: Decision) {
   }
 }
 
-pub fn CertificateCounts.add(edit self, finding: Finding) {
+pub fn CertificateCounts.add(edit self, agreement: Agreement) {
   @kept += 1
-  if finding is not :agrees { @to_look_at += 1 }
+  if agreement is not :agrees { @to_look_at += 1 }
 }
 
 pub fn RulingCounts.of(checks: [RulingCheck]) -> RulingCounts {

@@ -363,12 +363,12 @@ spec fn least_counted(totals: Split) -> Totals {
   Totals { healthy, abnormal, dead, ungerminated: totals.seeds - healthy - abnormal - dead }
 }
 
-spec fn is_settled_by(totals: Split, piece: Tally) -> Bool {
+spec fn is_deduced_from(totals: Split, piece: Tally) -> Bool {
   totals_of(piece) == least_counted(totals)
     and every category in 0..3 { totals.spans[category].least == totals.spans[category].most }
 }
 
-spec fn are_settled(
+spec fn are_deduced(
   sheet: Sheet,
   convention: Convention,
   narrowed: [Split],
@@ -378,11 +378,11 @@ spec fn are_settled(
     and narrowed.size == sheet.trays.size
     and every at, piece in pieces {
       is_only_piece(sheet.trays[at], convention, narrowed[at], piece)
-        and is_settled_by(narrowed[at], piece)
+        and is_deduced_from(narrowed[at], piece)
     }
 }
 
-proof fn settled_is_history(
+proof fn deduced_is_history(
   sheet: Sheet,
   convention: Convention,
   narrowed: [Split],
@@ -391,7 +391,7 @@ proof fn settled_is_history(
   rows: [Totals],
 ) {
   require sheet.is_sound() and is_final_split(sheet, final)
-  require are_settled(sheet, convention, narrowed, pieces) and pieces.size == sheet.trays.size
+  require are_deduced(sheet, convention, narrowed, pieces) and pieces.size == sheet.trays.size
   require balance.is_solution(narrowed, final, rows)
   claim is_history(sheet, convention, pieces)
 
@@ -400,14 +400,14 @@ proof fn settled_is_history(
   final_allows(sheet, convention, final, pieces)
 }
 
-proof fn settled_is_only(
+proof fn deduced_is_only(
   sheet: Sheet,
   convention: Convention,
   narrowed: [Split],
   pieces: [Tally],
   other: [Tally],
 ) {
-  require are_settled(sheet, convention, narrowed, pieces) and pieces.size == sheet.trays.size
+  require are_deduced(sheet, convention, narrowed, pieces) and pieces.size == sheet.trays.size
   require is_history(sheet, convention, other) and balance.allow(narrowed, rows_of(other))
   claim other == pieces
 }
