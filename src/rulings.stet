@@ -6,13 +6,12 @@ import ./reading { Convention }
 import ./rows { BadTable, Row, each_row }
 import ./sheet { Mistake, Sheet }
 
-pub data Ruling {
-  id: Text,
-  scope: Scope,
-  allowed: List<Convention>,
-  are_leftovers_ungerminated: Bool = false,
-  is_unusable: Bool = false,  // Then it says nothing of conventions, and so allows them all.
-} where not is_unusable or allowed == Convention.all
+pub data Ruling { id: Text, scope: Scope, says: Statement }
+
+// A ruling either tells how to read the sheets that it covers, or gives up on them.
+pub type Statement = guidance(Guidance) | unusable
+
+pub data Guidance { allowed: List<Convention>, are_leftovers_ungerminated: Bool = false }
 
 // An analyst is known by the key of their name.
 pub type Scope = sheet(id: Text) | analyst(key: Text, period: Period)
@@ -83,8 +82,23 @@ pub fn read_rulings(text: Str, sheets: [Sheet]) -> Rulings {
 
 fn read_ruling(row: Row, sheet_ids: Set<Text>) -> Ruling {
   id = row.optional_text("ruling") else fail Mistake { message: "the ruling has no id" }
-  scope = read_scope(row, sheet_ids)
-  wrote = row.text("wrote")
+  Ruling { id, scope: read_scope(row, sheet_ids), says: read_statement(row) }
+}
+
+fn read_statement(row: Row) -> Statement {
+  (wrote, leftovers) = (row.text("wrote"), row.text("leftovers"))
+  if not wrote.equals_no_case_ascii("unusable") {
+    return :guidance(read_guidance(wrote, leftovers))
+  }
+
+  if not leftovers.is_empty() {
+    fail Mistake { message: "wrote is unusable, so leftovers has to be blank: '{leftovers}'" }
+  }
+
+  :unusable
+}
+
+fn read_guidance(wrote: Str, leftovers: Str) -> Guidance {
   word = wrote.lower_ascii()
   allowed = Convention.all.filter(convention => is_meant(convention, word))
   if allowed.is_empty() {
@@ -93,22 +107,16 @@ fn read_ruling(row: Row, sheet_ids: Set<Text>) -> Ruling {
     }
   }
 
-  is_unusable = word == "unusable"
-  leftovers = row.text("leftovers")
-  if is_unusable and not leftovers.is_empty() {
-    fail Mistake { message: "wrote is unusable, so leftovers has to be blank: '{leftovers}'" }
-  }
-
   if leftovers.lower_ascii() is not "" | "ungerminated" {
     fail Mistake { message: "leftovers isn't blank or ungerminated: '{leftovers}'" }
   }
 
-  Ruling { id, scope, allowed, are_leftovers_ungerminated: not leftovers.is_empty(), is_unusable }
+  Guidance { allowed, are_leftovers_ungerminated: not leftovers.is_empty() }
 }
 
 fn is_meant(convention: Convention, word: Str) -> Bool {
   match word {
-    "" | "unusable" => true
+    "" => true
     "new" => convention.style is :new
     "running" => convention.style is :running
     "counts" => not convention.is_percent

@@ -26,9 +26,14 @@ test coverage {
   "R,,ZOE\u{308},9999-12-31; S,,Zoe; r,,Anna" => "- - - - - R"
 }
 
+fn guidance_of(ruling: Ruling) -> Guidance {
+  :guidance(guidance) = ruling.says else panic("the ruling gives guidance")
+  guidance
+}
+
 fn allowed(word: Str) -> Text {
   rulings = read_rulings(rulings_csv("R,A,,,,{word}"), some_sheets())
-  rulings.listed[0].allowed.map(convention => convention.name).join(" ")
+  guidance_of(rulings.listed[0]).allowed.map(convention => convention.name).join(" ")
 }
 
 test allowed {
@@ -46,14 +51,14 @@ test allowed {
 test "leftovers are ungerminated only where a ruling says so" {
   rows = "R,A; S,B,,,,,-; T,C,,,,,ungerminated; U,D,,,,,UnGerminated"
   rulings = read_rulings(rulings_csv(rows), some_sheets())
-  expect rulings.listed.map(ruling => ruling.are_leftovers_ungerminated)
+  expect rulings.listed.map(ruling => guidance_of(ruling).are_leftovers_ungerminated)
     == [false, false, true, true]
 }
 
 test "sheets are unusable only where a ruling says so" {
   rows = "R,A; S,B,,,,new; T,C,,,,unusable; U,,Ann,,, UnUsable ,-"
   rulings = read_rulings(rulings_csv(rows), some_sheets())
-  expect rulings.listed.map(ruling => ruling.is_unusable) == [false, false, true, true]
+  expect rulings.listed.map(ruling => ruling.says is :unusable) == [false, false, true, true]
 }
 
 test "the first faulty row is refused, with its line" {

@@ -42,14 +42,14 @@ pub fn check_rulings(rulings: Rulings, sheets: [Sheet]) -> List<Finding> {
 
   // An unusable ruling is never contradicted.
   claim every at, ruling in rulings.listed {
-    if ruling.is_unusable { result[at] is not :contradicted }
+    if ruling.says is :unusable { result[at] is not :contradicted }
   }
 
   // A ruling is ineffective just when it's a sheet's own, and calls a converted sheet unusable.
   claim every at, ruling in rulings.listed {
     (result[at] is :ineffective) == any sheet in sheets {
       rulings.covering(sheet) == at
-        and ruling.is_unusable
+        and ruling.says is :unusable
         and ruling.scope is :sheet(_)
         and judge(sheet).decision is :converted(_)
     }
@@ -58,7 +58,7 @@ pub fn check_rulings(rulings: Rulings, sheets: [Sheet]) -> List<Finding> {
   // A sheet that has its own unusable ruling is written off, or that ruling is to be looked at.
   claim every sheet in sheets {
     every at, ruling in rulings.listed {
-      if ruling.is_unusable and ruling.scope == :sheet(sheet.id) and result[at] is :applied {
+      if ruling.says is :unusable and ruling.scope == :sheet(sheet.id) and result[at] is :applied {
         settle(sheet, judge(sheet), ruling, result[at]).verdict.decision is :written_off
       }
     }
@@ -79,7 +79,7 @@ pub fn check_rulings(rulings: Rulings, sheets: [Sheet]) -> List<Finding> {
     invariant every at, ruling in rulings.listed {
       (findings[at] is :ineffective) == any seen in 0..done {
         rulings.covering(sheets[seen]) == at
-          and ruling.is_unusable
+          and ruling.says is :unusable
           and ruling.scope is :sheet(_)
           and judge(sheets[seen]).decision is :converted(_)
       }
@@ -91,7 +91,7 @@ pub fn check_rulings(rulings: Rulings, sheets: [Sheet]) -> List<Finding> {
     verdict = judge(sheet)
     findings[at] = if verdict.contradicts(ruling) {
       :contradicted
-    } else if ruling.is_unusable
+    } else if ruling.says is :unusable
         and ruling.scope is :sheet(_)
         and verdict.decision is :converted(_) {
       :ineffective
@@ -123,8 +123,7 @@ pub fn settle(sheet: Sheet, take unruled: Verdict, ruling: Ruling, finding: Find
   claim if result.verdict.decision is :converted(tallies) {
     every convention: Convention {
       every pieces: List<Tally> {
-        if is_history(sheet, convention, pieces)
-            and (finding is not :applied or ruling.allowed.has(convention)) {
+        if is_history(sheet, convention, pieces) and not is_excluded(convention, ruling, finding) {
           division.is_regrouping(sheet.trays, pieces, tallies)
         }
       }
@@ -143,12 +142,14 @@ pub fn settle(sheet: Sheet, take unruled: Verdict, ruling: Ruling, finding: Find
   // A sheet is written off just when it was held back and an applied ruling calls it unusable. It
   // never loses its status without being given the reason.
   claim (result.verdict.decision is :written_off)
-    == (ruling.is_unusable and finding is :applied and judge(sheet).decision is not :converted(_))
+    == (ruling.says is :unusable
+      and finding is :applied
+      and judge(sheet).decision is not :converted(_))
 
   claim (result.effect is :written_off) == (result.verdict.decision is :written_off)
 
   // Calling a sheet unusable neither gets it converted nor changes a reading.
-  claim if ruling.is_unusable {
+  claim if ruling.says is :unusable {
     result.effect is :written_off | :neither and result.verdict.readings == judge(sheet).readings
   }
 
@@ -157,8 +158,8 @@ pub fn settle(sheet: Sheet, take unruled: Verdict, ruling: Ruling, finding: Find
   claim result.verdict
     == if finding is not :applied or result.effect is :contradicts {
       judge(sheet)
-    } else if not ruling.is_unusable {
-      judge_under(ruling, sheet, judge(sheet))
+    } else if ruling.says is :guidance(guidance) {
+      judge_under(ruling.id, guidance, sheet, judge(sheet))
     } else if judge(sheet).decision is :converted(_) {
       judge(sheet)
     } else {
@@ -169,13 +170,24 @@ pub fn settle(sheet: Sheet, take unruled: Verdict, ruling: Ruling, finding: Find
   if finding is not :applied { return Ruled { verdict: unruled, effect: :neither } }
 
   was_held_back = unruled.decision is not :converted(_)
-  if ruling.is_unusable {
-    // No ruling takes observations away, so a sheet that's converted isn't written off.
-    if not was_held_back { return Ruled { verdict: unruled, effect: :neither } }
-    return Ruled { verdict: Verdict { ..unruled, decision: :written_off }, effect: :written_off }
-  }
+  match ruling.says {
+    :guidance(guidance) => {
+      verdict = judge_under(ruling.id, guidance, sheet, unruled)
+      is_settled = was_held_back and verdict.decision is :converted(_)
+      Ruled { verdict, effect: if is_settled { :settled } else { :neither } }
+    }
+    :unusable if was_held_back => Ruled {
+      verdict: Verdict { ..unruled, decision: :written_off },
+      effect: :written_off,
+    }
 
-  verdict = judge_under(ruling, sheet, unruled)
-  is_settled = was_held_back and verdict.decision is :converted(_)
-  Ruled { verdict, effect: if is_settled { :settled } else { :neither } }
+    // No ruling takes observations away, so a sheet that's converted isn't written off.
+    :unusable => Ruled { verdict: unruled, effect: :neither }
+  }
+}
+
+spec fn is_excluded(convention: Convention, ruling: Ruling, finding: Finding) -> Bool {
+  finding is :applied
+    and ruling.says is :guidance(guidance)
+    and not guidance.allowed.has(convention)
 }

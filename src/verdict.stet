@@ -4,7 +4,7 @@ part proofs/verdict
 import ./division
 import ./history { could_be_tray, is_accounted_for, is_history }
 import ./reading { Convention, Reading, is_certain, is_shortfall, read_by }
-import ./rulings { Ruling }
+import ./rulings { Guidance, Ruling }
 import ./sheet { Sheet, is_during_test }
 import ./tally { Tally, are_alike, have_same_dates }
 
@@ -113,21 +113,29 @@ pub fn judge(sheet: Sheet) -> Verdict {
   Verdict { readings, decision: decide(readings) }
 }
 
-// Whether some reading fits, but none that the ruling allows.
+// Whether the ruling gives guidance, and some reading fits, but none that it allows.
 pub fn Verdict.contradicts(self, ruling: Ruling) -> Bool {
   claim never panics
   claim result
-    == (any reading in @readings { reading.outcome is not :misfit(_) }
+    == (ruling.says is :guidance(guidance)
+      and any reading in @readings { reading.outcome is not :misfit(_) }
       and every reading in @readings {
-        reading.outcome is :misfit(_) or not ruling.allowed.has(reading.convention)
+        reading.outcome is :misfit(_) or not guidance.allowed.has(reading.convention)
       })
 
+  :guidance(guidance) = ruling.says else return false
   conventions = @conventions()
-  not conventions.is_empty() and not conventions.any(convention => ruling.allowed.has(convention))
+  not conventions.is_empty() and not conventions.any(convention => guidance.allowed.has(convention))
 }
 
-// Judges a sheet again, with a ruling as further evidence. `unruled` is its verdict without one.
-pub fn judge_under(ruling: Ruling, sheet: Sheet, take unruled: Verdict) -> Verdict {
+// Judges a sheet again, with a ruling's guidance as further evidence. `unruled` is its verdict
+// without one.
+pub fn judge_under(
+  ruling_id: Str,
+  guidance: Guidance,
+  sheet: Sheet,
+  take unruled: Verdict,
+) -> Verdict {
   proved require sheet.mistake is not none or sheet.is_sound()
   proved require judge(sheet) returns _ and unruled == judge(sheet)
   claim never panics
@@ -136,17 +144,17 @@ pub fn judge_under(ruling: Ruling, sheet: Sheet, take unruled: Verdict) -> Verdi
   // If the analyst did follow a convention that's allowed, a converted sheet's tallies are the true
   // ones. And there is something that could have happened.
   claim if result.decision is :converted(_) {
-    sheet.mistake is none and any convention in ruling.allowed {
+    sheet.mistake is none and any convention in guidance.allowed {
       any pieces: List<Tally> { is_history(sheet, convention, pieces) }
     }
   }
 
   claim if result.decision is :converted(tallies) {
-    every convention in ruling.allowed {
+    every convention in guidance.allowed {
       every pieces: List<Tally> {
         if is_history(sheet, convention, pieces) {
           division.is_regrouping(sheet.trays, pieces, tallies)
-            and (ruling.are_leftovers_ungerminated or is_accounted_for(sheet, pieces))
+            and (guidance.are_leftovers_ungerminated or is_accounted_for(sheet, pieces))
         }
       }
     }
@@ -156,18 +164,20 @@ pub fn judge_under(ruling: Ruling, sheet: Sheet, take unruled: Verdict) -> Verdi
 
   // If the readings that are allowed leave no doubt, it is converted.
   claim if any chosen in (old unruled).readings {
-    is_beyond_doubt_under(ruling, chosen, (old unruled).readings)
+    is_beyond_doubt_under(guidance, chosen, (old unruled).readings)
   } {
     result.decision is :converted(_)
   }
 
-  // A ruling that isn't contradicted changes no sheet that was converted without it.
-  claim if (old unruled).decision is :converted(_) and not (old unruled).contradicts(ruling) {
+  // Guidance that allows a reading that fits changes no sheet that was converted without it.
+  claim if (old unruled).decision is :converted(_) and any reading in (old unruled).readings {
+    reading.outcome is not :misfit(_) and guidance.allowed.has(reading.convention)
+  } {
     result.decision == (old unruled).decision
   }
 
   if sheet.mistake is not none { return unruled }
-  readings = unruled.readings.map(reading => read_under(ruling, reading))
+  readings = unruled.readings.map(reading => read_under(ruling_id, guidance, reading))
   prove every one in unruled.readings {
     every other in unruled.readings { are_comparable(one, other) }
   } by {
@@ -187,12 +197,12 @@ pub fn judge_under(ruling: Ruling, sheet: Sheet, take unruled: Verdict) -> Verdi
   Verdict { readings, decision: decide(readings) }
 }
 
-fn read_under(ruling: Ruling, reading: Reading) -> Reading {
-  if reading.fits() and not ruling.allowed.has(reading.convention) {
-    return Reading { ..reading, outcome: :misfit("ruling {ruling.id} doesn't allow it") }
+fn read_under(ruling_id: Str, guidance: Guidance, reading: Reading) -> Reading {
+  if reading.fits() and not guidance.allowed.has(reading.convention) {
+    return Reading { ..reading, outcome: :misfit("ruling {ruling_id} doesn't allow it") }
   }
 
-  if ruling.are_leftovers_ungerminated and reading.outcome is :exact(tallies, _) {
+  if guidance.are_leftovers_ungerminated and reading.outcome is :exact(tallies, _) {
     return Reading { ..reading, outcome: :exact(tallies, none) }
   }
 
@@ -264,13 +274,13 @@ spec fn is_beyond_doubt(chosen: Reading, readings: [Reading]) -> Bool {
   }
 }
 
-spec fn is_beyond_doubt_under(ruling: Ruling, chosen: Reading, readings: [Reading]) -> Bool {
-  ruling.allowed.has(chosen.convention)
+spec fn is_beyond_doubt_under(guidance: Guidance, chosen: Reading, readings: [Reading]) -> Bool {
+  guidance.allowed.has(chosen.convention)
     and chosen.outcome is :exact(tallies, _)
     and every other in readings {
-      if ruling.allowed.has(other.convention) and other.outcome is not :misfit(_) {
+      if guidance.allowed.has(other.convention) and other.outcome is not :misfit(_) {
         is_exactly(other, tallies)
-          and (ruling.are_leftovers_ungerminated or other.outcome is :exact(_, none))
+          and (guidance.are_leftovers_ungerminated or other.outcome is :exact(_, none))
       }
     }
 }

@@ -83,17 +83,21 @@ test "a percentage with more than six places still fits the count that it came f
   expect decision("1,101,", "1,day 4,49.50495050,,50.49504950") == "1: 50/0/51, 0 left"
 }
 
-const wrote_anything = Ruling { id: "R1", scope: :sheet("S"), allowed: copy Convention.all }
-const wrote_new = Ruling { ..wrote_anything, allowed: [:new_counts, :new_percentages] }
-const wrote_running = Ruling { ..wrote_anything, allowed: [:running_counts, :running_percentages] }
+const wrote_anything = Guidance { allowed: copy Convention.all }
+const wrote_new = Guidance { allowed: [:new_counts, :new_percentages] }
+const wrote_running = Guidance { allowed: [:running_counts, :running_percentages] }
 
-fn with_leftovers(ruling: Ruling) -> Ruling {
-  Ruling { ..ruling, are_leftovers_ungerminated: true }
+fn with_leftovers(guidance: Guidance) -> Guidance {
+  Guidance { ..guidance, are_leftovers_ungerminated: true }
 }
 
-fn ruled(ruling: Ruling, trays: Str, counts: Str) -> Verdict {
+fn ruled(guidance: Guidance, trays: Str, counts: Str) -> Verdict {
   sheet = sample_sheet(trays, counts)
-  judge_under(ruling, sheet, judge(sheet))
+  judge_under("R1", guidance, sheet, judge(sheet))
+}
+
+fn contradicts(sheet: Sheet, guidance: Guidance) -> Bool {
+  judge(sheet).contradicts(Ruling { id: "R1", scope: :sheet("S"), says: :guidance(guidance) })
 }
 
 test "a sheet is judged on the readings that its ruling leaves" {
@@ -105,7 +109,7 @@ test "a sheet is judged on the readings that its ruling leaves" {
 }
 
 test "calling leftovers ungerminated chooses no reading, and lifts no other rejection" {
-  ruling = with_leftovers(wrote_anything)
+  guidance = with_leftovers(wrote_anything)
   (trays, counts) = each(
     ("1,100,", "1,day 4,30,,; 1,day 7,70,,"),
     ("1,200,", "1,day 4,90%,,"),
@@ -113,8 +117,8 @@ test "calling leftovers ungerminated chooses no reading, and lifts no other reje
     ("1,100,", ""),
   )
 
-  expect show(ruled(ruling, trays, counts)) == decision(trays, counts)
-  expect ruled(ruling, trays, counts).decision is not :converted(_)
+  expect show(ruled(guidance, trays, counts)) == decision(trays, counts)
+  expect ruled(guidance, trays, counts).decision is not :converted(_)
 }
 
 test "a ruling can call seeds ungerminated that a tray's 0% rounds away" {
@@ -136,7 +140,7 @@ test "a sheet contradicts a ruling that allows none of the readings that fit, if
     sample_sheet("1,200,", "1,day 4,60%,,; 1,day 7,85%,,"),
   )
 
-  expect judge(sheet).contradicts(wrote_new) and not judge(sheet).contradicts(wrote_running)
+  expect contradicts(sheet, wrote_new) and not contradicts(sheet, wrote_running)
   unfit = sample_sheet("1,100,", each("", "1,day 4,80,,; 1,day 7,70,,"))
-  expect not judge(unfit).contradicts(wrote_new)
+  expect not contradicts(unfit, wrote_new)
 }
