@@ -78,29 +78,29 @@ pub fn check_rulings(rulings: Rulings, sheets: [Sheet]) -> List<Finding> {
 
     invariant every at, ruling in rulings.listed {
       (findings[at] is :ineffective) == any seen in 0..done {
-        rulings.covering(sheets[seen]) == at
-          and ruling.says is :unusable
-          and ruling.scope is :sheet(_)
-          and judge(sheets[seen]).decision is :converted(_)
+        rulings.covering(sheets[seen]) == at and is_ineffective(ruling, judge(sheets[seen]))
       }
     }
 
     at = rulings.covering(sheet) else continue
     if findings[at] is :contradicted | :ineffective { continue }
-    ruling = rulings.listed[at]
-    verdict = judge(sheet)
-    findings[at] = if verdict.contradicts(ruling) {
-      :contradicted
-    } else if ruling.says is :unusable
-        and ruling.scope is :sheet(_)
-        and verdict.decision is :converted(_) {
-      :ineffective
-    } else {
-      :applied
-    }
+    findings[at] = finding_from(rulings.listed[at], judge(sheet))
   }
 
   findings
+}
+
+// Returns what one sheet shows of the ruling that covers it. `unruled` is its verdict without
+// rulings.
+fn finding_from(ruling: Ruling, unruled: Verdict) -> Finding {
+  if unruled.contradicts(ruling) { return :contradicted }
+  if is_ineffective(ruling, unruled) { :ineffective } else { :applied }
+}
+
+// A sheet's own unusable ruling is meant to write off that very sheet, and can't if it's converted.
+// An analyst's is only meant for those that are held back.
+fn is_ineffective(ruling: Ruling, unruled: Verdict) -> Bool {
+  ruling.says is :unusable and ruling.scope is :sheet(_) and unruled.decision is :converted(_)
 }
 
 // Returns what becomes of a sheet that a ruling covers. `unruled` is its verdict without rulings.
