@@ -109,8 +109,8 @@ pub fn settle(sheet: Sheet, take unruled: Verdict, ruling: Ruling, finding: Find
   proved require judge(sheet) returns _ and unruled == judge(sheet)
   claim never panics
 
-  // A ruling never overrules the figures. Something that could have been written as this sheet
-  // gives its tallies, and so does everything that could, unless an applied ruling excludes it.
+  // A ruling never overrules the figures: something that could have been written as this sheet
+  // gives its tallies.
   claim if result.verdict.decision is :converted(tallies) {
     any convention in Convention.all {
       any pieces: List<Tally> {
@@ -120,6 +120,7 @@ pub fn settle(sheet: Sheet, take unruled: Verdict, ruling: Ruling, finding: Find
     }
   }
 
+  // So does everything that could have been, unless an applied ruling excludes its convention.
   claim if result.verdict.decision is :converted(tallies) {
     every convention: Convention {
       every pieces: List<Tally> {
@@ -130,41 +131,36 @@ pub fn settle(sheet: Sheet, take unruled: Verdict, ruling: Ruling, finding: Find
     }
   }
 
-  // A sheet that's converted without rulings is converted alike, and any other that's converted is
-  // settled.
+  // A sheet that's converted without rulings is converted alike.
   claim if judge(sheet).decision is :converted(_) {
     result.verdict.decision == judge(sheet).decision
   }
 
-  claim (result.effect is :settled)
-    == (result.verdict.decision is :converted(_) and judge(sheet).decision is not :converted(_))
+  // A ruling changes nothing if it isn't applied, or if this sheet contradicts it.
+  spec is_in_force = finding is :applied and not judge(sheet).contradicts(ruling)
+  claim if not is_in_force { result.verdict == judge(sheet) }
 
-  // A sheet is written off just when it was held back and an applied ruling calls it unusable. It
-  // never loses its status without being given the reason.
+  // Otherwise guidance has the sheet judged again, so all that `judge_under` claims holds of it.
+  claim if is_in_force and ruling.says is :guidance(guidance) {
+    result.verdict == judge_under(ruling.id, guidance, sheet, judge(sheet))
+  }
+
+  // A sheet is written off just when it was held back and an applied ruling calls it unusable.
   claim (result.verdict.decision is :written_off)
     == (ruling.says is :unusable
       and finding is :applied
       and judge(sheet).decision is not :converted(_))
-
-  claim (result.effect is :written_off) == (result.verdict.decision is :written_off)
 
   // Calling a sheet unusable neither gets it converted nor changes a reading.
   claim if ruling.says is :unusable {
     result.effect is :written_off | :neither and result.verdict.readings == judge(sheet).readings
   }
 
-  // Only a ruling that's applied changes anything.
+  // The effect that's reported is what happened.
   claim (result.effect is :contradicts) == judge(sheet).contradicts(ruling)
-  claim result.verdict
-    == if finding is not :applied or result.effect is :contradicts {
-      judge(sheet)
-    } else if ruling.says is :guidance(guidance) {
-      judge_under(ruling.id, guidance, sheet, judge(sheet))
-    } else if judge(sheet).decision is :converted(_) {
-      judge(sheet)
-    } else {
-      Verdict { ..judge(sheet), decision: :written_off }
-    }
+    and (result.effect is :written_off) == (result.verdict.decision is :written_off)
+    and (result.effect is :settled)
+      == (result.verdict.decision is :converted(_) and judge(sheet).decision is not :converted(_))
 
   if unruled.contradicts(ruling) { return Ruled { verdict: unruled, effect: :contradicts } }
   if finding is not :applied { return Ruled { verdict: unruled, effect: :neither } }
