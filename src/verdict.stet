@@ -59,11 +59,7 @@ pub fn judge(sheet: Sheet) -> Verdict {
   }
 
   // No observation is dated before the sowing, or more than 365 days after it.
-  claim if result.decision is :converted(tallies) {
-    every tally in tallies {
-      every found in tally.observations { is_during_test(found.date, sheet.sown_on) }
-    }
-  }
+  claim if result.decision is :converted(tallies) { are_observed_during_test(sheet, tallies) }
 
   // No convention is overlooked.
   claim if result.decision is :converted(tallies) {
@@ -94,22 +90,7 @@ pub fn judge(sheet: Sheet) -> Verdict {
   }
 
   readings = Convention.all.map(convention => read_by(sheet, convention))
-  prove every one in readings {
-    every other in readings { are_comparable(one, other) }
-  } by {
-    readings_are_comparable(sheet, one, other)
-  }
-
-  prove every one in readings {
-    if one.outcome is :exact(tallies, _) { are_observed_during_test(sheet, tallies) }
-  } by {
-    if one.outcome is :exact(tallies, _) {
-      certain_reading_is_during_test(sheet, one.convention, tallies)
-    }
-  }
-
-  prove every convention: Convention { readings[Int(convention)].convention == convention }
-
+  proof true_readings_can_be_decided(sheet, readings)
   Verdict { readings, decision: decide(readings) }
 }
 
@@ -178,22 +159,7 @@ pub fn judge_under(
 
   if sheet.mistake is not none { return unruled }
   readings = unruled.readings.map(reading => read_under(ruling_id, guidance, reading))
-  prove every one in unruled.readings {
-    every other in unruled.readings { are_comparable(one, other) }
-  } by {
-    readings_are_comparable(sheet, one, other)
-  }
-
-  prove every one in unruled.readings {
-    if one.outcome is :exact(tallies, _) { are_observed_during_test(sheet, tallies) }
-  } by {
-    if one.outcome is :exact(tallies, _) {
-      certain_reading_is_during_test(sheet, one.convention, tallies)
-    }
-  }
-
-  prove every convention: Convention { readings[Int(convention)].convention == convention }
-
+  proof true_readings_can_be_decided(sheet, unruled.readings)
   Verdict { readings, decision: decide(readings) }
 }
 
@@ -210,6 +176,7 @@ fn read_under(ruling_id: Str, guidance: Guidance, reading: Reading) -> Reading {
 }
 
 fn decide(readings: [Reading]) -> Decision {
+  // Exact readings have the same trays and dates, so `doubt` can say where two of them differ.
   proved require every one in readings {
     every other in readings { are_comparable(one, other) }
   }
@@ -265,6 +232,12 @@ spec fn are_true_readings(sheet: Sheet, readings: [Reading]) -> Bool {
       :exact(tallies, shortfall) => is_certain(sheet, reading.convention, tallies)
         and is_shortfall(sheet, reading.convention, shortfall)
     }
+  }
+}
+
+spec fn are_observed_during_test(sheet: Sheet, tallies: [Tally]) -> Bool {
+  every tally in tallies {
+    every found in tally.observations { is_during_test(found.date, sheet.sown_on) }
   }
 }
 

@@ -44,12 +44,6 @@ proof fn readings_are_comparable(sheet: Sheet, one: Reading, other: Reading) {
   }
 }
 
-spec fn are_observed_during_test(sheet: Sheet, tallies: [Tally]) -> Bool {
-  every tally in tallies {
-    every found in tally.observations { is_during_test(found.date, sheet.sown_on) }
-  }
-}
-
 proof fn certain_reading_is_during_test(sheet: Sheet, convention: Convention, tallies: [Tally]) {
   require sheet.is_sound() and is_certain(sheet, convention, tallies)
   claim are_observed_during_test(sheet, tallies)
@@ -59,4 +53,29 @@ proof fn certain_reading_is_during_test(sheet: Sheet, convention: Convention, ta
   } by {
     division.regrouping_adds_no_date(sheet.trays, pieces, tallies)
   }
+}
+
+// `decide` sees only the readings, and not their sheet. These are the facts that bridge the two.
+proof fn true_readings_can_be_decided(sheet: Sheet, readings: [Reading]) {
+  require sheet.is_sound() and are_true_readings(sheet, readings)
+
+  // `decide` requires this, since it words a doubt by going through two readings' observations side
+  // by side.
+  claim every one in readings {
+    every other in readings { are_comparable(one, other) }
+  } by {
+    readings_are_comparable(sheet, one, other)
+  }
+
+  // It converts a sheet to some reading's tallies, so this holds of whichever it takes.
+  claim every one in readings {
+    if one.outcome is :exact(tallies, _) { are_observed_during_test(sheet, tallies) }
+  } by {
+    if one.outcome is :exact(tallies, _) {
+      certain_reading_is_during_test(sheet, one.convention, tallies)
+    }
+  }
+
+  // What it claims of every reading then holds of every convention.
+  claim every convention: Convention { readings[Int(convention)].convention == convention }
 }
