@@ -46,3 +46,11 @@ test "a division that can't have happened is a mistake" {
     == "rejected: tray a was counted before it was divided off"
   expect decision("1,9,; a,5,,1; b,4,,1", counts) == "rejected: tray b has no counts"
 }
+
+test "of a tray's leftovers and a part's early count, the one that's listed first is reported" {
+  counts = "1,day 3,1,,; a,day 2,5,,"
+  expect decision("1,6,1; a,5,,1", counts)
+    == "rejected: tray 1 was divided, so only its parts can have seeds left"
+  expect decision("a,5,,1; 1,6,1", counts)
+    == "rejected: tray a was counted before it was divided off"
+}
