@@ -167,7 +167,7 @@ fn finish(edit sheet: Sheet) {
   claim if succeeds { sheet.is_sound() }
 
   for edit tray in sheet.trays { tray.counts.sort_by(count => count.date) }
-  division.trace_divisions(edit sheet.trays)
+  division.resolve_divisions(edit sheet.trays)
 
   // Tracing leaves the counts in order. This step only makes the proof quicker.
   prove every tray in sheet.trays {

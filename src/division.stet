@@ -8,9 +8,9 @@ import ./lineage
 import ./sheet { Mistake, Tray, are_traced, family, seeds_sown_in }
 import ./tally { Observation, Tally, are_alike, have_same_dates }
 
-// Fills in each tray's `root` and `moved`, and blanks a divided tray's zero under `ungerminated`.
-// The trays' counts have to be in order of date.
-pub fn trace_divisions(edit trays: List<Tray>) {
+// Makes divided trays ready to be read, or fails at the first mistake in how they were divided. The
+// trays' counts have to be in order of date.
+pub fn resolve_divisions(edit trays: List<Tray>) {
   proved require every tray in trays { tray.moved == 0 }
   claim trays.size == old trays.size and every at, tray in trays { is_kept((old trays)[at], tray) }
 
@@ -25,6 +25,46 @@ pub fn trace_divisions(edit trays: List<Tray>) {
   claim if succeeds { are_traced(trays) }
 
   parents = find_parents(trays)
+  trace_seeds(edit trays, parents)
+
+  // Both checks are made on one tray before the next, so the mistake that's listed first is found.
+  counted = lineage.find_nearest(parents, trays.map(tray => not tray.counts.is_empty()))
+  spec traced = trays
+  for at in 0..trays.size {
+    invariant trays.size == traced.size and every other, tray in trays {
+      is_kept((old trays)[other], tray)
+        and tray.root == traced[other].root
+        and tray.moved == traced[other].moved
+    }
+
+    invariant every done in 0..at { trays[done].moved == 0 or trays[done].ungerminated is none }
+
+    clear_ungerminated(edit trays[at])
+    if parents[at] is some(parent) and counted[parent] is some(above) {
+      check_counted_after(trays[at], trays[above])
+    }
+  }
+
+  proof linked_trays_are_traced(trays, old trays, parents)
+}
+
+// Fills in each tray's `root` and `moved`.
+fn trace_seeds(edit trays: List<Tray>, parents: [Size?]) {
+  proved require every tray in trays { tray.moved == 0 }
+  proved require parents.size == trays.size and lineage.are_in_range(parents)
+  claim trays.size == old trays.size and every at, tray in trays {
+    tray == Tray { ..(old trays)[at], root: tray.root, moved: tray.moved }
+  }
+
+  claim if succeeds {
+    every at, tray in trays {
+      lineage.leads_to(parents, at, tray.root)
+        and tray.root == (if parents[at] is some(parent) { trays[parent].root } else { at })
+        and tray.moved == moved_from(old trays, parents, at, trays.size)
+        and tray.moved <= tray.seeds
+    }
+  }
+
   roots = lineage.find_roots(parents)
   for at in 0..trays.size {
     invariant every done in 0..at { roots[done] == trays[done].root }
@@ -44,35 +84,24 @@ pub fn trace_divisions(edit trays: List<Tray>) {
 
     trays[parent].moved = moved
   }
+}
 
-  // The zero goes without saying, and a 0% that was kept would pass for evidence of percentages.
-  for edit tray in trays {
-    if tray.is_divided() and tray.ungerminated?.digits == 0 { tray.ungerminated = none }
+// A divided tray has no seeds left, so any figure under `ungerminated` but zero is a mistake. The
+// zero is blanked, since a 0% that was kept would pass for evidence of percentages.
+fn clear_ungerminated(edit tray: Tray) {
+  if not tray.is_divided() { return }
+  if tray.ungerminated is some(figure) and figure.digits > 0 {
+    fail Mistake { message: "tray {tray.label} was divided, so only its parts can have seeds left" }
   }
 
-  proof sheet_keeps_what_was_sown(trays, old trays, parents)
-  prove every root in 0..trays.size {
-    if trays[root].divided_from is none {
-      family(trays, root).sum(at => trays[at].kept()) == trays[root].seeds
-    }
-  } by {
-    family_keeps_what_was_sown(trays, old trays, parents, root)
-  }
+  tray.ungerminated = none
+}
 
-  counted = lineage.find_nearest(parents, trays.map(tray => not tray.counts.is_empty()))
-  for at, tray in trays {
-    if tray.is_divided() and tray.ungerminated is not none {
-      fail Mistake {
-        message: "tray {tray.label} was divided, so only its parts can have seeds left",
-      }
-    }
-
-    first = tray.counts.first() else continue
-    parent = parents[at] else continue
-    above = counted[parent] else continue
-    if trays[above].counts.last() is some(last) and first.date < last.date {
-      fail Mistake { message: "tray {tray.label} was counted before it was divided off" }
-    }
+// `above` is the nearest tray that this part came from and that has counts.
+fn check_counted_after(part: Tray, above: Tray) {
+  if (part.counts.first(), above.counts.last()) is (some(first), some(last))
+      and first.date < last.date {
+    fail Mistake { message: "tray {part.label} was counted before it was divided off" }
   }
 }
 

@@ -102,6 +102,26 @@ proof fn sheet_keeps_what_was_sown(trays: [Tray], written: [Tray], parents: [Siz
   chosen_keep_what_was_sown(trays, written, parents, trays.map(_ => true))
 }
 
+proof fn linked_trays_are_traced(trays: [Tray], written: [Tray], parents: [Size?]) {
+  require follows_links(trays, written, parents)
+  require every tray in trays {
+    tray.moved <= tray.seeds
+      and tray.root < trays.size
+      and (tray.moved == 0 or tray.ungerminated is none)
+  }
+
+  claim are_traced(trays)
+
+  sheet_keeps_what_was_sown(trays, written, parents)
+  prove every root in 0..trays.size {
+    if trays[root].divided_from is none {
+      family(trays, root).sum(at => trays[at].kept()) == trays[root].seeds
+    }
+  } by {
+    family_keeps_what_was_sown(trays, written, parents, root)
+  }
+}
+
 spec fn seeds_in(observations: [Observation]) -> Int {
   observations.sum(observation => observation.seeds())
 }
