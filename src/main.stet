@@ -6,7 +6,7 @@ import file_trees
 import io
 import system
 import ./archive
-import ./certificates
+import ./certificates { Register, read_register }
 import ./conversion { Output, convert }
 import ./report { File }
 import ./rows { BadTable }
@@ -44,30 +44,33 @@ fn convert_folder(folder: Path) -> Output {
   )
 
   rulings = find_rulings(folder, sheets)
-  issued = io.read_text("{folder}/certificates.csv") catch io.Error(fault) {
-    if fault.reason is not :missing { fail fault }
-
-    // A broken link is reported as missing too, but it stands for certificates that would be lost.
-    names = io.list_names(folder)
-    if names.has("certificates.csv") { fail fault }
-
-    misnamed = names.filter(name => name.lower_ascii().starts_with("certificate"))
-    if misnamed.min_by(name => system.raw_name_bytes(name)) is some(name) {
-      fail BadTable {
-        message: "found '{name}', but certificates are read only from certificates.csv",
-      }
-    }
-
-    return convert(sheets, none, rulings)
-  }
-
-  convert(sheets, certificates.read_register(issued), rulings)
+  register = find_certificates(folder)
+  convert(sheets, register, rulings)
 }
 
-// A broken link exists, so it stops the run and isn't taken for no rulings.
 fn find_rulings(folder: Path, sheets: [Sheet]) -> Rulings? {
-  path: Path = "{folder}/rulings.csv"
-  if io.exists(path) { read_rulings(io.read_text(path), sheets) } else { none }
+  read_rulings(try read_optional("{folder}/rulings.csv"), sheets)
+}
+
+fn find_certificates(folder: Path) -> Register? {
+  if read_optional("{folder}/certificates.csv") is some(issued) { return read_register(issued) }
+  refuse_misnamed_certificates(folder)
+  none
+}
+
+// A broken link exists, so it stops the run and isn't taken for a table that was left out.
+fn read_optional(path: Path) -> Text? {
+  if io.exists(path) { io.read_text(path) } else { none }
+}
+
+// Certificates under another name would be neither kept nor checked.
+fn refuse_misnamed_certificates(folder: Path) {
+  misnamed = io.list_names(folder).filter(name => name.lower_ascii().starts_with("certificate"))
+  if misnamed.min_by(name => system.raw_name_bytes(name)) is some(name) {
+    fail BadTable {
+      message: "found '{name}', but certificates are read only from certificates.csv",
+    }
+  }
 }
 
 // The folder appears whole or not at all, and never replaces anything.
