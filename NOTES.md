@@ -24,6 +24,8 @@
   meant for could be misread.
 - An LF or a CR in a cell stops the run even in a heading, or in a row that's otherwise blank.
 - A certificates.csv or rulings.csv that's there but can't be read stops the run, even a broken link.
+  So does any table that's a link out of the input folder.
+- A run that's killed may leave a hidden .partial-tree-of-NAME beside its output, which the next run removes.
 - Ids and labels are compared exactly, apart from spaces around them.
 - A figure with more than six decimal places is rounded to six, and as a percentage may then have gone
   up or down. One that rounds to zero is a zero, even on a divided tray. A comma in a figure is refused.
