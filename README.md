@@ -1,19 +1,47 @@
 # germinate
 
-Converts a seed laboratory's counting sheets into tests, trays and dated observations of new counts.
+germinate converts a seed laboratory's counting sheets into tests, trays and dated observations for its
+new database.
 
-Each sheet is read in four ways: as `new_counts`, `running_counts`, `new_percentages` and
-`running_percentages`. A reading fits if some whole numbers of seeds could have been written that way,
-and suit the tray sizes and the final result. The sheet is converted only if every reading that fits
-gives the same observations. The laboratory can exclude readings, or write sheets off, by rulings.
+An analyst sows trays of seeds, and counts the healthy, abnormal and dead ones over several days. The
+database wants the seeds that were new on each date. But some analysts wrote running totals, and some wrote
+percentages, and a sheet doesn't say which. So germinate reads each sheet by four *conventions*:
+`new_counts`, `running_counts`, `new_percentages` and `running_percentages`. A reading *fits* if some whole
+numbers of seeds could have been written that way, and suit the tray sizes and the final result.
+
+A sheet is converted only if every reading that fits gives the same observations. Any other sheet is held
+back, and listed for a person to look at. The laboratory can then exclude readings, or write sheets off, by
+[rulings](#rulings).
+
+## Running it
+Build the program, and give it the folder to read and a folder to create, which mustn't exist yet.
 
     stet build
     tmp/main sample tmp/converted
 
-That reads the folder sample/, creates tmp/converted, and prints:
+That converts the six sheets in sample/, and prints this summary:
 
     6 sheets: 4 converted, 1 ambiguous, 1 rejected
     2 certificates kept as issued: 1 to look at
+
+One of them is G-104, which was sown on 2026-03-23. It has one tray of 50 seeds, of which 2 were left
+ungerminated, and its final result is 78% healthy. These are its figures in sample/counts.csv:
+
+    sheet,tray,date,healthy,abnormal,dead
+    G-104,1,day 4,25,1,2
+    G-104,1,day 10,39,3,6
+
+They can't be new counts, which would come to 76 seeds, or percentages, since 25% of 50 isn't a whole seed.
+As running totals they account for all 50, so they become these rows of tmp/converted/observations.csv:
+
+    test,tray,date,healthy,abnormal,dead
+    G-104,1,2026-03-27,25,1,2
+    G-104,1,2026-04-02,14,2,4
+
+**The sample exits with 1.** Its output is complete, but lists three things to look at.
+- G-105 is in ambiguous.csv, because 30 and then 70 in a tray of 100 could be new counts or running totals.
+- G-106 is in rejected.csv, because no reading suits both its tray and its final result of 95% healthy.
+- C-502 differs in certificate_checks.csv, because it certifies 72% healthy where the counts give 71%.
 
 | Exit code | Meaning |
 |-|-|
@@ -38,26 +66,30 @@ the run: write the value out. A cell may hold commas and doubled quotes if it's 
 
 One convention has to cover a whole sheet, with all its trays and columns. **A sheet that mixes conventions
 can be converted wrongly, with exit 0.** It usually fits no reading, but may fit a wrong one by chance.
+In two trays of 100 with no final result, new counts of 60 and 40 in one get the other's running totals of
+30 and 70 converted as new counts too.
 
 **sheets.csv** has a row for each sheet. Only `sheet` and `sown_on` have to be filled in.
-- `sheet`, `lot`, `analyst`, and `sown_on` as in 2026-03-02. **A sowing's year isn't checked.** If 2062 is
-  typed for 2026 and the counts have day numbers, the observations are dated in 2062, with exit 0.
+- `sheet` is its id, `lot` names the seed lot, and `analyst` is who counted it.
+- `sown_on` is a date such as 2026-03-02. **A sowing's year isn't checked.** If 2062 is typed for 2026 and
+  the counts have day numbers, the observations are dated in 2062, with exit 0.
 - `healthy_percent`, `abnormal_percent`, `dead_percent` and `ungerminated_percent` are the final result,
   over all of the sheet's trays.
 - `retest_of` is the sheet that this one repeats. If one original's retests are from different lots,
   those that give a lot are rejected, along with any retests of them.
 
 **trays.csv** has a row for each tray, and for each part of a divided one.
-- `sheet`, `tray`, and `seeds`, which is how many were put in it.
+- `sheet` is its sheet's id, `tray` is its label, and `seeds` is how many were put in it.
 - `ungerminated` is what was left at the end, if it was noted. It's a percentage if the counts are.
   On a tray or part that was divided, a zero such as `0`, `0.0` or `0%` is the same as a blank, and a figure
   above zero gets the sheet rejected.
 - `divided_from` is the tray that a part came from. That tray needs a row too, but needn't have counts.
 
 **counts.csv** has a row for each time that a tray was counted.
-- `sheet`, `tray`, and `date`, which may be a number of days after the sowing, as in `day 7`. A count
-  that's before the sheet's own sowing, or more than 365 days after it, gets the sheet rejected.
-- `healthy`, `abnormal` and `dead`. A blank means that nothing new was found.
+- `sheet` and `tray` say which tray it was.
+- `date` is a date, or a number of days after the sowing, as in `day 7`. A count that's before the sheet's
+  own sowing, or more than 365 days after it, gets the sheet rejected.
+- `healthy`, `abnormal` and `dead` are the analyst's figures. A blank means that nothing new was found.
 
 **certificates.csv** is optional. It has `certificate`, `sheet` and the four percent columns.
 Certificates are read only from a file of just that name. If there's none, but a name in the folder begins
@@ -69,8 +101,9 @@ with exit 2. Other names, such as certs.csv, aren't noticed, and beside a certif
 noticed if two certificates have the same id.
 
 ## Rulings
-**rulings.csv** is optional, and says what the laboratory knows beyond the figures. Added to sample/, this
-one settles the ambiguous G-105, and the summary ends with `2 rulings settled 1 sheet: 0 to look at`.
+**rulings.csv** is optional, and says what the laboratory knows beyond the figures. If you save this one in
+a copy of sample/, it settles the ambiguous G-105, and the summary ends with
+`2 rulings settled 1 sheet: 0 to look at`.
 
     ruling,sheet,analyst,from,to,wrote,leftovers
     R1,G-105,,,,new,
@@ -125,20 +158,20 @@ To withdraw such a sheet, give it its own `unusable` ruling, take all of its row
 again into a new folder. It's then written off. Leave its row in sheets.csv, so that its retests stay linked.
 
 ## Output
-| File | A row for each |
+| File | What it holds |
 |-|-|
-| tests.csv | sheet, with its status, its totals if it was converted, and for a retest, the test that it repeats and the first of the chain |
-| trays.csv | tray that was sown, with any parts regrouped. Healthy, abnormal, dead and ungerminated add up to sown |
-| observations.csv | tray and date, with the new counts |
-| conventions.csv | converted sheet, with the conventions that fit. In a tray of 100, counts and percentages both do |
-| ambiguous.csv | sheet that could mean more than one thing, with one place where it could |
-| rejected.csv | sheet that has a mistake, fits no reading or leaves seeds unaccounted for |
-| readings.csv | sheet and convention, with why it doesn't fit, which may be a ruling |
-| analysts.csv | analyst, with whether their sheets show running totals, new counts or both. Rulings play no part |
-| certificates.csv | certificate: it's an exact copy of the input, if there was one |
-| certificate_checks.csv | certificate, with whether the counts agree with it |
-| ruling_checks.csv | ruling, with whether it's `applied`, `contradicted`, `unused` or `ineffective`, and how many sheets it covered and settled |
-| ruled_sheets.csv | sheet that a ruling covers, with `settled`, `contradicts`, `written_off` or a blank |
+| tests.csv | Each sheet has a row with its status, and its totals if it was converted. A retest names the test that it repeats, and the first of the chain. |
+| trays.csv | Each tray that was sown on a converted sheet has a row, with any parts regrouped. Healthy, abnormal, dead and ungerminated add up to sown. |
+| observations.csv | Each of those trays has a row for each date, with the new counts. |
+| conventions.csv | Each converted sheet has the conventions that fit. In a tray of 100, counts and percentages both do. |
+| ambiguous.csv | Each sheet that could mean more than one thing is listed, with one place where it could. |
+| rejected.csv | Each sheet that has a mistake, fits no reading or leaves seeds unaccounted for is listed, with the reason. |
+| readings.csv | Each sheet without a mistake has a row for each convention, which says whether it fits, and why not. The reason may be a ruling. |
+| analysts.csv | Each analyst's row says whether their sheets show running totals, new counts or both. Rulings play no part. |
+| certificates.csv | It's an exact copy of the input's, if there was one. |
+| certificate_checks.csv | Each certificate's row says whether the counts agree with it. |
+| ruling_checks.csv | Each ruling's row says whether it's `applied`, `contradicted`, `unused` or `ineffective`, and how many sheets it covered and settled. |
+| ruled_sheets.csv | Each sheet that a ruling covers is listed, with `settled`, `contradicts`, `written_off` or a blank. |
 
 The last two are written only if there's a rulings.csv. A written-off sheet is neither ambiguous nor rejected.
 
@@ -149,7 +182,10 @@ has a mistake or fits no reading.
 An ambiguous sheet can usually be converted by filling in its final result or a tray's `ungerminated`, or
 by a ruling, and running again into a new folder. NOTES.md has the laboratory's other rules.
 
-## What's proved, and what isn't
+## What's proved, and what's only tested
+`stet prove` checks the proofs, which hold for every input. `stet test --scripts` runs the tests, which try
+only some.
+
 A *history* is what really happened to a sheet's seeds: how many were new in each tray, date and
 category. src/history.stet says when one could have been written as a sheet, under the rules in NOTES.md.
 
@@ -198,25 +234,27 @@ says that a sheet was copied rightly or keeps to one convention, or that a rulin
 - The program only writes by saving a new folder, and never asks for that to replace anything.
 
 **Only tested**
-- Reading the tables, with their figures, dates and words. That includes finding line breaks in cells,
-  faulty rulings other than overlapping ones, misnamed certificates, and a part that was counted before it
-  was divided off.
-- Writing the tables, the summary and the exit code. That includes adding up the totals in tests.csv and
-  trays.csv, the reasons that are given, and which readings are shown as fitting under a ruling. It also
-  includes that no sheet goes missing, and that a written-off sheet keeps its row and its links.
-- That a sheet isn't held back needlessly: that one listed as ambiguous really has two histories, and that
-  a mistake is really one, apart from a retest's link. So it's only tested that a count on day 365 is accepted.
-- That a reading which rounding leaves in doubt really fits. A contradiction can depend on that.
-- That each sheet is judged under the ruling that covers it, and with that ruling's finding.
-- That rulings leave analysts.csv alone, and that neither rulings nor writing off changes anything for a
-  laboratory that doesn't use them.
-- Comparing certificates with the counts, working out analysts' habits, and that the output appears whole
-  or not at all.
+- The tables are read rightly, with their figures, dates and words. That includes finding line breaks in
+  cells, faulty rulings other than overlapping ones, misnamed certificates, and a part that was counted
+  before it was divided off.
+- The output tables, the summary and the exit code say what was decided. That includes the totals in
+  tests.csv and trays.csv, the reasons that are given, and which readings are shown as fitting under a ruling.
+- No sheet goes missing, and a written-off sheet keeps its row and its links.
+- No sheet is held back needlessly. One that's listed as ambiguous really has two histories, and a mistake
+  is really one, though that much is proved of a retest's link. So it's only tested that a count on day 365
+  is accepted.
+- A reading that rounding leaves in doubt really fits. A contradiction can depend on that.
+- Each sheet is judged under the ruling that covers it, and with that ruling's finding.
+- Rulings leave analysts.csv alone, and neither rulings nor writing off changes anything for a laboratory
+  that doesn't use them.
+- Certificates are compared rightly with the counts, and analysts' habits are worked out rightly.
+- The output appears whole or not at all.
 
 Thousands of random sheets go from the input tables to the output tables, and are compared with a model
 that tries every history. They have up to four dates a tray, decimals, `%` signs, miscopied figures, and
 trays that are divided more than once. Thousands more do so under a random ruling, and small archives with
 several rulings, whose analysts' names are retyped at random, are compared with a plain model.
 
-It holds the archive in memory. Half a million sheets of four trays took 11 seconds and 2 GB, and 14
-to 17 seconds when rulings covered them all.
+## Speed
+The program holds the whole archive in memory. Half a million sheets of four trays took 11 seconds and 2 GB,
+and 14 to 17 seconds when rulings covered them all.

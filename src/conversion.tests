@@ -29,8 +29,16 @@ fn sum_of(cells: [Text]) -> Int {
 }
 
 test "the sample gives what README.md says" {
-  expect convert_tables(sample()).summary.describe()
+  output = convert_tables(sample())
+  expect output.summary.describe()
     == "6 sheets: 4 converted, 1 ambiguous, 1 rejected\n2 certificates kept as issued: 1 to look at"
+  expect rows_of(output, "observations").filter(row => row[0] == "G-104").map(row => row.join(","))
+    == ["G-104,1,2026-03-27,25,1,2", "G-104,1,2026-04-02,14,2,4"]
+
+  expect output.summary.needs_attention()
+  expect rows_of(output, "ambiguous")[0][0] == "G-105"
+    and rows_of(output, "rejected")[0][0] == "G-106"
+  expect rows_of(output, "certificate_checks")[1][..3] == ["C-502", "G-102", "differs"]
 }
 
 table Slip | text: Str {
