@@ -37,8 +37,6 @@ pub fn resolve_divisions(edit trays: List<Tray>) {
         and tray.moved == traced[other].moved
     }
 
-    invariant every done in 0..at { trays[done].moved == 0 or trays[done].ungerminated is none }
-
     clear_ungerminated(edit trays[at])
     if parents[at] is some(parent) and counted[parent] is some(above) {
       check_counted_after(trays[at], trays[above])

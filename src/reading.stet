@@ -374,11 +374,13 @@ fn deduce_piece(tray: Tray, convention: Convention, worksheet: Worksheet, totals
   prove every other: Tally {
     if could_be_tray(tray, convention, other) and totals.allows(totals_of(other)) { other == piece }
   } by {
+    // It has the same totals, and only one column comes to each of those.
     prove every category in 0..3 { other.column(category) == piece.column(category) } by {
       prove other.total(category) == found[category].sum()
       prove is_only_column(tray, convention, category, found[category])
     }
 
+    // The columns leave nothing else to differ.
     same_columns(tray, convention, other, piece)
   }
 
